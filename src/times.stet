@@ -1,0 +1,38 @@
+// Reads the time in a file's name.
+import time
+
+// Reads YYYYMMDDhhmm or YYYYMMDDhhmmss. There may be a separator after the date, and a Z or an
+// offset such as +0100 at the end. Without an offset, the time is in UTC.
+pub fn parse_time(text: [u8]) -> Moment? {
+  date = try time.Date.of(try number(text, 0, 4), try number(text, 4, 2), try number(text, 6, 2))
+  var at = if (try text.get(8)) is 'T' | '_' | '-' | '.' { 9 } else { 8 }
+  hour = try number(text, at, 2)
+  minute = try number(text, at + 2, 2)
+  at += 4
+  second = number(text, at, 2)
+  if second is not none { at += 2 }
+
+  shown = date.at(try time.TimeOfDay.of(hour, minute, second else 0))
+  suffix = try text.slice(at, text.size)
+  if suffix.is_empty() { shown } else { shown - try parse_offset(suffix) }
+}
+
+pub const max_time_bytes = "YYYYMMDDThhmmss+hhmm".size
+
+fn parse_offset(text: [u8]) -> Duration? {
+  if text is ['Z'] { return 0s }
+  if text is not ['+' | '-', _, _, _, _] { return none }
+  hours = try number(text, 1, 2)
+  minutes = try number(text, 3, 2)
+  if hours > 14 or minutes is not 0 | 30 | 45 { return none }
+
+  size = 1h * hours + 1m * minutes
+  if text[0] == '+' { size } else { -size }
+}
+
+fn number(text: [u8], at: Int, digits: Int) -> Int? {
+  Int.of(try (try text.slice(at, at + digits)).parse_digits(10))
+}
+
+// Writes a time in UTC to the second, which is all that a name has.
+pub fn format_time(moment: Moment) -> Text { "{time.Timestamp.of(moment.round_down(1s))}" }

@@ -1,0 +1,32 @@
+test "each way to write a time" {
+  text = each(
+    "202701070900",
+    "20270107090000",
+    "20270107T0900",
+    "20270107.090000Z",
+    "20270107_1000+0100",
+    "20270106-233000-0930",
+  )
+
+  expect parse_time(text) == time.parse("2027-01-07T09:00:00Z")
+}
+
+expect parse_time("20270107090059") == time.parse("2027-01-07T09:00:59Z")
+
+test "a time that doesn't exist or is cut short is refused" {
+  text = each(
+    "",
+    "20270107",
+    "2027010709",
+    "2027010709001",
+    "202702290900",
+    "202701072400",
+    "20270107090061",
+    "202701070900+01",
+    "202701070900+1500",
+    "202701070900-0915",
+    "202701070900Zx",
+  )
+
+  expect parse_time(text) is none
+}
