@@ -1,0 +1,74 @@
+// How often a switch writes a file, as learned from the files that it has written.
+import ./counter { Range }
+import ./names { Stamp }
+
+type Interval = Duration where it > 0s
+
+pub data Rhythm {
+  quick: Interval,  // about the shortest wait for the next file
+  usual: Interval,
+  slow: Interval,  // about the longest wait that keeps coming back, such as a quiet night
+  batch: Size,     // the most files in a row that had the same time
+}
+
+// A switch's pace can be changed, so the present one is judged from its latest intervals.
+const recent_for_quick = 100
+const recent_for_usual = 1000
+
+// Returns none if the files, which are in order, don't show how long the switch takes for one.
+pub fn Rhythm.learn(range: Range, stamps: [Stamp]) -> Rhythm? {
+  var seen = List<Interval>(), estimated = List<Interval>()
+  var batch: Size = 1, run: Size = 1
+  for at in 1..stamps.size {
+    from = stamps[at - 1]
+    to = stamps[at]
+    ticks = range.ticks(from.counter, to.counter)
+    elapsed = to.time - from.time
+    run = if ticks == 1 and elapsed == 0s { run + 1 } else { 1 }
+    batch = max(batch, run)
+    if ticks == 1 {
+      if elapsed > 0s { seen.push(elapsed) }
+    } else if from.counter < to.counter and elapsed / ticks > 0s {
+      estimated.push(elapsed / ticks)
+    }
+  }
+
+  // Steps over a gap are only used for a switch that has no two files in a row.
+  intervals = if seen.is_empty() { estimated } else { seen }
+  if intervals.is_empty() { return none }
+
+  recent = intervals.last_items(recent_for_usual)
+  Rhythm {
+    quick: min(percentile(intervals, 10), percentile(intervals.last_items(recent_for_quick), 10)),
+    usual: percentile(recent, 50),
+    slow: percentile(recent, 99),
+    batch,
+  }
+}
+
+// This rounds down, so that a single outage never counts as a switch's slow pace.
+fn percentile(intervals: [Interval], percent: Int) -> Interval {
+  require intervals.size > 0, 0 <= percent <= 100
+
+  intervals.sorted()[(intervals.size - 1) * percent / 100]
+}
+
+// Returns the most files that the switch could have written between two that are this far apart.
+// It errs toward more, by an interval and a ninth, since that only adds a reading to the report.
+pub fn Rhythm.room(self, elapsed: Duration) -> Int {
+  quickest = @quick - @quick / 10
+  (max(elapsed, 0s) / quickest + 1) * @batch - 1
+}
+
+// `quiet_for` counts from the time in the latest name. That's often when the file was opened, so
+// the next one may be a usual interval old when it's sent, and then it has to get here.
+pub fn Rhythm.is_silent(self, quiet_for: Duration, transit: Duration) -> Bool {
+  require transit >= 0s
+
+  claim result == (quiet_for > @slow + @usual + transit)
+
+  // A switch that's within its own rhythm is never called silent, nor one whose file is in transit.
+  claim if quiet_for <= @slow or quiet_for <= @usual + transit { not result }
+
+  quiet_for > @slow + @usual + transit
+}
