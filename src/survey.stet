@@ -1,0 +1,98 @@
+// Lists the three folders while the collectors go on moving files through them.
+import file_trees
+import io
+import system
+import tasks
+
+pub type Stage = incoming | working | archive
+
+// The order matters. A file that leaves one folder before it's listed there has moved on to a
+// folder that's yet to be listed, so a file that travels forward can't slip through a look.
+const order_of_travel: [Stage; 3] = [:incoming, :working, :archive]
+
+pub data Folders { incoming: Path, working: Path, archive: Path }
+
+pub fn Folders.of(self, stage: Stage) -> Path {
+  match stage {
+    :incoming => @incoming
+    :working => @working
+    :archive => @archive
+  }
+}
+
+// `path` is below the stage's folder.
+pub data Location { stage: Stage, path: Text }
+
+pub fn Location.file_name(self) -> Str { @path.cut_last('/').1 else @path }
+
+pub type EntryKind = file | not_file
+
+pub data Entry { location: Location, kind: EntryKind }
+
+pub data Survey { first_look: List<Entry>, second_look: List<Entry> }
+
+// The second look finds what the first can miss: a file that went back a folder, was renamed during
+// a listing, or was briefly somewhere else.
+pub fn run(folders: Folders, pause: Duration) -> Survey {
+  // A survey lists incoming, working and archive in that order, twice, and every listing succeeds.
+  claim before list_folder(_, stage) {
+    stage == match list_folder.calls.size {
+      0 | 3 => Stage.incoming
+      1 | 4 => Stage.working
+      else => Stage.archive
+    }
+  }
+
+  claim if succeeds { list_folder.calls.size == 6 and list_folder never failed _ }
+
+  first_look = look(folders)
+  if tasks.sleep(pause) is not :woke { fail io.error(folders.incoming, :canceled) }
+  second_look = look(folders)
+  Survey { first_look, second_look }
+}
+
+fn look(folders: Folders) -> List<Entry> {
+  var entries = List<Entry>()
+  for stage in order_of_travel { entries.append(list_folder(folders, stage)) }
+  entries
+}
+
+// Fails if any part of the folder can't be read, since the files there would look missing.
+fn list_folder(folders: Folders, stage: Stage) -> List<Entry> {
+  var entries = List<Entry>()
+  file_trees.walk_in(io.Folder.open_to_read(folders.of(stage)), entry => {
+    location = Location { stage, path: system.decode_file_name(entry.relative_path) }
+    match entry.event {
+      :found(:folder) => {
+        if is_ignored_folder(location.file_name()) or folders.has(location) { return :skip }
+      }
+      :found(:file) => entries.push(Entry { location, kind: :file })
+      :found(_) => entries.push(Entry { location, kind: :not_file })
+      :failed(:missing) | :leaving(..) => {}
+      :failed(_) if is_ignored_folder(location.file_name()) => {}
+      :failed(reason) => fail io.error(folders.path_of(location), reason)
+    }
+
+    :enter
+  })
+
+  entries
+}
+
+// A hidden folder may be a snapshot, which would still show a file that has since been lost.
+fn is_ignored_folder(name: Str) -> Bool { name.starts_with(".") or name == "lost+found" }
+
+// One of the three folders may be inside another, and is then listed in its own turn.
+fn Folders.has(self, subfolder: Location) -> Bool {
+  path = @path_of(subfolder)
+  for stage in order_of_travel {
+    if io.is_same_file(path, @of(stage)) { return true }
+  }
+
+  false
+}
+
+pub fn Folders.path_of(self, location: Location) -> Path {
+  if location.path.is_empty() { return @of(location.stage) }
+  @of(location.stage).inside(location.path) else panic("a listed path is inside its folder")
+}
