@@ -1,0 +1,33 @@
+fn entry(stage: survey.Stage, path: Str) -> Entry {
+  Entry { location: Location { stage, path }, kind: :file }
+}
+
+fn inventory_of(first_look: [Entry], second_look: [Entry]) -> Inventory {
+  pattern = Pattern.parse(names.default_pattern) else panic("the pattern is valid")
+  Inventory.of(Survey { first_look, second_look }, pattern)
+}
+
+test "a file counts once, whichever look saw it and wherever it was" {
+  moved_from = entry(:incoming, "A_1_202701070900")
+  moved_to = entry(:archive, "2027/A_1_202701070900")
+  left = entry(:working, "A_2_202701070915")
+  arrived = entry(:incoming, "A_003_202701070930")
+  inventory = inventory_of([moved_from, left, moved_to], [arrived, moved_to])
+
+  switch = inventory.switches.get("A") else panic("A has files")
+  expect switch.counter_digits == 3
+  expect switch.files.values() == [
+    File { locations: [moved_from.location, moved_to.location], was_in_first_look: true },
+    File { locations: [left.location], was_in_first_look: true },
+    File { locations: [arrived.location], was_in_first_look: false },
+  ]
+}
+
+test "the strays are those that the second look saw" {
+  notes = entry(:working, "notes")
+  link = Entry { ..entry(:archive, "A_1_202701070900"), kind: :not_file }
+  inventory = inventory_of([entry(:working, "lock"), notes], [notes, link])
+  expect inventory.switches.is_empty()
+  expect inventory.strays.keys() == [notes.location, link.location]
+  expect inventory.strays.values() == [:bad_name, :not_file]
+}
