@@ -19,7 +19,7 @@ fn Timing.is_recent(self, time: Moment) -> Bool {
 }
 
 // Two neighbors in a sequence. Files that are missing between them may yet come if `is_awaited`.
-pub data Link { before: Stamp, after: Stamp, step: Step, is_awaited: Bool }
+pub data Link { before: Stamp, after: Stamp, step: Step, is_awaited: Bool, may_hide_lap: Bool }
 
 pub fn Link.is_gap(self) -> Bool { @step.may_lose_files() and not @is_awaited }
 
@@ -31,7 +31,8 @@ pub fn SwitchAudit.of(switch: Switch, timing: Timing) -> SwitchAudit {
   range = counter.guess_range(switch.counter_digits, stamps.any(stamp => stamp.counter == 0))
   sequence = Sequence.rebuild(range, stamps)
   in_first_look = sequence.stamps.map(stamp => switch.files[stamp].was_in_first_look)
-  links = links_of(sequence, in_first_look, timing).filter(link => link.step is not :next)
+  links = links_of(sequence, in_first_look, timing)
+    .filter(link => link.step is not :next or link.may_hide_lap)
   SwitchAudit { sequence, links }
 }
 
@@ -62,6 +63,7 @@ fn links_of(sequence: Sequence, in_first_look: [Bool], timing: Timing) -> List<L
     after = sequence.stamps[at + 1]
     had_two_looks = first_seen <= at < last_seen
     is_awaited = not had_two_looks or timing.is_recent(after.time)
-    Link { before, after, step: sequence.step(before, after), is_awaited }
+    may_hide_lap = sequence.may_hide_lap(before, after)
+    Link { before, after, step: sequence.step(before, after), is_awaited, may_hide_lap }
   })
 }

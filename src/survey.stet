@@ -96,3 +96,9 @@ pub fn Folders.path_of(self, location: Location) -> Path {
   if location.path.is_empty() { return @of(location.stage) }
   @of(location.stage).inside(location.path) else panic("a listed path is inside its folder")
 }
+
+pub fn Folders.are_distinct(self) -> Bool {
+  not io.is_same_file(@incoming, @working)
+    and not io.is_same_file(@incoming, @archive)
+    and not io.is_same_file(@working, @archive)
+}

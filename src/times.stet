@@ -36,3 +36,11 @@ fn number(text: [u8], at: Int, digits: Int) -> Int? {
 
 // Writes a time in UTC to the second, which is all that a name has.
 pub fn format_time(moment: Moment) -> Text { "{time.Timestamp.of(moment.round_down(1s))}" }
+
+// Writes a duration to the second, as in 1h30m.
+pub fn format_duration(duration: Duration) -> Text {
+  seconds = duration.seconds()
+  units = [(seconds / 3600, "h"), (seconds / 60 % 60, "m"), (seconds % 60, "s")]
+  parts = units.filter(unit => unit.0 != 0).map(((count, unit)) => "{count}{unit}")
+  if parts.is_empty() { "0s" } else { parts.join("") }
+}

@@ -30,3 +30,5 @@ test "a time that doesn't exist or is cut short is refused" {
 
   expect parse_time(text) is none
 }
+
+expect [0s, 15m, 90m, 72h + 5s].map(format_duration) == ["0s", "15m", "1h30m", "72h5s"]
