@@ -24,7 +24,14 @@ pub data Link { before: Stamp, after: Stamp, step: Step, is_awaited: Bool, may_h
 pub fn Link.is_gap(self) -> Bool { @step.may_lose_files() and not @is_awaited }
 
 // `links` leaves out those where one number simply follows another.
-pub data SwitchAudit { sequence: Sequence, links: List<Link> }
+pub data SwitchAudit {
+  sequence: Sequence,
+  links: List<Link>,
+  silence: Silence?,
+  future_dated: List<Stamp>,
+}
+
+pub data Silence { latest: Stamp, lasted: Duration }
 
 pub fn SwitchAudit.of(switch: Switch, timing: Timing) -> SwitchAudit {
   stamps = switch.files.keys()
@@ -33,7 +40,29 @@ pub fn SwitchAudit.of(switch: Switch, timing: Timing) -> SwitchAudit {
   in_first_look = sequence.stamps.map(stamp => switch.files[stamp].was_in_first_look)
   links = links_of(sequence, in_first_look, timing)
     .filter(link => link.step is not :next or link.may_hide_lap)
-  SwitchAudit { sequence, links }
+  SwitchAudit {
+    sequence,
+    links,
+    silence: silence_of(sequence, timing),
+    future_dated: sequence.stamps.filter(stamp => timing.is_future(stamp.time)),
+  }
+}
+
+fn silence_of(sequence: Sequence, timing: Timing) -> Silence? {
+  // A switch is silent just when every one of its files is older than its rhythm allows. One that's
+  // dated in the future is no sign of life.
+  claim (result is not none)
+    == (sequence.rhythm is some(pace)
+      and (any stamp in sequence.stamps { not timing.is_future(stamp.time) })
+      and every stamp in sequence.stamps {
+        timing.is_future(stamp.time) or pace.is_silent(timing.started - stamp.time, timing.transit)
+      })
+
+  rhythm = try sequence.rhythm
+  believable = sequence.stamps.filter(stamp => not timing.is_future(stamp.time))
+  latest = try believable.max_by(stamp => stamp.time)
+  lasted = timing.started - latest.time
+  if rhythm.is_silent(lasted, timing.transit) { Silence { latest, lasted } } else { none }
 }
 
 fn links_of(sequence: Sequence, in_first_look: [Bool], timing: Timing) -> List<Link> {

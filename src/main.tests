@@ -95,3 +95,34 @@ test "there's no verdict without three readable folders and a file to audit" wit
     expect audit_at("10:00") == refused(`"old/private": access is denied`)
   })
 }
+
+test "a switch is silent by its own rhythm" with scenarios {
+  others: List<Text> = [
+    "old/hourly_0001_202701070800",
+    "old/hourly_0002_202701070900",
+    "old/new_0001_202701070100",
+  ]
+
+  with_files(wrapping + others, () => {
+    expect audit_at("10:30").exit_code == 0
+    expect audit_at("10:31") == printed(1, [
+      "switch   A: 4 files, every 15m, counter 0001-9999, 1 wraparound",
+      "silent   A: nothing for 46m, since 0002 (2027-01-07T09:45:00Z)",
+      "switch   hourly: 2 files, every 1h, counter 0001-9999, 0 wraparounds",
+      "switch   new: 1 file, rhythm unknown, counter 0001-9999, 0 wraparounds",
+      "3 switches, 1 problem",
+    ])
+    expect audit_at("10:31", "--transit 20m").exit_code == 0
+  })
+}
+
+test "a file from the future is reported, and doesn't hide a silence" with scenarios {
+  with_files(wrapping + ["in/A_0003_202701090000"], () => {
+    expect audit_at("12:00") == printed(1, [
+      "switch   A: 5 files, every 15m, counter 0001-9999, 1 wraparound",
+      "silent   A: nothing for 2h15m, since 0002 (2027-01-07T09:45:00Z)",
+      "future   A: 1 file is dated in the future, starting with 0003 (2027-01-09T00:00:00Z)",
+      "1 switch, 2 problems",
+    ])
+  })
+}

@@ -10,6 +10,8 @@ pub table Kind | is_problem: Bool {
   switch       | false
   missing      | true
   unclear      | true
+  silent       | true
+  future       | true
   awaited      | false
   restart      | false
   pause        | false
@@ -33,15 +35,24 @@ pub fn Report.finish(self, switches: Int) -> Text {
 
 pub fn Report.add_switch(edit self, name: Str, audit: SwitchAudit) {
   @add(:switch, name, summary(audit))
+  range = audit.sequence.range
   for link in audit.links {
-    between = between_text(audit.sequence.range, link.before, link.after)
-    if finding(audit.sequence.range, link) is some((kind, details)) {
-      @add(kind, name, "{between}: {details}")
-    }
+    between = between_text(range, link.before, link.after)
+    if finding(range, link) is some((kind, details)) { @add(kind, name, "{between}: {details}") }
 
     if link.may_hide_lap {
       @add(:pause, name, "{between}: there was time to lose a whole lap of the counter unseen")
     }
+  }
+
+  if audit.silence is some(silence) {
+    lasted = format_duration(silence.lasted)
+    @add(:silent, name, "nothing for {lasted}, since {stamp_text(range, silence.latest)}")
+  }
+
+  if audit.future_dated.first() is some(first) {
+    count = audit.future_dated.size.with_noun("file is", "files are")
+    @add(:future, name, "{count} dated in the future, starting with {stamp_text(range, first)}")
   }
 }
 
