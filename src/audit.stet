@@ -29,14 +29,16 @@ pub data SwitchAudit {
   links: List<Link>,
   silence: Silence?,
   future_dated: List<Stamp>,
+  out_of_range: List<Stamp>,
 }
 
 pub data Silence { latest: Stamp, lasted: Duration }
 
-pub fn SwitchAudit.of(switch: Switch, timing: Timing) -> SwitchAudit {
+pub fn SwitchAudit.of(switch: Switch, given_range: Range?, timing: Timing) -> SwitchAudit {
   stamps = switch.files.keys()
-  range = counter.guess_range(switch.counter_digits, stamps.any(stamp => stamp.counter == 0))
-  sequence = Sequence.rebuild(range, stamps)
+  range = given_range
+    else counter.guess_range(switch.counter_digits, stamps.any(stamp => stamp.counter == 0))
+  sequence = Sequence.rebuild(range, stamps.filter(stamp => range.has(stamp.counter)))
   in_first_look = sequence.stamps.map(stamp => switch.files[stamp].was_in_first_look)
   links = links_of(sequence, in_first_look, timing)
     .filter(link => link.step is not :next or link.may_hide_lap)
@@ -45,6 +47,9 @@ pub fn SwitchAudit.of(switch: Switch, timing: Timing) -> SwitchAudit {
     links,
     silence: silence_of(sequence, timing),
     future_dated: sequence.stamps.filter(stamp => timing.is_future(stamp.time)),
+    out_of_range: stamps
+      .filter(stamp => not range.has(stamp.counter))
+      .sorted_by(stamp => stamp.time),
   }
 }
 

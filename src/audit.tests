@@ -18,7 +18,7 @@ fn steady_switch(counters: [Int], late: [Int] = []) -> Switch {
 }
 
 fn gaps_after(switch: Switch, timing: Timing) -> List<Int> {
-  SwitchAudit.of(switch, timing).links
+  SwitchAudit.of(switch, none, timing).links
     .filter(link => link.is_gap())
     .map(link => link.before.counter)
 }

@@ -70,3 +70,22 @@ pub fn guess_range(digits: Int, uses_zero: Bool) -> Range {
 
   Range { first: if uses_zero { 0 } else { 1 }, last: 10.pow(digits) - 1 }
 }
+
+// A range that the operator gave, for one switch or else for all.
+pub data RangeRule { switch: Text?, range: Range }
+
+// Reads FIRST-LAST or SWITCH=FIRST-LAST.
+pub fn RangeRule.parse(text: Str) -> RangeRule? {
+  (name, after_name) = text.cut_last('=')
+  (first_digits, last_digits) = (after_name else text).cut('-')
+  first = try Counter.of(try first_digits.parse_digits(10))
+  last = try Counter.of(try (try last_digits).parse_digits(10))
+  if first >= last { return none }
+  RangeRule { switch: after_name.map(_ => Text(name)), range: Range { first, last } }
+}
+
+// A rule that names the switch wins over one for all.
+pub fn given_range(rules: [RangeRule], switch: Str) -> Range? {
+  named = rules.last_where(rule => rule.switch is some(name) and name == switch)
+  (named else rules.last_where(rule => rule.switch is none))?.range
+}

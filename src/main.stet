@@ -5,6 +5,7 @@ import cli
 import io
 import system
 import ./audit { SwitchAudit, Timing, Transit }
+import ./counter { RangeRule }
 import ./inventory { Inventory }
 import ./names { Pattern }
 import ./report { Report }
@@ -17,6 +18,7 @@ data Options {
   working: cli.File,
   archive: cli.File,
   names: Text = names.default_pattern,  // how the files are named
+  counters: List<Text>,  // FIRST-LAST, or SWITCH=FIRST-LAST for one switch
   transit: Transit = 15m,  // the longest that a finished file takes to arrive
   wait: Wait = 2s,  // the pause before the second look
   now: Moment?,  // judge lateness as of this time, as for a copy of the folders
@@ -27,6 +29,7 @@ Options is cli.Cli {
   working as "WORKING"
   archive as "ARCHIVE"
   names as "--names PATTERN"
+  counters as "--counter RANGE"
   transit as "--transit DURATION"
   wait as "--wait DURATION"
   now as "--now TIME"
@@ -43,6 +46,9 @@ fn run(options: Options) -> u8 {
   pattern = Pattern.parse(options.names) else fail NoVerdict {
     reason: `--names needs {switch}, {counter} and {time}, once each and with text between them`,
   }
+
+  ranges = options.counters.map(text => RangeRule.parse(text)
+    else fail NoVerdict { reason: "--counter needs a range such as 1-9999 or SWITCH=0-65535" })
 
   folders = Folders {
     incoming: options.incoming.path(),
@@ -63,15 +69,16 @@ fn run(options: Options) -> u8 {
     fail NoVerdict { reason: "no file is named like {options.names}" }
   }
 
-  findings = report_on(seen, folders, timing)
+  findings = report_on(seen, folders, ranges, timing)
   io.write_stdout(findings.finish(seen.switches.size))
   if findings.problems > 0 { 1 } else { 0 }
 }
 
-fn report_on(seen: Inventory, folders: Folders, timing: Timing) -> Report {
+fn report_on(seen: Inventory, folders: Folders, ranges: [RangeRule], timing: Timing) -> Report {
   var findings = Report.new()
   for name in seen.switches.keys().sorted() {
-    findings.add_switch(name, SwitchAudit.of(seen.switches[name], timing))
+    switch = seen.switches[name]
+    findings.add_switch(name, SwitchAudit.of(switch, counter.given_range(ranges, name), timing))
   }
 
   for location, reason in seen.strays {

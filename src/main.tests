@@ -126,3 +126,21 @@ test "a file from the future is reported, and doesn't hide a silence" with scena
     ])
   })
 }
+
+test "the operator can give a counter's range" with scenarios {
+  files: List<Text> = ["old/A_254_202701070900", "old/A_255_202701070915", "in/A_0_202701070930"]
+  with_files(files, () => {
+    expect audit_at("10:00").stdout.contains("restart  A")
+    expect audit_at("10:00", "--counter A=0-255") == printed(0, [
+      "switch   A: 3 files, every 15m, counter 000-255, 1 wraparound",
+      "1 switch, 0 problems",
+    ])
+    expect audit_at("10:00", "--counter 1-99") == printed(1, [
+      "switch   A: 0 files, rhythm unknown, counter 01-99, 0 wraparounds",
+      "range    A: 3 files are outside --counter, starting with 254 (2027-01-07T09:00:00Z)",
+      "1 switch, 1 problem",
+    ])
+    expect audit_at("10:00", "--counter 255")
+      == refused("--counter needs a range such as 1-9999 or SWITCH=0-65535")
+  })
+}

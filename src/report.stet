@@ -12,6 +12,7 @@ pub table Kind | is_problem: Bool {
   unclear      | true
   silent       | true
   future       | true
+  range        | true
   awaited      | false
   restart      | false
   pause        | false
@@ -53,6 +54,11 @@ pub fn Report.add_switch(edit self, name: Str, audit: SwitchAudit) {
   if audit.future_dated.first() is some(first) {
     count = audit.future_dated.size.with_noun("file is", "files are")
     @add(:future, name, "{count} dated in the future, starting with {stamp_text(range, first)}")
+  }
+
+  if audit.out_of_range.first() is some(first) {
+    count = audit.out_of_range.size.with_noun("file is", "files are")
+    @add(:range, name, "{count} outside --counter, starting with {stamp_text(range, first)}")
   }
 }
 
