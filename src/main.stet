@@ -5,6 +5,7 @@ import cli
 import io
 import system
 import ./audit { SwitchAudit, Timing, Transit }
+import ./copies
 import ./counter { RangeRule }
 import ./inventory { Inventory }
 import ./names { Pattern }
@@ -79,10 +80,13 @@ fn report_on(seen: Inventory, folders: Folders, ranges: [RangeRule], timing: Tim
   for name in seen.switches.keys().sorted() {
     switch = seen.switches[name]
     findings.add_switch(name, SwitchAudit.of(switch, counter.given_range(ranges, name), timing))
+    for _, file in switch.files {
+      findings.add_copies(name, folders, copies.compare(folders, file.locations, timing.transit))
+    }
   }
 
   for location, reason in seen.strays {
-    findings.add(:ignored, folders.path_of(location).display(), reason.message)
+    findings.add(:ignored, folders.display(location), reason.message)
   }
 
   findings

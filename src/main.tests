@@ -144,3 +144,15 @@ test "the operator can give a counter's range" with scenarios {
       == refused("--counter needs a range such as 1-9999 or SWITCH=0-65535")
   })
 }
+
+test "duplicates are a problem only if they differ" with scenarios {
+  with_files(wrapping + ["in/A_9998_202701070900.dat"], () => {
+    expect audit_at("10:00").exit_code == 0
+    write_file("in/A_9999_202701070915.dat.1", "other data")
+    expect audit_at("10:00") == printed(1, [
+      "switch   A: 4 files, every 15m, counter 0001-9999, 1 wraparound",
+      "conflict A: in/A_9999_202701070915.dat.1 differs from old/A_9999_202701070915.dat",
+      "1 switch, 1 problem",
+    ])
+  })
+}

@@ -1,8 +1,10 @@
 // Words the findings for an operator, one to a line.
 import printf
 import ./audit { Link, SwitchAudit }
+import ./copies { Verdict }
 import ./counter { Counter, Range, Span }
 import ./names { Stamp }
+import ./survey { Folders }
 import ./times { format_duration, format_time }
 
 // Each line begins with its kind, for grep. A problem is something that an operator has to act on.
@@ -10,12 +12,15 @@ pub table Kind | is_problem: Bool {
   switch       | false
   missing      | true
   unclear      | true
+  conflict     | true
+  unread       | true
   silent       | true
   future       | true
   range        | true
   awaited      | false
   restart      | false
   pause        | false
+  copies       | false
   ignored      | false
 }
 
@@ -59,6 +64,21 @@ pub fn Report.add_switch(edit self, name: Str, audit: SwitchAudit) {
   if audit.out_of_range.first() is some(first) {
     count = audit.out_of_range.size.with_noun("file is", "files are")
     @add(:range, name, "{count} outside --counter, starting with {stamp_text(range, first)}")
+  }
+}
+
+pub fn Report.add_copies(edit self, name: Str, folders: Folders, verdict: Verdict) {
+  match verdict {
+    :agree => {}
+    :conflict(one, other) =>
+      @add(:conflict, name, "{folders.display(one)} differs from {folders.display(other)}")
+    :being_written(location) =>
+      @add(:awaited, name, "{folders.display(location)} is still being written")
+    :compressed_differently(one, other) => {
+      both = "{folders.display(one)} and {folders.display(other)}"
+      @add(:copies, name, "{both} are compressed differently, and weren't compared")
+    }
+    :unreadable(e) => @add(:unread, name, "copies couldn't be compared: {e.unquoted()}")
   }
 }
 

@@ -8,7 +8,7 @@ pub type Stage = incoming | working | archive
 
 // The order matters. A file that leaves one folder before it's listed there has moved on to a
 // folder that's yet to be listed, so a file that travels forward can't slip through a look.
-const order_of_travel: [Stage; 3] = [:incoming, :working, :archive]
+pub const order_of_travel: [Stage; 3] = [:incoming, :working, :archive]
 
 pub data Folders { incoming: Path, working: Path, archive: Path }
 
@@ -102,3 +102,5 @@ pub fn Folders.are_distinct(self) -> Bool {
     and not io.is_same_file(@incoming, @archive)
     and not io.is_same_file(@working, @archive)
 }
+
+pub fn Folders.display(self, location: Location) -> Text { @path_of(location).display() }
