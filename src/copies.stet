@@ -1,6 +1,7 @@
 // Compares the copies of a file that was seen in more than one place.
 import io
 import ./audit { Transit }
+import ./inventory
 import ./survey { Folders, Location }
 
 // A file that had only moved has one copy, and so its copies agree.
@@ -13,7 +14,15 @@ pub type Verdict =
 
 type OpenCopy { location: Location, file: io.File, stat: io.Stat }
 
-pub fn compare(folders: Folders, seen_at: [Location], transit: Transit) -> Verdict {
+pub fn check(folders: Folders, file: inventory.File, transit: Transit) -> Verdict {
+  if file.locations.is_empty() and file.temporary is some(location) {
+    return :being_written(location)
+  }
+
+  compare(folders, file.locations, transit)
+}
+
+fn compare(folders: Folders, seen_at: [Location], transit: Transit) -> Verdict {
   if seen_at.size < 2 { return :agree }
   compare_present(folders, seen_at, transit) catch e { :unreadable(e) }
 }

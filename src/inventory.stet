@@ -3,12 +3,18 @@ import ./names { Pattern, Stamp }
 import ./survey { Entry, Location, Survey }
 
 // A file that was on the move has several locations, as does one that has several copies.
-pub data File { locations: List<Location> = [], was_in_first_look: Bool }
+// One that's still arriving has none, and just a temporary name.
+pub data File {
+  locations: List<Location> = [],
+  temporary: Location? = none,
+  was_in_first_look: Bool,
+}
 
 pub data Switch { files: Map<Stamp, File> = Map(), counter_digits: Int = 0 }
 
 pub table StrayReason | message: Str {
   bad_name            | "the name doesn't match the pattern"
+  abandoned           | "it has a temporary name, and has been left unchanged"
   not_file            | "it's a link or a special file"
 }
 
@@ -29,14 +35,21 @@ pub fn Inventory.of(seen: Survey, pattern: Pattern) -> Inventory {
 }
 
 fn Inventory.add(edit self, entry: Entry, pattern: Pattern, is_first_look: Bool) {
-  match entry.kind {
-    :file => {}
+  file_name = entry.location.file_name()
+  parsed = match entry.kind {
+    :file => pattern.read(file_name)
+    :arriving => pattern.read_temporary(file_name)
+    :abandoned => return @strays.put(entry.location, :abandoned)
     :not_file => return @strays.put(entry.location, :not_file)
   }
 
-  name = pattern.read(entry.location.file_name()) else return @strays.put(entry.location, :bad_name)
+  name = parsed else return @strays.put(entry.location, :bad_name)
   edit switch = @switches.get_or_insert(name.switch, Switch {})
   switch.counter_digits = max(switch.counter_digits, name.counter_digits)
   edit file = switch.files.get_or_insert(name.stamp, File { was_in_first_look: is_first_look })
-  file.locations.push_unique(entry.location)
+  if entry.kind is :arriving {
+    file.temporary = entry.location
+  } else {
+    file.locations.push_unique(entry.location)
+  }
 }

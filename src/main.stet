@@ -62,7 +62,7 @@ fn run(options: Options) -> u8 {
   }
 
   started = options.now else Clock.now()
-  seen = Inventory.of(survey.run(folders, options.wait), pattern)
+  seen = Inventory.of(survey.run(folders, options.wait, options.transit), pattern)
   timing = Timing { started, ended: options.now else Clock.now(), transit: options.transit }
 
   // A wrong pattern or a disk that isn't mounted mustn't pass for a clean audit.
@@ -81,7 +81,7 @@ fn report_on(seen: Inventory, folders: Folders, ranges: [RangeRule], timing: Tim
     switch = seen.switches[name]
     findings.add_switch(name, SwitchAudit.of(switch, counter.given_range(ranges, name), timing))
     for _, file in switch.files {
-      findings.add_copies(name, folders, copies.compare(folders, file.locations, timing.transit))
+      findings.add_copies(name, folders, copies.check(folders, file, timing.transit))
     }
   }
 

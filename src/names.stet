@@ -62,6 +62,19 @@ pub fn Pattern.read(self, file_name: Str) -> Name? {
   if matches(@parts, file_name, edit name) { name } else { none }
 }
 
+const temporary_endings: List<Text> = [".part", ".partial", ".filepart", ".tmp"]
+
+// Whether it's a name that transfer programs use until a file is complete.
+pub fn is_temporary(file_name: Str) -> Bool {
+  file_name.starts_with(".") or temporary_endings.any(ending => file_name.ends_with(ending))
+}
+
+// Reads the name that a file will have, from NAME.part, .NAME or rsync's .NAME.XXXXXX.
+pub fn Pattern.read_temporary(self, file_name: Str) -> Name? {
+  visible = file_name.trim_prefix(".")
+  @read(visible.cut_last('.').0) else @read(visible)
+}
+
 const decimal_digits = ascii_set("0123456789")
 
 // Each field of `name` is filled in once all that follows it has matched.

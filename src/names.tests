@@ -54,3 +54,12 @@ test "a name reads back as it was written" (switch: Text, counter: Counter, minu
     counter_digits: "{counter}".size,
   }
 }
+
+test "a temporary name gives the fields of the real one" {
+  real = "A_0042_202701070900.dat"
+  temporary = each("{real}.part", "{real}.tmp", ".{real}", ".{real}.x7Qz1a")
+  pattern = Pattern.parse(`{switch}_{counter}_{time}.dat`) else panic("the pattern is valid")
+  expect is_temporary(temporary) and not is_temporary(real)
+  expect pattern.read_temporary(temporary)?.switch == "A"
+  expect pattern.read_temporary(temporary) == pattern.read(real)
+}

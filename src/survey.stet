@@ -3,6 +3,7 @@ import file_trees
 import io
 import system
 import tasks
+import ./names
 
 pub type Stage = incoming | working | archive
 
@@ -25,7 +26,8 @@ pub data Location { stage: Stage, path: Text }
 
 pub fn Location.file_name(self) -> Str { @path.cut_last('/').1 else @path }
 
-pub type EntryKind = file | not_file
+// A file with a temporary name is `arriving` if it has changed within the transit time.
+pub type EntryKind = file | arriving | abandoned | not_file
 
 pub data Entry { location: Location, kind: EntryKind }
 
@@ -33,9 +35,9 @@ pub data Survey { first_look: List<Entry>, second_look: List<Entry> }
 
 // The second look finds what the first can miss: a file that went back a folder, was renamed during
 // a listing, or was briefly somewhere else.
-pub fn run(folders: Folders, pause: Duration) -> Survey {
+pub fn run(folders: Folders, pause: Duration, transit: Duration) -> Survey {
   // A survey lists incoming, working and archive in that order, twice, and every listing succeeds.
-  claim before list_folder(_, stage) {
+  claim before list_folder(_, stage, _) {
     stage == match list_folder.calls.size {
       0 | 3 => Stage.incoming
       1 | 4 => Stage.working
@@ -45,20 +47,20 @@ pub fn run(folders: Folders, pause: Duration) -> Survey {
 
   claim if succeeds { list_folder.calls.size == 6 and list_folder never failed _ }
 
-  first_look = look(folders)
+  first_look = look(folders, transit)
   if tasks.sleep(pause) is not :woke { fail io.error(folders.incoming, :canceled) }
-  second_look = look(folders)
+  second_look = look(folders, transit)
   Survey { first_look, second_look }
 }
 
-fn look(folders: Folders) -> List<Entry> {
+fn look(folders: Folders, transit: Duration) -> List<Entry> {
   var entries = List<Entry>()
-  for stage in order_of_travel { entries.append(list_folder(folders, stage)) }
+  for stage in order_of_travel { entries.append(list_folder(folders, stage, transit)) }
   entries
 }
 
 // Fails if any part of the folder can't be read, since the files there would look missing.
-fn list_folder(folders: Folders, stage: Stage) -> List<Entry> {
+fn list_folder(folders: Folders, stage: Stage, transit: Duration) -> List<Entry> {
   var entries = List<Entry>()
   file_trees.walk_in(io.Folder.open_to_read(folders.of(stage)), entry => {
     location = Location { stage, path: system.decode_file_name(entry.relative_path) }
@@ -66,6 +68,8 @@ fn list_folder(folders: Folders, stage: Stage) -> List<Entry> {
       :found(:folder) => {
         if is_ignored_folder(location.file_name()) or folders.has(location) { return :skip }
       }
+      :found(:file) if names.is_temporary(location.file_name()) =>
+        entries.push(Entry { location, kind: temporary_kind(entry, transit) })
       :found(:file) => entries.push(Entry { location, kind: :file })
       :found(_) => entries.push(Entry { location, kind: :not_file })
       :failed(:missing) | :leaving(..) => {}
@@ -77,6 +81,14 @@ fn list_folder(folders: Folders, stage: Stage) -> List<Entry> {
   })
 
   entries
+}
+
+fn temporary_kind(entry: file_trees.WalkEntry, transit: Duration) -> EntryKind {
+  // If it has gone since the listing, it has most likely just been given its real name.
+  metadata = file_trees.metadata_of(entry) else return :arriving
+
+  // Unlike `modified`, this also tells of a collector that has just renamed an old file.
+  if (Clock.now() - metadata.changed.moment()).abs() <= transit { :arriving } else { :abandoned }
 }
 
 // A hidden folder may be a snapshot, which would still show a file that has since been lost.

@@ -17,7 +17,7 @@ fn described(entries: [Entry]) -> List<Text> {
 test "a look goes through the folders in their order of travel, and into subfolders"
     with Fs, Disk, FileInfo, FileControl = disk_with(["old/2027/01/a", "work/b", "in/c"]) {
   file_details.make_symlink("c", "in/link")
-  survey = run(folders, 2s)
+  survey = run(folders, 2s, 15m)
   expect described(survey.first_look)
     == ["incoming c file", "incoming link not_file", "working b file", "archive 2027/01/a file"]
   expect survey.second_look == survey.first_look
@@ -26,17 +26,26 @@ test "a look goes through the folders in their order of travel, and into subfold
 test "snapshots and lost+found are left out"
     with Fs, Disk, FileInfo, FileControl = disk_with(["old/.snapshot/a", "old/lost+found/b"]) {
   Fs.denied = ["old/lost+found"]
-  expect run(folders, 2s).first_look.is_empty()
+  expect run(folders, 2s, 15m).first_look.is_empty()
 }
 
 test "a folder inside another is listed once, in its own turn"
     with Fs, Disk, FileInfo, FileControl = disk_with(["in/done/a", "work/b"]) {
-  survey = run(Folders { ..folders, archive: "in/done" }, 2s)
+  survey = run(Folders { ..folders, archive: "in/done" }, 2s, 15m)
   expect described(survey.first_look) == ["working b file", "archive a file"]
 }
 
 test "a folder that can't be read fails the survey"
     with Fs, Disk, FileInfo, FileControl = disk_with(["old/2027/a"]) {
   Fs.denied = [each("in", "work", "old", "old/2027")]
-  expect run(folders, 2s) fails io.Error { reason: :denied, .. }
+  expect run(folders, 2s, 15m) fails io.Error { reason: :denied, .. }
+}
+
+test "a file with a temporary name is arriving, until it has been left for the transit time"
+    with Fs, Disk, FileInfo, FileControl = disk_with([]) {
+  Fs.time = Clock.now().micros() * 1000
+  io.save("in/a.part", "half")
+  survey = run(folders, pause: 16m, transit: 15m)
+  expect described(survey.first_look) == ["incoming a.part arriving"]
+  expect described(survey.second_look) == ["incoming a.part abandoned"]
 }

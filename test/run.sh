@@ -33,6 +33,15 @@ expect_text out '0042 is missing'
 expect_text out 'ignored  in/bad'
 expect_text out 'ignored  old/everything'
 
+# A transfer that's under way isn't a gap, but one that was given up is.
+touch in/A_0042_202701070930.part
+expect_exit 0 in work old --now 2027-01-07T10:00:00Z
+expect_text out 'awaited  A: in/A_0042_202701070930.part is still being written'
+sleep 1
+expect_exit 1 in work old --now 2027-01-07T10:00:00Z --transit 500ms
+expect_text out '0042 is missing'
+expect_text out 'ignored  in/A_0042_202701070930.part'
+
 touch work/A_0042_202701070930
 expect_exit 0 in work old --now 2027-01-07T10:00:00Z
 expect_text out '1 switch, 0 problems'
