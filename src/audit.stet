@@ -2,6 +2,7 @@
 import ./counter { Range }
 import ./inventory { Switch }
 import ./names { Stamp }
+import ./rhythm { Rhythm }
 import ./sequence { Sequence }
 import ./steps { Step }
 
@@ -12,7 +13,9 @@ pub type Transit = Duration where it >= 0s, "can't be negative"
 pub data Timing { started: Moment, ended: Moment, transit: Transit }
 
 // A time that's well in the future is wrong, and mustn't excuse a gap for ever.
-fn Timing.is_future(self, time: Moment) -> Bool { time > @ended + @transit }
+fn Timing.horizon(self) -> Moment { @ended + @transit }
+
+fn Timing.is_future(self, time: Moment) -> Bool { time > @horizon() }
 
 fn Timing.is_recent(self, time: Moment) -> Bool {
   time > @started - @transit and not @is_future(time)
@@ -22,6 +25,10 @@ fn Timing.is_recent(self, time: Moment) -> Bool {
 pub data Link { before: Stamp, after: Stamp, step: Step, is_awaited: Bool, may_hide_lap: Bool }
 
 pub fn Link.is_gap(self) -> Bool { @step.may_lose_files() and not @is_awaited }
+
+pub fn Link.goes_back_in_time(self) -> Bool { @after.time < @before.time }
+
+fn Link.is_notable(self) -> Bool { @step is not :next or @may_hide_lap or @goes_back_in_time() }
 
 // `links` leaves out those where one number simply follows another.
 pub data SwitchAudit {
@@ -35,36 +42,34 @@ pub data SwitchAudit {
 pub data Silence { latest: Stamp, lasted: Duration }
 
 pub fn SwitchAudit.of(switch: Switch, given_range: Range?, timing: Timing) -> SwitchAudit {
-  stamps = switch.files.keys()
+  stamps = switch.files.keys().sorted_by(stamp => stamp.time)
   range = given_range
     else counter.guess_range(switch.counter_digits, stamps.any(stamp => stamp.counter == 0))
-  sequence = Sequence.rebuild(range, stamps.filter(stamp => range.has(stamp.counter)))
+  sequence =
+    Sequence.rebuild(range, stamps.filter(stamp => range.has(stamp.counter)), timing.horizon())
   in_first_look = sequence.stamps.map(stamp => switch.files[stamp].was_in_first_look)
-  links = links_of(sequence, in_first_look, timing)
-    .filter(link => link.step is not :next or link.may_hide_lap)
+  links = links_of(sequence, in_first_look, timing).filter(link => link.is_notable())
   SwitchAudit {
     sequence,
     links,
-    silence: silence_of(sequence, timing),
-    future_dated: sequence.stamps.filter(stamp => timing.is_future(stamp.time)),
-    out_of_range: stamps
-      .filter(stamp => not range.has(stamp.counter))
-      .sorted_by(stamp => stamp.time),
+    silence: silence_of(stamps, sequence.rhythm, timing),
+    future_dated: stamps.filter(stamp => timing.is_future(stamp.time)),
+    out_of_range: stamps.filter(stamp => not range.has(stamp.counter)),
   }
 }
 
-fn silence_of(sequence: Sequence, timing: Timing) -> Silence? {
+fn silence_of(stamps: [Stamp], known_rhythm: Rhythm?, timing: Timing) -> Silence? {
   // A switch is silent just when every one of its files is older than its rhythm allows. One that's
   // dated in the future is no sign of life.
   claim (result is not none)
-    == (sequence.rhythm is some(pace)
-      and (any stamp in sequence.stamps { not timing.is_future(stamp.time) })
-      and every stamp in sequence.stamps {
+    == (known_rhythm is some(pace)
+      and (any stamp in stamps { not timing.is_future(stamp.time) })
+      and every stamp in stamps {
         timing.is_future(stamp.time) or pace.is_silent(timing.started - stamp.time, timing.transit)
       })
 
-  rhythm = try sequence.rhythm
-  believable = sequence.stamps.filter(stamp => not timing.is_future(stamp.time))
+  rhythm = try known_rhythm
+  believable = stamps.filter(stamp => not timing.is_future(stamp.time))
   latest = try believable.max_by(stamp => stamp.time)
   lasted = timing.started - latest.time
   if rhythm.is_silent(lasted, timing.transit) { Silence { latest, lasted } } else { none }

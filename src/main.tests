@@ -156,3 +156,20 @@ test "duplicates are a problem only if they differ" with scenarios {
     ])
   })
 }
+
+test "a wrong time isn't a gap, and a reused number is a conflict" with scenarios {
+  others: List<Text> = [
+    "in/A_0003_202701070940",
+    "in/A_0004_202701071015",
+    "in/A_0004_202701071030",
+  ]
+
+  with_files(wrapping + others, () => {
+    expect audit_at("11:10") == printed(1, [
+      "switch   A: 7 files, every 15m, counter 0001-9999, 1 wraparound",
+      "clock    A: between 0002 (2027-01-07T09:45:00Z) and 0003 (2027-01-07T09:40:00Z): the time goes back",
+      "conflict A: the number of 0004 (2027-01-07T10:15:00Z) is reused at 2027-01-07T10:30:00Z",
+      "1 switch, 1 problem",
+    ])
+  })
+}

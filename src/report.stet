@@ -19,6 +19,7 @@ pub table Kind | is_problem: Bool {
   range        | true
   awaited      | false
   restart      | false
+  clock        | false
   pause        | false
   copies       | false
   ignored      | false
@@ -46,9 +47,15 @@ pub fn Report.add_switch(edit self, name: Str, audit: SwitchAudit) {
     between = between_text(range, link.before, link.after)
     if finding(range, link) is some((kind, details)) { @add(kind, name, "{between}: {details}") }
 
+    if link.goes_back_in_time() { @add(:clock, name, "{between}: the time goes back") }
     if link.may_hide_lap {
       @add(:pause, name, "{between}: there was time to lose a whole lap of the counter unseen")
     }
+  }
+
+  for reuse in audit.sequence.reused {
+    again = format_time(reuse.again.time)
+    @add(:conflict, name, "the number of {stamp_text(range, reuse.original)} is reused at {again}")
   }
 
   if audit.silence is some(silence) {
@@ -93,7 +100,7 @@ fn summary(audit: SwitchAudit) -> Text {
   }
 
   parts: List<Text> = [
-    sequence.stamps.size.with_noun("file", "files"),
+    (sequence.stamps.size + sequence.reused.size).with_noun("file", "files"),
     pace,
     "counter {number(range, range.first)}-{range.last}",
     wraparounds.with_noun("wraparound", "wraparounds"),

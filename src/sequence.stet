@@ -4,19 +4,109 @@ import ./names { Stamp }
 import ./rhythm { Rhythm }
 import ./steps { Step }
 
-pub data Sequence { range: Range, stamps: List<Stamp>, rhythm: Rhythm? }
+// `reused` has the files that repeat a number with another time, and so have no place of their own.
+pub data Sequence { range: Range, stamps: List<Stamp>, reused: List<Reuse>, rhythm: Rhythm? }
 
-pub fn Sequence.rebuild(range: Range, take stamps: List<Stamp>) -> Sequence {
-  sort_by_time(range, edit stamps)
-  rhythm = Rhythm.learn(range, stamps)
-  Sequence { range, stamps, rhythm }
+pub data Reuse { original: Stamp, again: Stamp }
+
+// Files go in order of time, except where the counter shows that a time is wrong. Times after
+// `horizon` are known to be wrong.
+pub fn Sequence.rebuild(range: Range, take by_time: List<Stamp>, horizon: Moment) -> Sequence {
+  // Each file is in the sequence or among the reuses, once, and no file is made up.
+  claim every wanted: Stamp {
+    result.stamps.count(stamp => stamp == wanted)
+        + result.reused.count(reuse => reuse.again == wanted)
+      == (old by_time).count(stamp => stamp == wanted)
+  }
+
+  sort_by_time(range, edit by_time)
+  var sequence = Sequence { range, stamps: [], reused: [], rhythm: Rhythm.learn(range, by_time) }
+  for at, stamp in by_time {
+    invariant every wanted: Stamp {
+      sequence.stamps.count(other => other == wanted)
+          + sequence.reused.count(reuse => reuse.again == wanted)
+        == by_time[..at].count(other => other == wanted)
+    }
+
+    match sequence.place_for(by_time, at, horizon) {
+      :end => sequence.stamps.push(stamp)
+      :hole_before(next) => sequence.stamps.insert(next, stamp)
+      :taken_by(original) => sequence.reused.push(Reuse { original, again: stamp })
+    }
+  }
+
+  sequence
+}
+
+type Place = end | hole_before(Int) | taken_by(Stamp)
+
+// When a clock is set back, the files from before and after it are mixed by time, as in 10, 14, 11,
+// 15, 12. Taken as they come, those would be gaps and restarts, though every file is there.
+fn Sequence.place_for(self, by_time: [Stamp], at: Size, horizon: Moment) -> Place {
+  stamp = by_time[at]
+  tail = @stamps.last() else return :end
+  skipped = @range.count_between(tail.counter, stamp.counter)
+  behind = @range.ticks(stamp.counter, tail.counter)
+  if behind > skipped { return :end }
+
+  lost_after_restart = stamp.counter - @range.first
+  fits_at_end = stamp.time <= horizon
+    and min(skipped, lost_after_restart) <= @room(stamp.time - by_time[at - 1].time)
+
+  match @look_back(behind) {
+    :hole_before(next) if not fits_at_end or @is_due_in_hole(stamp, next) => :hole_before(next)
+
+    // A restart that lost a few files also lands on a used number, but far back, and for good.
+    :taken_by(original)
+      if not fits_at_end and (behind < lost_after_restart or @resumes(by_time[at..], tail)) =>
+        :taken_by(original)
+    else => :end
+  }
+}
+
+// Returns the place of the number that's this many ticks behind the last file's.
+fn Sequence.look_back(self, behind: Int) -> Place {
+  var left = behind
+  for at in reverse 0..@stamps.size {
+    if left == 0 { return :taken_by(@stamps[at]) }
+    if at == 0 { break }
+    left -= @range.count_between(@stamps[at - 1].counter, @stamps[at].counter) + 1
+    if left < 0 { return :hole_before(at) }
+  }
+
+  :end
+}
+
+// Whether the counter jumped over this hole faster than the switch writes files, and `stamp` came
+// when the hole's first file was due. Just after a wraparound, it would otherwise pass for a
+// restart.
+fn Sequence.is_due_in_hole(self, stamp: Stamp, next: Int) -> Bool {
+  rhythm = @rhythm else return false
+  (before, after) = (@stamps[next - 1], @stamps[next])
+  @range.count_between(before.counter, after.counter) > rhythm.room(after.time - before.time)
+    and stamp.time - before.time <= rhythm.slow + rhythm.usual
+}
+
+// Whether the counter takes up again from `tail`, after the numbers in a row that begin `coming`.
+fn Sequence.resumes(self, coming: [Stamp], tail: Stamp) -> Bool {
+  for at in 1..coming.size {
+    if @range.ticks(coming[at - 1].counter, coming[at].counter) != 1 {
+      return @range.ticks(tail.counter, coming[at].counter) == 1
+    }
+  }
+
+  false
 }
 
 // Files that have the same time go in the counter's order, which may wrap or restart among them.
 fn sort_by_time(range: Range, edit stamps: [Stamp]) {
+  claim is_permutation(stamps, old stamps)
+
   stamps.sort_by(stamp => (stamp.time, stamp.counter))
   var start = 0
   while start < stamps.size {
+    invariant is_permutation(stamps, old stamps)
+
     var end = start + 1
     while end < stamps.size and stamps[end].time == stamps[start].time { end += 1 }
     if end - start > 1 {

@@ -3,7 +3,7 @@ const range = Range { first: 1, last: 9999 }
 // Each file is a counter and a time in minutes.
 fn rebuilt(files: [(Int, Int)]) -> Sequence {
   stamps = files.map(((counter, minute)) => Stamp { time: Moment.epoch() + 1m * minute, counter })
-  Sequence.rebuild(range, stamps)
+  Sequence.rebuild(range, stamps, horizon: Moment.epoch() + 1m * 20_000)
 }
 
 fn order(files: [(Int, Int)]) -> List<Int> {
@@ -30,4 +30,38 @@ test "a long enough pause may hide a whole lap" {
   sequence = rebuilt([(1, 0), (2, 1), (3, 2), (4, 1000), (5, 11_000)])
   expect not sequence.may_hide_lap(sequence.stamps[2], sequence.stamps[3])
   expect sequence.may_hide_lap(sequence.stamps[3], sequence.stamps[4])
+}
+
+// Returns files in a row, 15 minutes apart.
+fn in_a_row(first: Int, count: Int, from_minute: Int) -> List<(Int, Int)> {
+  List.filled_by(count, at => ((first + at - 1) % 9999 + 1, from_minute + 15 * at))
+}
+
+test "a clock that's set back leaves the order alone, even at a wraparound" {
+  first = each(100, 9999 - each(15..=25))
+  before = in_a_row(first, 20, 0)
+  after = in_a_row(first + 20, 20, 300 - each(15, 30, 60, 120, 67))
+  expect order(before + after) == (before + after).map(file => file.0)
+}
+
+test "one file with a wrong time keeps its place" {
+  var files = in_a_row(100, 40, 0)
+  files[20].1 = each(22, 530, 30_000)
+  expect order(files) == files.map(file => file.0)
+}
+
+test "a restart doesn't fill an earlier gap" {
+  expect order([(1, 0), (3, 30), (4, 45), (5, 60), (2, 90), (3, 105)]) == [1, 3, 4, 5, 2, 3]
+}
+
+test "files that are sent again with new times are reuses, and not a restart" {
+  resent = each(3, 38)
+  sequence =
+    rebuilt(in_a_row(1, 40, 0) + [(resent, 590), (resent + 1, 591)] + in_a_row(41, 20, 600))
+  expect sequence.stamps.map(stamp => Int(stamp.counter)) == List.filled_by(60, at => at + 1)
+  expect sequence.reused.map(reuse => Int(reuse.original.counter)) == [resent, resent + 1]
+}
+
+test "a restart that's too quick for its losses isn't a reuse" {
+  expect rebuilt(in_a_row(1, 40, 0) + in_a_row(4, 50, 600)).reused.is_empty()
 }
