@@ -4,6 +4,7 @@
 import cli
 import io
 import system
+import zone
 import ./audit { SwitchAudit, Timing, Transit }
 import ./copies
 import ./counter { RangeRule }
@@ -11,6 +12,7 @@ import ./inventory { Inventory }
 import ./names { Pattern }
 import ./report { Report }
 import ./survey { Folders }
+import ./times { NameClock }
 
 // Audits the numbered statistics files of network switches, while collectors go on moving them.
 // Exits with 0 if all is well, with 1 if there are problems, and with 2 if there's no verdict.
@@ -19,6 +21,7 @@ data Options {
   working: cli.File,
   archive: cli.File,
   names: Text = names.default_pattern,  // how the files are named
+  local_time: Bool,  // names are in the time zone of TZ or this machine, and not UTC
   counters: List<Text>,  // FIRST-LAST, or SWITCH=FIRST-LAST for one switch
   transit: Transit = 15m,  // the longest that a finished file takes to arrive
   wait: Wait = 2s,  // the pause before the second look
@@ -44,7 +47,14 @@ fn run(options: Options) -> u8 {
   // Nothing is reported until both looks are complete.
   claim before io.write_stdout(_) { survey.run returned _ }
 
-  pattern = Pattern.parse(options.names) else fail NoVerdict {
+  started = options.now else Clock.now()
+  clock: NameClock = if options.local_time {
+    :local(zone.local(system.time_zone()), started)
+  } else {
+    :utc
+  }
+
+  pattern = Pattern.parse(options.names, clock) else fail NoVerdict {
     reason: `--names needs {switch}, {counter} and {time}, once each and with text between them`,
   }
 
@@ -61,7 +71,6 @@ fn run(options: Options) -> u8 {
     fail NoVerdict { reason: "the three folders must be different" }
   }
 
-  started = options.now else Clock.now()
   seen = Inventory.of(survey.run(folders, options.wait, options.transit), pattern)
   timing = Timing { started, ended: options.now else Clock.now(), transit: options.transit }
 
@@ -97,6 +106,7 @@ fn main() -> u8 {
   run(options) catch failure {
     match failure {
       NoVerdict(e) => io.report(2, "switch-audit: {system.unquoted_line(e.reason)}")
+      zone.UnknownZone(e) => io.report(2, "switch-audit: {e}")
       io.Error(e) => io.report(2, "switch-audit: {e}")
     }
   }

@@ -1,6 +1,6 @@
 // Reads the switch, the counter and the time from a file's name, by the operator's pattern.
 import ./counter { Counter, max_digits }
-import ./times
+import ./times { NameClock }
 
 // What tells one of a switch's files from another.
 pub data Stamp { time: Moment, counter: Counter }
@@ -9,12 +9,12 @@ pub data Name { switch: Text, stamp: Stamp, counter_digits: Int }
 
 pub const default_pattern = `{switch}_{counter}_{time}*`
 
-pub type Pattern { parts: List<Part> }
+pub type Pattern { parts: List<Part>, clock: NameClock }
 
 type Part = literal(Text) | switch | counter | time | anything
 
 // Returns none unless the pattern has each of the three fields once, with text between them.
-pub fn Pattern.parse(text: Str) -> Pattern? {
+pub fn Pattern.parse(text: Str, take clock: NameClock = :utc) -> Pattern? {
   var parts = List<Part>(), rest = text
   while not rest.is_empty() {
     (part, size) = try first_part(rest)
@@ -26,7 +26,7 @@ pub fn Pattern.parse(text: Str) -> Pattern? {
 
   fields: [Part; 3] = [:switch, :counter, :time]
   if fields.all(field => parts.count(part => part == field) == 1) {
-    Pattern { parts }
+    Pattern { parts, clock }
   } else {
     none
   }
@@ -59,7 +59,7 @@ pub fn Pattern.read(self, file_name: Str) -> Name? {
     counter_digits: 0,
   }
 
-  if matches(@parts, file_name, edit name) { name } else { none }
+  if @matches(@parts, file_name, edit name) { name } else { none }
 }
 
 const temporary_endings: List<Text> = [".part", ".partial", ".filepart", ".tmp"]
@@ -78,15 +78,15 @@ pub fn Pattern.read_temporary(self, file_name: Str) -> Name? {
 const decimal_digits = ascii_set("0123456789")
 
 // Each field of `name` is filled in once all that follows it has matched.
-fn matches(parts: [Part], text: Str, edit name: Name) -> Bool {
+fn Pattern.matches(self, parts: [Part], text: Str, edit name: Name) -> Bool {
   part = parts.first() else return text.is_empty()
   later = parts[1..]
   match part {
     :literal(literal) =>
-      text.strip_prefix(literal) is some(rest) and matches(later, rest, edit name)
-    :anything => later.is_empty() or shortest_match(later, text, 0, edit name) is not none
+      text.strip_prefix(literal) is some(rest) and @matches(later, rest, edit name)
+    :anything => later.is_empty() or @shortest_match(later, text, 0, edit name) is not none
     :switch => {
-      size = shortest_match(later, text, 1, edit name) else return false
+      size = @shortest_match(later, text, 1, edit name) else return false
       name.switch = text[..size]
       true
     }
@@ -94,7 +94,7 @@ fn matches(parts: [Part], text: Str, edit name: Name) -> Bool {
       size = text.skip(0, decimal_digits)
       if size > max_digits { return false }
       number = text[..size].parse_digits(10) else return false
-      if not matches(later, text[size..], edit name) { return false }
+      if not @matches(later, text[size..], edit name) { return false }
       name.stamp.counter = Counter.of(number) else panic("18 digits fit in a counter")
       name.counter_digits = size
       true
@@ -103,8 +103,8 @@ fn matches(parts: [Part], text: Str, edit name: Name) -> Bool {
       for size in reverse 1..=min(text.size, times.max_time_bytes) {
         rest = text.slice(size, text.size) else continue
         if rest.get(0) is some(byte) and byte.is_digit() { continue }
-        moment = times.parse_time(text[..size]) else continue
-        if matches(later, rest, edit name) {
+        moment = times.parse_time(text[..size], @clock) else continue
+        if @matches(later, rest, edit name) {
           name.stamp.time = moment
           return true
         }
@@ -116,10 +116,10 @@ fn matches(parts: [Part], text: Str, edit name: Name) -> Bool {
 }
 
 // Returns the fewest bytes to pass over, so that the parts match the rest of the text.
-fn shortest_match(parts: [Part], text: Str, at_least: Int, edit name: Name) -> Int? {
+fn Pattern.shortest_match(self, parts: [Part], text: Str, at_least: Int, edit name: Name) -> Int? {
   for size in at_least..=text.size {
     rest = text.slice(size, text.size) else continue  // This is inside a character.
-    if matches(parts, rest, edit name) { return size }
+    if @matches(parts, rest, edit name) { return size }
   }
 
   none

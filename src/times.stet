@@ -1,9 +1,24 @@
-// Reads the time in a file's name.
+// Reads the time in a file's name, and writes times for the report.
 import time
+import zone
+
+// What a time without an offset means.
+pub type NameClock = utc | local(zone: zone.Zone, now: Moment)
+
+fn NameClock.resolve(self, shown: zone.LocalTime) -> Moment {
+  :local(local_zone, now) = self else return shown.date.at(shown.time)
+  match local_zone.to_moment(shown) {
+    :unique(moment) | :skipped(_, moment) => moment
+
+    // An hour repeats when summer time ends. Its earlier reading would make live switches look
+    // silent, and the counters put the files in order either way.
+    :ambiguous(earlier, later) => if later <= now { later } else { earlier }
+  }
+}
 
 // Reads YYYYMMDDhhmm or YYYYMMDDhhmmss. There may be a separator after the date, and a Z or an
-// offset such as +0100 at the end. Without an offset, the time is in UTC.
-pub fn parse_time(text: [u8]) -> Moment? {
+// offset such as +0100 at the end.
+pub fn parse_time(text: [u8], clock: NameClock = :utc) -> Moment? {
   date = try time.Date.of(try number(text, 0, 4), try number(text, 4, 2), try number(text, 6, 2))
   var at = if (try text.get(8)) is 'T' | '_' | '-' | '.' { 9 } else { 8 }
   hour = try number(text, at, 2)
@@ -12,9 +27,13 @@ pub fn parse_time(text: [u8]) -> Moment? {
   second = number(text, at, 2)
   if second is not none { at += 2 }
 
-  shown = date.at(try time.TimeOfDay.of(hour, minute, second else 0))
+  time_of_day = try time.TimeOfDay.of(hour, minute, second else 0)
   suffix = try text.slice(at, text.size)
-  if suffix.is_empty() { shown } else { shown - try parse_offset(suffix) }
+  if suffix.is_empty() {
+    return clock.resolve(zone.LocalTime { date, time: time_of_day })
+  }
+
+  date.at(time_of_day) - try parse_offset(suffix)
 }
 
 pub const max_time_bytes = "YYYYMMDDThhmmss+hhmm".size

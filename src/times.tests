@@ -32,3 +32,12 @@ test "a time that doesn't exist or is cut short is refused" {
 }
 
 expect [0s, 15m, 90m, 72h + 5s].map(format_duration) == ["0s", "15m", "1h30m", "72h5s"]
+
+test "local times, as summer time ends" {
+  berlin = zone.parse_posix("CET-1CEST,M3.5.0,M10.5.0/3") else panic("the rule is valid")
+  now = each("00:45", "01:45")
+  clock = NameClock.local(berlin, time.parse("2026-10-25T{now}:00Z") else panic("it's a time"))
+  expect parse_time("202610250130", clock) == time.parse("2026-10-24T23:30:00Z")
+  expect parse_time("202610250130Z", clock) == time.parse("2026-10-25T01:30:00Z")
+  expect parse_time("202610250245", clock) == time.parse("2026-10-25T{now}:00Z")
+}

@@ -46,6 +46,11 @@ touch work/A_0042_202701070930
 expect_exit 0 in work old --now 2027-01-07T10:00:00Z
 expect_text out '1 switch, 0 problems'
 
+export TZ=CET-1
+expect_exit 0 in work old --now 2027-01-07T09:00:00Z --local-time
+expect_exit 1 in work old --now 2027-01-07T09:00:00Z
+expect_text out 'dated in the future'
+
 expect_exit 2 in work gone
 expect_text err 'no such file or folder'
 
