@@ -47,7 +47,7 @@ fn compare_present(folders: Folders, seen_at: [Location], transit: Transit) -> V
     if found.stat.size > longest[at].stat.size { swap(edit found, edit longest[at]) }
     match relation(found, longest[at], transit) {
       :same => {}
-      :unfinished => verdict = :being_written(found.location)
+      :unfinished(partial) => verdict = :being_written(partial)
       :different => return :conflict(earlier, location)
     }
   }
@@ -79,7 +79,7 @@ fn compression(location: Location) -> Int? {
   compressed_endings.find_where(ending => location.path.ends_with(ending))
 }
 
-type Relation = same | unfinished | different
+type Relation = same | unfinished(Location) | different
 
 const chunk_bytes = 1 << 16
 
@@ -96,10 +96,10 @@ fn relation(shorter: OpenCopy, longer: OpenCopy, transit: Transit) -> Relation {
     size = min(chunk_bytes, shorter.stat.size - at)
 
     // A file that ends early is being written again from its start.
-    these = shorter.file.read_exact(at, size) else return :unfinished
-    those = longer.file.read_exact(at, size) else return :unfinished
+    these = shorter.file.read_exact(at, size) else return :unfinished(shorter.location)
+    those = longer.file.read_exact(at, size) else return :unfinished(longer.location)
     if these != those { return :different }
   }
 
-  if is_short { :unfinished } else { :same }
+  if is_short { :unfinished(shorter.location) } else { :same }
 }

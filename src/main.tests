@@ -1,5 +1,6 @@
 // These tests run the real main on a simulated machine.
-import server/scenarios { CommandResult, main_host, run_command, write_file }
+import sim
+import server/scenarios { CommandResult, main_host, run_command, start_command, wait, write_file }
 
 // Starts with these files, whose contents are all the same.
 fn with_files(paths: [Str], scene: fn()) {
@@ -171,5 +172,73 @@ test "a wrong time isn't a gap, and a reused number is a conflict" with scenario
       "conflict A: the number of 0004 (2027-01-07T10:15:00Z) is reused at 2027-01-07T10:30:00Z",
       "1 switch, 1 problem",
     ])
+  })
+}
+
+// Each is where a collector takes a file from, and where it puts it.
+table Move     | from: Str  | to: Str {
+  pick_up      | "in"       | "work"
+  archive      | "work"     | "old/new-day"
+  skip_working | "in"       | "old"
+  retry        | "work"     | "in"
+  restore      | "old/2027" | "in"
+  refile       | "old/2027" | "old/2026"
+}
+
+fn move_file(name: Str, from: Str, to: Str) {
+  (source, target) = (system.any_path(from), system.any_path(to))
+  {
+    io.make_folders(target)
+    io.rename("{source}/{name}", "{target}/{name}")
+  } catch e {
+    panic("the move failed: {e}")
+  }
+}
+
+const max_operations = 80
+
+// Runs an audit, and calls `meanwhile` just before its nth file operation. Returns none if the
+// audit made fewer than that.
+fn audit_interrupted(operation: Int, meanwhile: concurrent fn()) -> CommandResult? {
+  (result, interruption) =
+    sim.pause_at_file_operation(operation, 1m, () => audit_at("10:00"), _ => meanwhile())
+
+  if operation == max_operations { expect interruption is none }  // So no moment was left out.
+  interruption.map(_ => result)
+}
+
+test "a file that moves at any moment of the audit isn't missing" with scenarios {
+  move = each(Move.all)
+  name = "A_9999_202701070915.dat"
+  others = wrapping.filter(path => not path.ends_with(name))
+  with_files(others + ["old/2026/.keep/x", "{move.from}/{name}"], () => {
+    result = audit_interrupted(each(1..=max_operations), () => move_file(name, move.from, move.to))
+      else return
+
+    expect result == printed(0, [
+      "switch   A: 4 files, every 15m, counter 0001-9999, 1 wraparound",
+      "1 switch, 0 problems",
+    ])
+  })
+}
+
+test "a conflict is found even if a copy moves on during the audit" with scenarios {
+  name = "A_9999_202701070915.dat"
+  with_files(wrapping, () => {
+    write_file("in/{name}", "other data")
+    result =
+      audit_interrupted(each(1..=max_operations), () => move_file(name, "in", "work")) else return
+
+    expect result.exit_code == 1 and result.stdout.contains("{name} differs from old/{name}")
+  })
+}
+
+test "a file that turns up between the looks isn't missing" with scenarios {
+  with_files(with_gap, () => {
+    process = start_command("in work old --now 2027-01-07T10:20:00Z --wait 1m")
+    wait(30s)
+    write_file("work/A_0042_202701070930.dat", "")
+    expect process.wait_for_exit(1m) == 1
+    expect process.stdout().contains("(2027-01-07T10:00:00Z): 0043 is missing\n1 switch, 1 problem")
   })
 }
