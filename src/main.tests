@@ -242,3 +242,13 @@ test "a file that turns up between the looks isn't missing" with scenarios {
     expect process.stdout().contains("(2027-01-07T10:00:00Z): 0043 is missing\n1 switch, 1 problem")
   })
 }
+
+test "a pause that could hide a whole lap is a problem" with scenarios {
+  with_files(["old/A_5_202701070700", "old/A_6_202701070715", "old/A_7_202701070945"], () => {
+    expect audit_at("10:00") == printed(1, [
+      "switch   A: 3 files, every 15m, counter 1-9, 0 wraparounds",
+      "lap      A: between 6 (2027-01-07T07:15:00Z) and 7 (2027-01-07T09:45:00Z): there was time to lose a whole lap of the counter unseen",
+      "1 switch, 1 problem",
+    ])
+  })
+}

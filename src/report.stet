@@ -12,6 +12,7 @@ pub table Kind | is_problem: Bool {
   switch       | false
   missing      | true
   unclear      | true
+  lap          | true
   conflict     | true
   unread       | true
   silent       | true
@@ -20,7 +21,6 @@ pub table Kind | is_problem: Bool {
   awaited      | false
   restart      | false
   clock        | false
-  pause        | false
   copies       | false
   ignored      | false
 }
@@ -49,7 +49,7 @@ pub fn Report.add_switch(edit self, name: Str, audit: SwitchAudit) {
 
     if link.goes_back_in_time() { @add(:clock, name, "{between}: the time goes back") }
     if link.may_hide_lap {
-      @add(:pause, name, "{between}: there was time to lose a whole lap of the counter unseen")
+      @add(:lap, name, "{between}: there was time to lose a whole lap of the counter unseen")
     }
   }
 

@@ -45,13 +45,12 @@ type Place = end | hole_before(Int) | taken_by(Stamp)
 fn Sequence.place_for(self, by_time: [Stamp], at: Size, horizon: Moment) -> Place {
   stamp = by_time[at]
   tail = @stamps.last() else return :end
-  skipped = @range.count_between(tail.counter, stamp.counter)
   behind = @range.ticks(stamp.counter, tail.counter)
-  if behind > skipped { return :end }
+  if behind > @range.count_between(tail.counter, stamp.counter) { return :end }
 
   lost_after_restart = stamp.counter - @range.first
-  fits_at_end = stamp.time <= horizon
-    and min(skipped, lost_after_restart) <= @room(stamp.time - by_time[at - 1].time)
+  fits_at_end =
+    stamp.time <= horizon and @can_follow(tail, stamp, stamp.time - by_time[at - 1].time)
 
   match @look_back(behind) {
     :hole_before(next) if not fits_at_end or @is_due_in_hole(stamp, next) => :hole_before(next)
@@ -62,6 +61,15 @@ fn Sequence.place_for(self, by_time: [Stamp], at: Size, horizon: Moment) -> Plac
         :taken_by(original)
     else => :end
   }
+}
+
+// Whether there was time for a loss or a restart to take the counter from one file to the other.
+fn Sequence.can_follow(self, before: Stamp, after: Stamp, elapsed: Duration) -> Bool {
+  @fewest_lost(before, after) <= @room(elapsed)
+}
+
+fn Sequence.fewest_lost(self, before: Stamp, after: Stamp) -> Int {
+  min(@range.count_between(before.counter, after.counter), after.counter - @range.first)
 }
 
 // Returns the place of the number that's this many ticks behind the last file's.
@@ -83,7 +91,7 @@ fn Sequence.look_back(self, behind: Int) -> Place {
 fn Sequence.is_due_in_hole(self, stamp: Stamp, next: Int) -> Bool {
   rhythm = @rhythm else return false
   (before, after) = (@stamps[next - 1], @stamps[next])
-  @range.count_between(before.counter, after.counter) > rhythm.room(after.time - before.time)
+  not @can_follow(before, after, after.time - before.time)
     and stamp.time - before.time <= rhythm.slow + rhythm.usual
 }
 
@@ -146,6 +154,5 @@ pub fn Sequence.step(self, before: Stamp, after: Stamp) -> Step {
 // which would leave no trace in their numbers.
 pub fn Sequence.may_hide_lap(self, before: Stamp, after: Stamp) -> Bool {
   rhythm = @rhythm else return false
-  with_lap = @range.count_between(before.counter, after.counter) + @range.size()
-  rhythm.room(after.time - before.time) >= with_lap
+  rhythm.room(after.time - before.time) >= @fewest_lost(before, after) + @range.size()
 }
