@@ -20,6 +20,7 @@ pub fn Sequence.rebuild(range: Range, take by_time: List<Stamp>, horizon: Moment
   }
 
   sort_by_time(range, edit by_time)
+  move_ancient_run(range, edit by_time)
   var sequence = Sequence { range, stamps: [], reused: [], rhythm: Rhythm.learn(range, by_time) }
   for at, stamp in by_time {
     invariant every wanted: Stamp {
@@ -124,6 +125,39 @@ fn sort_by_time(range: Range, edit stamps: [Stamp]) {
 
     start = end
   }
+}
+
+const year = 365 * 24h
+
+// A switch that has lost the time dates its files in 1970 or 2000, until its clock is set. If the
+// first files are over a year older than the rest, and exactly fill a hole, they belong there.
+fn move_ancient_run(range: Range, edit stamps: [Stamp]) {
+  claim is_permutation(stamps, old stamps)
+
+  var size = 1
+  while size < stamps.size and range.ticks(stamps[size - 1].counter, stamps[size].counter) == 1 {
+    size += 1
+  }
+
+  if size >= stamps.size or stamps[size].time - stamps[size - 1].time <= year { return }
+  hole = hole_for(range, stamps[..size], stamps[size..]) else return
+
+  // Together, these move the run to just before the hole's end.
+  stamps[..size].reverse()
+  stamps[size..size + hole].reverse()
+  stamps[..size + hole].reverse()
+}
+
+// Returns the position in `others` before which `run` is just what's missing.
+fn hole_for(range: Range, run: [Stamp], others: [Stamp]) -> Size? {
+  (first, last) = (run[0].counter, run[run.size - 1].counter)
+  for at in 1..others.size {
+    (before, after) = (others[at - 1].counter, others[at].counter)
+    starts_there = first == range.first or range.ticks(before, first) == 1
+    if starts_there and range.ticks(last, after) == 1 and before != last { return at }
+  }
+
+  none
 }
 
 // Returns the counter that these stamps, sorted by counter, end at: the one before the widest hole.

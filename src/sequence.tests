@@ -65,3 +65,15 @@ test "files that are sent again with new times are reuses, and not a restart" {
 test "a restart that's too quick for its losses isn't a reuse" {
   expect rebuilt(in_a_row(1, 40, 0) + in_a_row(4, 50, 600)).reused.is_empty()
 }
+
+test "files from a clock that was lost go in the hole that they fill" {
+  first = each(1, 120)
+  ancient = each(-1_000_000, 300)
+  files = in_a_row(100, 20, 0) + in_a_row(first, 2, ancient) + in_a_row(first + 2, 20, 330)
+  expect order(files) == files.map(file => file.0)
+}
+
+test "old files stay first if they fill no hole" {
+  files = in_a_row(1, 2, -1_000_000) + in_a_row(100, 5, 0) + in_a_row(1, 5, 75)
+  expect order(files) == files.map(file => file.0)
+}
