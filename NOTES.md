@@ -2,10 +2,14 @@
 
 ## Open questions
 - **How are the files named?** The spec doesn't say. We assume `LON-01_0042_202701070900.dat`, in
-  UTC, and let the operator give another pattern.
-- **What is a counter's range?** We work it out for each switch from its names, and let the
-  operator give it instead.
+  UTC, and let the operator give another pattern. One pattern covers a whole run.
+- **What is a counter's range?** We guess from the most digits that a switch's names have: four mean
+  1 to 9999, or 0 to 9999 if it has a file numbered 0. A counter that wraps sooner, as at 65535,
+  looks like a restart until the operator gives `--counter`. Without that, the loss of a
+  switch's only file 0 also goes unnoticed.
 - **Where does a counter start after a restart?** We assume at the number that it wraps around to.
+- **Is there a list of the switches that should be sending?** We assume not, so a switch with no
+  file left in any folder isn't reported.
 
 ## Rules that must always hold
 1. A file that's only moving between the folders is never called missing. Nothing is called missing
@@ -16,3 +20,32 @@
 5. Copies of a file that differ are reported, and copies that are the same aren't.
 6. A switch is called silent when it's later than its own rhythm allows, and not before.
 7. The audit changes nothing in the folders, and gives no verdict if it couldn't read them all.
+
+## Other rules
+- Subfolders are surveyed too, except for hidden ones and lost+found. Links inside the folders
+  aren't followed. One of the three folders may be inside another, but no two may be the same.
+- Nothing before a switch's oldest file is missing, so the archive may be purged. Nor can names show
+  files that were lost just before a restart.
+- A counter has at most 18 digits. One that goes up by one is never taken for a restart, and nor is
+  one that starts over from its last number.
+- A reading fits if the switch had time for its missing files, at a ninth above its quick pace. That
+  is the 10th percentile of its intervals, over all of them or the last 100, whichever is less.
+- If neither reading fits, the smaller is given, along with the other if it's at most twice as
+  large. A switch whose rhythm is unknown always gets both.
+- A switch is silent once its latest name is older than its slow interval, its usual one and the
+  transit time together. Those are the 99th percentile and the median of its last 1,000 intervals.
+  A switch whose rhythm is unknown, as with a single file, is never called silent.
+- A file is dated in the future if it's ahead by more than the transit time. It's no sign of life,
+  and doesn't make a gap awaited.
+- Files go in order of time, but one whose time can't be right goes in the hole that its number
+  fills. So do a switch's first files, if they're over a year older than the rest and fill a hole.
+- A name that begins with a dot, or ends in .part, .partial, .filepart or .tmp, is a transfer under
+  way. It counts as present until it has been unchanged for the transit time.
+- Files with the same switch, counter and time are copies, whatever else their names have. To leave
+  out checksum files that lie beside the data, end the pattern with the data's extension.
+- A copy that's just the start of another is awaited until it has been unchanged for the transit
+  time, and is a conflict after that.
+- A copy that ends in .gz, .bz2, .xz, .zst, .zip or .Z is only compared with others that end so.
+- A copy that moves after the survey is looked for under the same path in the other folders. If it
+  has gone to a new subfolder or name, it's left for the next audit to compare.
+- With `--local-time`, a time in the hour that repeats is read as the later one, once that has come.
