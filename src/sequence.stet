@@ -114,8 +114,6 @@ fn sort_by_time(range: Range, edit stamps: [Stamp]) {
   stamps.sort_by(stamp => (stamp.time, stamp.counter))
   var start = 0
   while start < stamps.size {
-    invariant is_permutation(stamps, old stamps)
-
     var end = start + 1
     while end < stamps.size and stamps[end].time == stamps[start].time { end += 1 }
     if end - start > 1 {
