@@ -24,8 +24,6 @@ fn Timing.is_recent(self, time: Moment) -> Bool {
 // Two neighbors in a sequence. Files that are missing between them may yet come if `is_awaited`.
 pub data Link { before: Stamp, after: Stamp, step: Step, is_awaited: Bool, may_hide_lap: Bool }
 
-pub fn Link.is_gap(self) -> Bool { @step.may_lose_files() and not @is_awaited }
-
 pub fn Link.goes_back_in_time(self) -> Bool { @after.time < @before.time }
 
 fn Link.is_notable(self) -> Bool { @step is not :next or @may_hide_lap or @goes_back_in_time() }

@@ -18,6 +18,10 @@ fn steady_switch(counters: [Int], late: [Int] = []) -> Switch {
   switch
 }
 
+fn Link.is_gap(self) -> Bool {
+  not @is_awaited and @step is not :next | :wraparound | :restart([])
+}
+
 fn gaps_after(switch: Switch, timing: Timing) -> List<Int> {
   SwitchAudit.of(switch, none, timing).links
     .filter(link => link.is_gap())

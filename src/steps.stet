@@ -61,11 +61,3 @@ pub fn judge(range: Range, from: Counter, to: Counter, room: Int) -> Step {
     :loss_or_restart(range.between(from, to), range.before(to))
   }
 }
-
-pub fn Step.may_lose_files(self) -> Bool {
-  match self {
-    :next | :wraparound => false
-    :loss(_) | :loss_or_restart(_, _) => true
-    :restart(lost) => not lost.is_empty()
-  }
-}
