@@ -1,16 +1,5 @@
 # Notes
 
-## Open questions
-- **How are the files named?** The spec doesn't say. We assume `LON-01_0042_202701070900.dat`, in
-  UTC, and let the operator give another pattern. One pattern covers a whole run.
-- **What is a counter's range?** We guess from the most digits that a switch's names have: four mean
-  1 to 9999, or 0 to 9999 if it has a file numbered 0. A counter that wraps sooner, as at 65535,
-  looks like a restart until the operator gives `--counter`. Without that, the loss of a
-  switch's only file 0 also goes unnoticed.
-- **Where does a counter start after a restart?** We assume at the number that it wraps around to.
-- **Is there a list of the switches that should be sending?** We assume not, so a switch with no
-  file left in any folder isn't reported.
-
 ## Rules that must always hold
 1. A file that's only moving between the folders is never called missing. Nothing is called missing
    until a second look, through incoming, working and archive in that order, has failed to find it.
@@ -22,6 +11,15 @@
 7. The audit changes nothing in the folders, and gives no verdict if it couldn't read them all.
 
 ## Other rules
+- Files are named like `LON-01_0042_202701070900.dat`, in UTC, unless the operator gives another
+  pattern. One pattern covers a whole run.
+- A counter's range is guessed from the most digits that a switch's names have: four mean 1 to 9999,
+  or 0 to 9999 if it has a file numbered 0. A counter that wraps sooner, as at 65535, looks like a
+  restart until the operator gives `--counter`. Without that, the loss of a switch's only file 0
+  also goes unnoticed.
+- After a restart, a counter begins at the number that it wraps around to.
+- There's no list of the switches that should be sending, so one with no file left in any folder
+  isn't reported.
 - Subfolders are surveyed too, except for hidden ones and lost+found. Links inside the folders
   aren't followed. One of the three folders may be inside another, but no two may be the same.
 - Nothing before a switch's oldest file is missing, so the archive may be purged. Nor can names show
