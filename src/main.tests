@@ -175,6 +175,51 @@ test "a wrong time isn't a gap, and a reused number is a conflict" with scenario
   })
 }
 
+test "a clock that's set back at a restart is no problem" with scenarios {
+  files: List<Text> = [
+    "old/LON_0517_202701070900.dat",
+    "old/LON_0518_202701070915.dat",
+    "old/LON_0519_202701070930.dat",
+    "old/LON_0520_202701070945.dat",
+    "old/LON_0001_202701070940.dat",
+    "work/LON_0002_202701070955.dat",
+    "in/LON_0003_202701071010.dat",
+  ]
+
+  with_files(files, () => {
+    between = "LON: between 0520 (2027-01-07T09:45:00Z) and 0001 (2027-01-07T09:40:00Z)"
+    expect audit_at("10:30") == printed(0, [
+      "switch   LON: 7 files, every 15m, counter 0001-9999, 0 wraparounds",
+      "restart  {between}: the switch restarted",
+      "clock    {between}: the time goes back",
+      "1 switch, 0 problems",
+    ])
+  })
+}
+
+// Returns LON's files in a row, 15 minutes apart, the first at a time such as 202701070900.
+fn in_a_row(first: Int, count: Int, from: Str) -> List<Text> {
+  start = times.parse_time(from) else panic("that's a time")
+  List.filled_by(count, at => {
+    digits = times.format_time(start + 15m * at).replace("-", "").replace(":", "")
+    "old/LON_{(first + at).zero_pad(4)}_{digits}.dat"
+  })
+}
+
+test "a file that's lost after the clock was set back at a restart is missing" with scenarios {
+  after = in_a_row(1, 5, "202701070902") + in_a_row(7, 2, "202701071032")
+  with_files(in_a_row(7515, 6, "202701070830") + after, () => {
+    between = "LON: between 7520 (2027-01-07T09:45:00Z) and 0001 (2027-01-07T09:02:00Z)"
+    expect audit_at("11:00") == printed(1, [
+      "switch   LON: 13 files, every 15m, counter 0001-9999, 0 wraparounds",
+      "restart  {between}: the switch restarted",
+      "clock    {between}: the time goes back",
+      "missing  LON: between 0005 (2027-01-07T10:02:00Z) and 0007 (2027-01-07T10:32:00Z): 0006 is missing",
+      "1 switch, 1 problem",
+    ])
+  })
+}
+
 // Each is where a collector takes a file from, and where it puts it.
 table Move     | from: Str  | to: Str {
   pick_up      | "in"       | "work"
