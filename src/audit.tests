@@ -137,3 +137,128 @@ test "a second restart doesn't make up for the file that the first one lost" {
 test "a whole lap that's lost after a restart is noticed" {
   check_history(Range { first: 0, last: 9 }, 8, [:restart, :lose(2), :lose(4), :lose(4)])
 }
+
+// These switches come back from their restarts with the wrong time.
+
+// After a restart, the first `wrong` of the `files` are dated this many minutes early.
+data Restart { files: Int, wrong: Int, early_by: Int }
+
+const four_digits = Range { first: 1, last: 9999 }
+
+// Returns what a switch writes, a file every 15 minutes. Before its first restart it has written
+// `reached` files, of which the last `kept` are still there.
+fn written_by(
+  reached: Int,
+  kept: Int,
+  restarts: [Restart],
+  range: Range = four_digits,
+) -> List<Stamp> {
+  var written = List<Stamp>()
+  for count in max(reached - kept, 0)..reached {
+    written.push(Stamp { time: minute(15 * written.size), counter: count % range.last + 1 })
+  }
+
+  for restart in restarts {
+    for count in 0..restart.files {
+      early_by = if count < restart.wrong { restart.early_by } else { 0 }
+      written.push(Stamp { time: minute(15 * written.size - early_by), counter: count + 1 })
+    }
+  }
+
+  written
+}
+
+fn audit_of(stamps: [Stamp], range: Range = four_digits) -> SwitchAudit {
+  var switch = Switch { counter_digits: 4 }
+  for stamp in stamps { switch.files[stamp] = File { was_in_first_look: true } }
+  SwitchAudit.of(switch, range, at_minute(10_000_000))
+}
+
+fn are_all_named_apart(stamps: [Stamp]) -> Bool { Set.of(stamps).size == stamps.size }
+
+fn SwitchAudit.is_clean(self) -> Bool {
+  @sequence.reused.is_empty() and not @links.any(link => link.is_gap() or link.may_hide_lap)
+}
+
+// Returns the numbers that each gap leaves missing, by its smaller reading.
+fn SwitchAudit.missing(self) -> List<Int> {
+  @links.flat_map(link => match link.step {
+    :next | :wraparound => List<Int>()
+    :loss(lost) | :restart(lost) => listed(lost)
+    :loss_or_restart(one, other) => if listed(one).size < listed(other).size {
+      listed(one)
+    } else {
+      listed(other)
+    }
+  })
+}
+
+test "a clock that's set back at a restart leaves the order alone, whatever the counter" {
+  reached = each(2, 3, 4, 5, 8, 12, 520, 5000, 7520, 9998, 9999, 10_001, 10_004)
+  kept = min(reached, 8)
+  for early_by in 1..15 * kept {
+    for (files, wrong) in [(3, 3), (4, 4), (12, 12), (6, 3)] {
+      written = written_by(reached, kept, [Restart { files, wrong, early_by }])
+      if not are_all_named_apart(written) { continue }
+      result = audit_of(written)
+
+      // With a right clock, or nearly, there was time to lose 9999.
+      expect result.is_clean() == not (reached == 9998 and early_by == 1)
+
+      // The counter has just wrapped, and these names skip no number in order of time. A right
+      // clock could have given them.
+      if reached == 10_001 and early_by == 45 { continue }
+      expect (early_by, files, result.sequence.stamps) == (early_by, files, written)
+      expect result.sequence.rhythm?.usual == 15m
+    }
+  }
+}
+
+test "a clock that's set back to before the oldest file leaves the order alone" {
+  (reached, wrong) = (each(40, 520, 7520, 9998), each(2, 12))
+  for early_by in 60..200 {
+    written = written_by(reached, 4, [Restart { files: 12, wrong, early_by }])
+    expect audit_of(written).sequence.stamps == written
+  }
+}
+
+test "a file that's lost around a restart that set the clock back is reported" {
+  reached = each(8, 520, 7520, 9998)
+  for early_by in 1..100 by 7 {
+    written = written_by(reached, 8, [Restart { files: 10, wrong: 10, early_by }])
+
+    // No names can show the loss of the oldest file, or of the last of a run.
+    for lost in written[1..7] + written[8..17] {
+      result = audit_of(written.filter(stamp => stamp != lost))
+      expect (early_by, result.missing()) == (early_by, [Int(lost.counter)])
+      expect result.sequence.reused.is_empty()
+    }
+  }
+}
+
+type Files = Int where 1 <= it <= 12
+type Minutes = Int where 0 <= it <= 280
+type SetBacks = List<(Files, Minutes)> where it.size <= 4
+
+test "restarts that set the clock back are no problem" (reached: u16, set_backs: SetBacks) {
+  restarts = set_backs.map(((files, early_by)) => Restart { files, wrong: files, early_by })
+  written = written_by(100 + reached % 9800, 20, restarts)
+
+  // Runs that are dated alike have the same numbers at the same times, and names can't part them.
+  starts = written.filter(stamp => stamp.counter == 1).map(stamp => stamp.time).sorted()
+  if any at in 1..starts.size { starts[at] - starts[at - 1] < 45m } { return }
+
+  result = audit_of(written)
+  expect result.is_clean()
+  expect result.links.count(link => link.step is :restart(_)) == restarts.size
+}
+
+test "putting right a clock that a restart set back is no pause, but a later one is" {
+  two_digits = Range { first: 1, last: 99 }
+  restart = Restart { files: 60, wrong: each(1, 2, 50), early_by: each(1400, 1505, 2000) }
+  var written = written_by(150, 150, [restart], two_digits)
+  expect audit_of(written, two_digits).is_clean()
+
+  written.push(Stamp { time: written[209].time + 15m * 100, counter: 61 })
+  expect audit_of(written, two_digits).links.count(link => link.may_hide_lap) == 1
+}
