@@ -9,6 +9,10 @@
 5. Copies of a file that differ are reported, and copies that are the same aren't.
 6. A switch is called silent when it's later than its own rhythm allows, and not before.
 7. The audit changes nothing in the folders, and gives no verdict if it couldn't read them all.
+8. A restart with a clock that's set back gives no `missing`, `unclear`, `lap` or `conflict` line
+   when every file is there under its own name, and would have given none with a right clock. Where
+   the names can't tell that from a loss, rules 3 and 4 come first.
+9. A file that was really lost after such a restart is still reported.
 
 ## Other rules
 - Files are named like `LON-01_0042_202701070900.dat`, in UTC, unless the operator gives another
@@ -37,6 +41,13 @@
   and doesn't make a gap awaited.
 - Files go in order of time, but one whose time can't be right goes in the hole that its number
   fills. So do a switch's first files, if they're over a year older than the rest and fill a hole.
+- Where the files from before and after a restart overlap in time, those whose numbers follow one
+  another stay together, and the run that began first comes first. The oldest run's start may have
+  been purged, so its counter and the rhythm say when it began.
+- The clock is believed unless that would need lost files that there was no time for.
+- Files that repeat a run's numbers while it goes on are reuses, and not a restart, unless they
+  begin at the counter's first number or outlast that run.
+- After a restart has set the clock back, a leap ahead by up to as much gives no `lap` line.
 - A name that begins with a dot, or ends in .part, .partial, .filepart or .tmp, is a transfer under
   way. It counts as present until it has been unchanged for the transit time.
 - Files with the same switch, counter and time are copies, whatever else their names have. To leave

@@ -95,12 +95,13 @@ fn links_of(sequence: Sequence, in_first_look: [Bool], timing: Timing) -> List<L
 
   first_seen = in_first_look.find_where(seen => seen) else in_first_look.size
   last_seen = in_first_look.find_last_where(seen => seen) else 0
+  catch_ups = sequence.catch_ups()
   List.filled_by(max(sequence.stamps.size - 1, 0), at => {
     before = sequence.stamps[at]
     after = sequence.stamps[at + 1]
     had_two_looks = first_seen <= at < last_seen
     is_awaited = not had_two_looks or timing.is_recent(after.time)
-    may_hide_lap = sequence.may_hide_lap(before, after)
+    may_hide_lap = sequence.may_hide_lap(before, after, catch_ups.get(after) else 0s)
     Link { before, after, step: sequence.step(before, after), is_awaited, may_hide_lap }
   })
 }

@@ -52,6 +52,19 @@ pub fn Range.count_between(self, from: Counter, to: Counter) -> Int {
   if from == to { @size() - 1 } else { @ticks(from, to) - 1 }
 }
 
+// Returns the fewest files that are lost between two numbers, with a restart or without.
+pub fn Range.fewest_lost(self, from: Counter, to: Counter) -> Int {
+  require @has(from), @has(to)
+
+  min(@count_between(from, to), to - @first)
+}
+
+pub fn Range.previous(self, number: Counter) -> Counter {
+  require @has(number)
+
+  if number == @first { @last } else { number - 1 }
+}
+
 // Returns the numbers that a counter that has just restarted passes before it shows `to`.
 pub fn Range.before(self, to: Counter) -> List<Span> {
   claim every number: Int { covers(result, number) == (@first <= number < to) }

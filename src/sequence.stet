@@ -1,6 +1,7 @@
 // Puts a switch's files in the order that it wrote them.
 import ./counter { Counter, Range }
 import ./names { Stamp }
+import ./overlaps
 import ./rhythm { Rhythm }
 import ./steps { Step }
 
@@ -21,7 +22,9 @@ pub fn Sequence.rebuild(range: Range, take by_time: List<Stamp>, horizon: Moment
 
   sort_by_time(range, edit by_time)
   move_ancient_run(range, edit by_time)
+  overlaps.separate(range, edit by_time)
   var sequence = Sequence { range, stamps: [], reused: [], rhythm: Rhythm.learn(range, by_time) }
+  var run_start: Size = 0
   for at, stamp in by_time {
     invariant every wanted: Stamp {
       sequence.stamps.count(other => other == wanted)
@@ -29,7 +32,9 @@ pub fn Sequence.rebuild(range: Range, take by_time: List<Stamp>, horizon: Moment
         == by_time[..at].count(other => other == wanted)
     }
 
-    match sequence.place_for(by_time, at, horizon) {
+    // Time only goes back here at a restart, and what follows has no place among earlier files.
+    if at > 0 and stamp.time < by_time[at - 1].time { run_start = sequence.stamps.size }
+    match sequence.place_for(by_time, at, run_start, horizon) {
       :end => sequence.stamps.push(stamp)
       :hole_before(next) => sequence.stamps.insert(next, stamp)
       :taken_by(original) => sequence.reused.push(Reuse { original, again: stamp })
@@ -43,9 +48,9 @@ type Place = end | hole_before(Int) | taken_by(Stamp)
 
 // When a clock is set back, the files from before and after it are mixed by time, as in 10, 14, 11,
 // 15, 12. Taken as they come, those would be gaps and restarts, though every file is there.
-fn Sequence.place_for(self, by_time: [Stamp], at: Size, horizon: Moment) -> Place {
+fn Sequence.place_for(self, by_time: [Stamp], at: Size, run_start: Size, horizon: Moment) -> Place {
   stamp = by_time[at]
-  tail = @stamps.last() else return :end
+  tail = @stamps[run_start..].last() else return :end
   behind = @range.ticks(stamp.counter, tail.counter)
   if behind > @range.count_between(tail.counter, stamp.counter) { return :end }
 
@@ -53,7 +58,7 @@ fn Sequence.place_for(self, by_time: [Stamp], at: Size, horizon: Moment) -> Plac
   fits_at_end =
     stamp.time <= horizon and @can_follow(tail, stamp, stamp.time - by_time[at - 1].time)
 
-  match @look_back(behind) {
+  match @look_back(behind, run_start) {
     :hole_before(next) if not fits_at_end or @is_due_in_hole(stamp, next) => :hole_before(next)
 
     // A restart that lost a few files also lands on a used number, but far back, and for good.
@@ -66,19 +71,15 @@ fn Sequence.place_for(self, by_time: [Stamp], at: Size, horizon: Moment) -> Plac
 
 // Whether there was time for a loss or a restart to take the counter from one file to the other.
 fn Sequence.can_follow(self, before: Stamp, after: Stamp, elapsed: Duration) -> Bool {
-  @fewest_lost(before, after) <= @room(elapsed)
-}
-
-fn Sequence.fewest_lost(self, before: Stamp, after: Stamp) -> Int {
-  min(@range.count_between(before.counter, after.counter), after.counter - @range.first)
+  @range.fewest_lost(before.counter, after.counter) <= @room(elapsed)
 }
 
 // Returns the place of the number that's this many ticks behind the last file's.
-fn Sequence.look_back(self, behind: Int) -> Place {
+fn Sequence.look_back(self, behind: Int, run_start: Size) -> Place {
   var left = behind
-  for at in reverse 0..@stamps.size {
+  for at in reverse run_start..@stamps.size {
     if left == 0 { return :taken_by(@stamps[at]) }
-    if at == 0 { break }
+    if at == run_start { break }
     left -= @range.count_between(@stamps[at - 1].counter, @stamps[at].counter) + 1
     if left < 0 { return :hole_before(at) }
   }
@@ -183,8 +184,28 @@ pub fn Sequence.step(self, before: Stamp, after: Stamp) -> Step {
 }
 
 // Returns true if there was time for the counter to go all the way around between two neighbors,
-// which would leave no trace in their numbers.
-pub fn Sequence.may_hide_lap(self, before: Stamp, after: Stamp) -> Bool {
+// which would leave no trace in their numbers. `caught_up` is time that only passed on the clock.
+pub fn Sequence.may_hide_lap(self, before: Stamp, after: Stamp, caught_up: Duration = 0s) -> Bool {
   rhythm = @rhythm else return false
-  rhythm.room(after.time - before.time) >= @fewest_lost(before, after) + @range.size()
+  rhythm.room(after.time - before.time - caught_up)
+    >= @range.fewest_lost(before.counter, after.counter) + @range.size()
+}
+
+// A clock that a restart set back leaps ahead when it's put right, and that's no pause. Returns how
+// much of the wait for each file may be such a leap.
+pub fn Sequence.catch_ups(self) -> Map<Stamp, Duration> {
+  var catch_ups = Map<Stamp, Duration>(), behind = 0s
+  rhythm = @rhythm else return catch_ups
+  for at in 1..@stamps.size {
+    (before, after) = (@stamps[at - 1], @stamps[at])
+    elapsed = after.time - before.time
+    if elapsed < 0s and after.counter <= before.counter {
+      behind += rhythm.usual - elapsed
+    } else if behind > 0s and elapsed > rhythm.slow + rhythm.usual {
+      catch_ups[after] = min(behind, elapsed - rhythm.usual)
+      behind -= catch_ups[after]
+    }
+  }
+
+  catch_ups
 }

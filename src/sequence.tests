@@ -77,3 +77,16 @@ test "old files stay first if they fill no hole" {
   files = in_a_row(1, 2, -1_000_000) + in_a_row(100, 5, 0) + in_a_row(1, 5, 75)
   expect order(files) == files.map(file => file.0)
 }
+
+test "a run that's over doesn't stand in for a file that the next run lost" {
+  set_back = each(0, 20, 50)
+  pause = each(0, 100)
+  after = in_a_row(1, 7, 120 - set_back) + in_a_row(9, 4, 240 - set_back + pause)
+  files = in_a_row(1, 8, 0) + after
+  expect order(files) == files.map(file => file.0)
+}
+
+test "a counter that leaps ahead under a right clock stays in order of time" {
+  files = in_a_row(1, 3, 0) + in_a_row(517, 4, 45) + in_a_row(1, 30, 105) + in_a_row(600, 4, 555)
+  expect order(files) == files.map(file => file.0)
+}

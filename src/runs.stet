@@ -1,0 +1,181 @@
+// Deals a switch's files into runs whose numbers follow one another, though they may overlap in
+// time.
+import ./counter { Counter, Range }
+import ./names { Stamp }
+import ./rhythm { Rhythm }
+
+// Its files are among those from `start` up to `end`, in order of time.
+pub data Run { stamps: List<Stamp>, start: Size, end: Size }
+
+pub fn Run.first(self) -> Stamp { @stamps[0] }
+
+pub fn Run.last(self) -> Stamp { @stamps[@stamps.size - 1] }
+
+pub fn Run.has(self, number: Counter) -> Bool { @stamps.any(stamp => stamp.counter == number) }
+
+// Returns the runs in the order that they start.
+pub fn deal(range: Range, rhythm: Rhythm, by_time: [Stamp]) -> List<Run> {
+  var dealer = Dealer.new(range, by_time[0])
+  for at in 1..by_time.size {
+    stamp = by_time[at]
+    chosen = dealer.choose(rhythm, stamp, twin_of(by_time, at))
+    if chosen is none and can_follow(range, rhythm, by_time[at - 1], stamp) {
+      dealer.first_open = dealer.runs.size
+    }
+
+    dealer.add(stamp, chosen)
+  }
+
+  dealer.runs
+}
+
+// Mixed files don't show the rhythm, so it's learned from runs that go by the numbers alone. Where
+// two runs have the same numbers, a first guess at it helps to tell them apart.
+pub fn learn_rhythm(range: Range, by_time: [Stamp]) -> Rhythm? {
+  guess = try rhythm_by_numbers(range, by_time, none)
+  rhythm_by_numbers(range, by_time, guess)
+}
+
+fn rhythm_by_numbers(range: Range, by_time: [Stamp], guess: Rhythm?) -> Rhythm? {
+  var dealer = Dealer.new(range, by_time[0])
+  for at in 1..by_time.size {
+    (stamp, twin) = (by_time[at], twin_of(by_time, at))
+    found = dealer.leading_to(stamp, (_, count) => count < 3)
+    chosen = if guess is some(rhythm) {
+      dealer.best_of(found, rhythm, stamp, twin)
+    } else if twin is not none
+        or (found.size > 1 and dealer.runs[found[0]].last().time == stamp.time) {
+      found.first_items(2).last()
+    } else {
+      found.first()
+    }
+
+    dealer.add(stamp, chosen)
+  }
+
+  Rhythm.learn(range, dealer.runs.flat_map(run => run.stamps))
+}
+
+// A file's twin has the same number, and comes next, or as good as: in a tie with the next.
+fn twin_of(by_time: [Stamp], at: Size) -> Stamp? {
+  coming = by_time[at + 1..].first_items(2)
+  coming.first_where(next => next.counter == by_time[at].counter and next.time == coming[0].time)
+}
+
+// Whether there was time for a loss or a restart to take the counter from one file to the other.
+fn can_follow(range: Range, rhythm: Rhythm, before: Stamp, after: Stamp) -> Bool {
+  range.fewest_lost(before.counter, after.counter) <= rhythm.room(after.time - before.time)
+}
+
+// A run is known by its position in `runs`.
+data Dealer {
+  range: Range,
+  runs: List<Run>,
+  current: Int = 0,                            // has the latest file
+  previous: Int = 0,                           // was current before that
+  set_aside: Map<Counter, List<Int>> = Map(),  // the others by their last number, the latest last
+
+  // This run and those after it may have a clock that's behind, and go on when it's put right.
+  first_open: Int = 0,
+}
+
+fn Dealer.new(range: Range, first: Stamp) -> Dealer {
+  Dealer { range, runs: [Run { stamps: [first], start: 0, end: 1 }] }
+}
+
+fn Dealer.latest(self) -> Stamp { @runs[@current].last() }
+
+// Adds the next file to the chosen run, or else to a new one.
+fn Dealer.add(edit self, stamp: Stamp, chosen: Int?) {
+  at = @runs[@current].end
+  run = chosen else @runs.size
+  if chosen is none {
+    @runs.push(Run { stamps: [], start: at, end: at })
+  } else if run != @current {
+    edit others = @set_aside[@runs[run].last().counter]
+    _ = others.remove(others.find_last_where(other => other == run) else panic("it's set aside"))
+    @first_open = min(@first_open, run + 1)
+  }
+
+  if run != @current {
+    @set_aside.get_or_insert(@latest().counter, []).push(@current)
+    @previous = @current
+    @current = run
+  }
+
+  @runs[run].stamps.push(stamp)
+  @runs[run].end = at + 1
+}
+
+// Returns the runs that `stamp` counts straight on from, the latest first, until one doesn't pass.
+fn Dealer.leading_to(self, stamp: Stamp, passes: fn(Int, Int) -> Bool) -> List<Int> {
+  number = @range.previous(stamp.counter)
+  var found: List<Int> = if @latest().counter == number { [@current] } else { [] }
+  if @set_aside.get(number) is some(others) {
+    for run in reverse others {
+      if not passes(run, found.size) { break }
+      found.push(run)
+    }
+  }
+
+  found
+}
+
+fn Dealer.choose(self, rhythm: Rhythm, stamp: Stamp, twin: Stamp?) -> Int? {
+  straight = @leading_to(stamp, (run, _) => @may_take(rhythm, run, stamp))
+  if straight.has(@current) { return @best_of(straight, rhythm, stamp, twin) }
+
+  nearby = [@current, @previous, @runs.size - 1]
+  after_loss =
+    nearby.filter(run => @could_lose_up_to(rhythm, run, stamp) and @may_take(rhythm, run, stamp))
+  @best_of(straight + after_loss, rhythm, stamp, twin)
+}
+
+// Prefers a run that's due, then the one that lost fewest, then the one that's most on time. The
+// only run there is goes to the twin, if that suits it better.
+fn Dealer.best_of(self, choices: [Int], rhythm: Rhythm, stamp: Stamp, twin: Stamp?) -> Int? {
+  best = try choices.min_by(run => {
+    off_beat = @lateness(rhythm, run, stamp).abs()
+    (off_beat > rhythm.usual / 2, @lost_up_to(run, stamp), off_beat)
+  })
+
+  is_for_twin = twin is some(next)
+    and choices.size == 1
+    and @lateness(rhythm, best, next).abs() < @lateness(rhythm, best, stamp).abs()
+  if is_for_twin { none } else { best }
+}
+
+fn Dealer.lost_up_to(self, run: Int, stamp: Stamp) -> Int {
+  @range.count_between(@runs[run].last().counter, stamp.counter)
+}
+
+fn Dealer.lateness(self, rhythm: Rhythm, run: Int, stamp: Stamp) -> Duration {
+  stamp.time - @runs[run].last().time - rhythm.usual * (@lost_up_to(run, stamp) + 1)
+}
+
+// Whether a run had time to write the files before `stamp` and then that one, and a restart would
+// have lost more.
+fn Dealer.could_lose_up_to(self, rhythm: Rhythm, run: Int, stamp: Stamp) -> Bool {
+  room = rhythm.room(stamp.time - @runs[run].last().time)
+  0 < @lost_up_to(run, stamp) < min(room, stamp.counter - @range.first)
+}
+
+// With a right clock, a run is over once another has begun. So it takes evidence to go back to one,
+// or it could stand in for a file that a later run lost.
+fn Dealer.may_take(self, rhythm: Rhythm, run: Int, stamp: Stamp) -> Bool {
+  is_on_time = @lateness(rhythm, run, stamp) < rhythm.slow - rhythm.usual / 2
+  if run >= @current or is_on_time { return true }
+
+  is_straight = @lost_up_to(run, stamp) == 0
+  is_put_right =
+    is_straight and run >= @first_open and not @could_lose_up_to(rhythm, @current, stamp)
+
+  // A pause is likelier than a leap of the counter over more files than have come meanwhile.
+  overlaps = @runs[run].end > @runs[@current].start
+  meanwhile = @runs[@current].end - @runs[run].end
+  has_paused = (is_straight or overlaps)
+    and not can_follow(@range, rhythm, @latest(), stamp)
+    and @range.fewest_lost(@latest().counter, stamp.counter) >= meanwhile
+
+  is_put_right or has_paused
+}
