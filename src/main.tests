@@ -220,6 +220,90 @@ test "a file that's lost after the clock was set back at a restart is missing" w
   })
 }
 
+const before_restart: List<Text> = in_a_row(517, 4, "202701070900")
+
+// Returns the lines for LON's restart after a file, with 0001 dated this many minutes into 2000.
+fn restart_in_2000(number: Str, time: Str, minute: Str = "00") -> List<Text> {
+  between = "LON: between {number} (2027-01-07T{time}:00Z) and 0001 (2000-01-01T00:{minute}:00Z)"
+  ["restart  {between}: the switch restarted", "clock    {between}: the time goes back"]
+}
+
+fn summary_of(files: Int) -> List<Text> {
+  ["switch   LON: {files} files, every 15m, counter 0001-9999, 0 wraparounds"]
+}
+
+test "a clock that starts in 2000 after a restart is no problem" with scenarios {
+  after = in_a_row(1, 2, "200001010000") + in_a_row(3, 2, "202701071030")
+  with_files(before_restart + after, () => {
+    expect audit_at("11:00")
+      == printed(0, summary_of(8) + restart_in_2000("0520", "09:45") + ["1 switch, 0 problems"])
+  })
+}
+
+test "a clock that starts in 2000 at two restarts is no problem, nor hides a silence"
+    with scenarios {
+  first = in_a_row(1, 2, "200001010000") + in_a_row(3, 5, "202701071030")
+  second = in_a_row(1, 1, "200001010001") + in_a_row(2, 3, "202701071200")
+  with_files(before_restart + first + second, () => {
+    lines =
+      summary_of(15) + restart_in_2000("0520", "09:45") + restart_in_2000("0007", "11:30", "01")
+    expect audit_at("12:45") == printed(0, lines + ["1 switch, 0 problems"])
+    expect audit_at("13:16") == printed(
+      1,
+      lines + [
+        "silent   LON: nothing for 46m, since 0004 (2027-01-07T12:30:00Z)",
+        "1 switch, 1 problem",
+      ],
+    )
+  })
+}
+
+test "a file that's lost while the clock is in 2000 is reported" with scenarios {
+  undated = in_a_row(1, 1, "200001010000") + in_a_row(3, 1, "200001010030")
+  with_files(before_restart + undated + in_a_row(4, 2, "202701071045"), () => {
+    expect audit_at("11:20") == printed(
+      1,
+      summary_of(8) + restart_in_2000("0520", "09:45") + [
+        "unclear  LON: between 0001 (2000-01-01T00:00:00Z) and 0003 (2000-01-01T00:30:00Z): either 0002 is missing, or the switch restarted and 0001-0002 (2 files) are missing",
+        "1 switch, 1 problem",
+      ],
+    )
+  })
+}
+
+test "a switch's first files may be dated in 2000" with scenarios {
+  with_files(in_a_row(1, 2, "200001010000") + in_a_row(3, 3, "202701070900"), () => {
+    expect audit_at("09:45") == printed(0, summary_of(5) + ["1 switch, 0 problems"])
+  })
+}
+
+test "files from 2000 that have no place get one line" with scenarios {
+  with_files(before_restart + in_a_row(1, 3, "200001010000"), () => {
+    expect audit_at("10:45") == printed(
+      1,
+      summary_of(7) + [
+        "silent   LON: nothing for 1h, since 0520 (2027-01-07T09:45:00Z)",
+        "undated  LON: 3 files are too old to place, starting with 0001 (2000-01-01T00:00:00Z)",
+        "1 switch, 2 problems",
+      ],
+    )
+  })
+}
+
+test "the line for undated files comes before the one for the future" with scenarios {
+  others = in_a_row(7, 1, "200001010000") + in_a_row(521, 1, "202701080000")
+  with_files(before_restart + others, () => {
+    expect audit_at("10:00") == printed(
+      1,
+      summary_of(6) + [
+        "undated  LON: 1 file is too old to place, starting with 0007 (2000-01-01T00:00:00Z)",
+        "future   LON: 1 file is dated in the future, starting with 0521 (2027-01-08T00:00:00Z)",
+        "1 switch, 2 problems",
+      ],
+    )
+  })
+}
+
 // Each is where a collector takes a file from, and where it puts it.
 table Move     | from: Str  | to: Str {
   pick_up      | "in"       | "work"
