@@ -122,7 +122,11 @@ fn Dealer.leading_to(self, stamp: Stamp, passes: fn(Int, Int) -> Bool) -> List<I
 }
 
 fn Dealer.choose(self, rhythm: Rhythm, stamp: Stamp, twin: Stamp?) -> Int? {
-  straight = @leading_to(stamp, (run, _) => @may_take(rhythm, run, stamp))
+  // A run that's late can only be the best if it's the latest, so the search stops short of others.
+  straight = @leading_to(stamp, (run, count) => {
+    if count == 0 { @may_take(rhythm, run, stamp) } else { @is_on_time(rhythm, run, stamp) }
+  })
+
   if straight.has(@current) { return @best_of(straight, rhythm, stamp, twin) }
 
   nearby = [@current, @previous, @runs.size - 1]
@@ -153,6 +157,10 @@ fn Dealer.lateness(self, rhythm: Rhythm, run: Int, stamp: Stamp) -> Duration {
   stamp.time - @runs[run].last().time - rhythm.usual * (@lost_up_to(run, stamp) + 1)
 }
 
+fn Dealer.is_on_time(self, rhythm: Rhythm, run: Int, stamp: Stamp) -> Bool {
+  @lateness(rhythm, run, stamp) < rhythm.slow - rhythm.usual / 2
+}
+
 // Whether a run had time to write the files before `stamp` and then that one, and a restart would
 // have lost more.
 fn Dealer.could_lose_up_to(self, rhythm: Rhythm, run: Int, stamp: Stamp) -> Bool {
@@ -163,8 +171,7 @@ fn Dealer.could_lose_up_to(self, rhythm: Rhythm, run: Int, stamp: Stamp) -> Bool
 // With a right clock, a run is over once another has begun. So it takes evidence to go back to one,
 // or it could stand in for a file that a later run lost.
 fn Dealer.may_take(self, rhythm: Rhythm, run: Int, stamp: Stamp) -> Bool {
-  is_on_time = @lateness(rhythm, run, stamp) < rhythm.slow - rhythm.usual / 2
-  if run >= @current or is_on_time { return true }
+  if run >= @current or @is_on_time(rhythm, run, stamp) { return true }
 
   is_straight = @lost_up_to(run, stamp) == 0
   is_put_right =
