@@ -262,3 +262,54 @@ test "putting right a clock that a restart set back is no pause, but a later one
   written.push(Stamp { time: written[209].time + 15m * 100, counter: 61 })
   expect audit_of(written, two_digits).links.count(link => link.may_hide_lap) == 1
 }
+
+// A clock that's unset starts in 1970 or in 2000, and has run for a while by the first file.
+data Unset { undated: Few, dated: Files, is_1970: Bool, running_for: Minutes }
+
+type Unsets = List<Unset> where 1 <= it.size <= 4
+
+// Returns none if a restart's first dated file has the number after the one before the restart,
+// which leaves no hole to show it.
+fn written_with_unset_clocks(reached: Int, unsets: [Unset]) -> List<Stamp>? {
+  var restarts = List<Restart>(), count = 20, last = reached
+  for unset in unsets {
+    if unset.undated == last { return none }
+    years = if unset.is_1970 { 57 } else { 27 }
+    early_by = years * 365 * 24 * 60 + 15 * count - unset.running_for
+    last = unset.undated + unset.dated
+    restarts.push(Restart { files: last, wrong: unset.undated, early_by })
+    count += last
+  }
+
+  written = written_by(reached, 20, restarts)
+  if are_all_named_apart(written) { written } else { none }
+}
+
+test "restarts with an unset clock are no problem" (reached: u16, unsets: Unsets) {
+  written = written_with_unset_clocks(20 + reached % 9900, unsets) else return
+  result = audit_of(written)
+  expect result.sequence.stamps.map(stamp => stamp.counter) == written.map(stamp => stamp.counter)
+  expect result.is_clean()
+  expect result.links.count(link => link.step is :restart(_)) == unsets.size
+}
+
+test "a file that's lost after a restart with an unset clock is reported" (unsets: Unsets) {
+  written = written_with_unset_clocks(520, unsets) else return
+  for at, lost in written {
+    // No names can show the loss of the last file before a restart.
+    next = written.get(at + 1) else break
+    if at == 0 or next.counter == 1 { continue }
+
+    // Nor can they show a restart whose first dated file goes on from the one before.
+    rest = written.filter(stamp => stamp != lost)
+    dated = rest.filter(stamp => stamp.time >= minute(0))
+    if any later in 1..dated.size {
+      dated[later].counter == dated[later - 1].counter + 1
+        and dated[later].time - dated[later - 1].time > 15m
+    } {
+      continue
+    }
+
+    expect (lost, audit_of(rest).missing()) == (lost, [Int(lost.counter)])
+  }
+}
