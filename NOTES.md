@@ -9,10 +9,11 @@
 5. Copies of a file that differ are reported, and copies that are the same aren't.
 6. A switch is called silent when it's later than its own rhythm allows, and not before.
 7. The audit changes nothing in the folders, and gives no verdict if it couldn't read them all.
-8. A restart with a clock that's set back gives no `missing`, `unclear`, `lap` or `conflict` line
-   when every file is there under its own name, and would have given none with a right clock. Where
-   the names can't tell that from a loss, rules 3 and 4 come first.
-9. A file that was really lost after such a restart is still reported.
+8. A restart with a clock that's set back or unset gives no `missing`, `unclear`, `lap` or
+   `conflict` line when every file is there under its own name, and would have given none with a
+   right clock. Where the names can't tell that from a loss, rules 3 and 4 come first.
+9. One file fills one hole at most, and a file that was really lost after such a restart is still
+   reported.
 
 ## Other rules
 - Files are named like `LON-01_0042_202701070900.dat`, in UTC, unless the operator gives another
@@ -33,14 +34,14 @@
 - A reading fits if the switch had time for its missing files, at a ninth above its quick pace. That
   is the 10th percentile of its intervals, over all of them or the last 100, whichever is less.
 - If neither reading fits, the smaller is given, along with the other if it's at most twice as
-  large. A switch whose rhythm is unknown always gets both.
+  large. A switch whose rhythm is unknown gets both, unless its time goes back there.
 - A switch is silent once its latest name is older than its slow interval, its usual one and the
   transit time together. Those are the 99th percentile and the median of its last 1,000 intervals.
   A switch whose rhythm is unknown, as with a single file, is never called silent.
 - A file is dated in the future if it's ahead by more than the transit time. It's no sign of life,
   and doesn't make a gap awaited.
 - Files go in order of time, but one whose time can't be right goes in the hole that its number
-  fills. So do a switch's first files, if they're over a year older than the rest and fill a hole.
+  fills.
 - Where the files from before and after a restart overlap in time, those whose numbers follow one
   another stay together, and the run that began first comes first. The oldest run's start may have
   been purged, so its counter and the rhythm say when it began.
@@ -48,6 +49,12 @@
 - Files that repeat a run's numbers while it goes on are reuses, and not a restart, unless they
   begin at the counter's first number or outlast that run.
 - After a restart has set the clock back, a leap ahead by up to as much gives no `lap` line.
+- With a choice among undated files, the oldest hole takes the earliest. But numbers that only one
+  reading of an `unclear` gap leaves absent are filled last, unless there's a file for each of them.
+- Undated files that count up to the oldest dated file may do so across a wraparound, and with a
+  choice the latest is taken.
+- The jump from an undated file to a dated one counts as no time when a gap there is judged. Undated
+  files that have no place only give the rhythm if the others don't show one.
 - A name that begins with a dot, or ends in .part, .partial, .filepart or .tmp, is a transfer under
   way. It counts as present until it has been unchanged for the transit time.
 - Files with the same switch, counter and time are copies, whatever else their names have. To leave

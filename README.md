@@ -49,22 +49,43 @@ Each line begins with its kind.
 | `conflict` | yes | Copies of a file differ, or a number was reused with another time |
 | `unread` | yes | Copies couldn't be read to compare them |
 | `silent` | yes | The switch is later than its rhythm allows |
+| `undated` | yes | Files are over a year older than the rest, and no place was found for them |
 | `future` | yes | Files are dated in the future, so a clock or the time zone is wrong |
 | `range` | yes | Counters are outside the range given by `--counter` |
 | `switch` | no | A summary of one switch |
 | `awaited` | no | Files may still be on their way |
 | `restart` | no | The switch restarted, and nothing is known to be lost |
-| `clock` | no | The counter goes on, but the time goes back |
+| `clock` | no | The time goes back from one file to the next |
 | `copies` | no | Copies weren't compared, because they're compressed differently |
 | `ignored` | no | Something in the folders isn't a statistics file |
 
 [NOTES.md](NOTES.md) has the finer rules. Two million files on a RAM disk take 5 seconds and 800 MB.
 
+## Wrong clocks
+A restart with a clock that's set back or unset gets a `restart` line and a `clock` line, and is no
+problem.
+
+A file is *undated* if a pause of over a year (365 days) lies between it and the switch's later
+files, leaving aside those dated in the future. It goes in a hole that its number fills, wholly or
+partly, which may be the numbers absent just after a restart. Or it goes just before the oldest
+dated file, if it counts straight up to that. The jump from it to a dated file is no pause. Any that
+are left make no gap, and get one `undated` line. **A switch that really paused for over a year is
+treated the same way,** so its old files may fill a hole, and a lap lost in that pause isn't
+reported.
+
+Names can't show everything:
+- If they also fit a right clock and a loss, the loss is reported. That happens when all of a
+  restart's files are dated before the switch's oldest, or within one of its pauses. It can also
+  happen when runs that overlap have nearly the same numbers at the same times.
+- A loss goes unseen if another run ends on the lost number just when it was due, or if the numbers
+  on both sides of a restart follow one another.
+
 ## What's proved
 - No report is printed until incoming, working and archive have been listed twice in that order,
   with no listing failing.
-- Putting a switch's files in order neither drops nor invents one, and every pair of neighbors in
-  that order is judged. That the order is the right one is only tested.
+- Putting a switch's files in order neither drops, repeats nor invents one: each is in the order, or
+  set aside as a reuse or as too old to place. So one file fills one hole at most. Every pair of
+  neighbors in that order is judged. That the order is the right one is only tested.
 - Given the counter's range, a step from its last number to its first is always judged a
   wraparound, and nothing else is. Each reading of any other skip lists exactly the numbers that it
   leaves missing.
@@ -77,8 +98,9 @@ Each line begins with its kind.
 
 ## What's only tested
 Reading names, walking the folders, guessing a counter's range, learning a rhythm and how many files
-it leaves time for, comparing copies, and turning the judgments into lines and an exit code. The
-tests check the audit against simulated switches, move a file before each of the audit's file
-operations in turn, and run the built program among real collectors and on a large archive.
+it leaves time for, seeing through a wrong clock, comparing copies, and turning the judgments into
+lines and an exit code. The tests check the audit against simulated switches, with right and wrong
+clocks, move a file before each of the audit's file operations in turn, and run the built program
+among real collectors and on a large archive.
 
 That the program can't change any file is enforced at run time, by the limits in package.stet.

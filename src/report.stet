@@ -16,6 +16,7 @@ pub table Kind | is_problem: Bool {
   conflict     | true
   unread       | true
   silent       | true
+  undated      | true
   future       | true
   range        | true
   awaited      | false
@@ -63,6 +64,11 @@ pub fn Report.add_switch(edit self, name: Str, audit: SwitchAudit) {
     @add(:silent, name, "nothing for {lasted}, since {stamp_text(range, silence.latest)}")
   }
 
+  if audit.sequence.unplaced.first() is some(first) {
+    count = audit.sequence.unplaced.size.with_noun("file is", "files are")
+    @add(:undated, name, "{count} too old to place, starting with {stamp_text(range, first)}")
+  }
+
   if audit.future_dated.first() is some(first) {
     count = audit.future_dated.size.with_noun("file is", "files are")
     @add(:future, name, "{count} dated in the future, starting with {stamp_text(range, first)}")
@@ -100,7 +106,10 @@ fn summary(audit: SwitchAudit) -> Text {
   }
 
   parts: List<Text> = [
-    (sequence.stamps.size + sequence.reused.size).with_noun("file", "files"),
+    (sequence.stamps.size + sequence.reused.size + sequence.unplaced.size).with_noun(
+      "file",
+      "files",
+    ),
     pace,
     "counter {number(range, range.first)}-{range.last}",
     wraparounds.with_noun("wraparound", "wraparounds"),

@@ -1,6 +1,7 @@
 // How often a switch writes a file, as learned from the files that it has written.
 import ./counter { Range }
 import ./names { Stamp }
+import ./undated { Dating }
 
 type Interval = Duration where it > 0s
 
@@ -16,14 +17,18 @@ const recent_for_quick = 100
 const recent_for_usual = 1000
 
 // Returns none if the files, which are in order, don't show how long the switch takes for one.
-pub fn Rhythm.learn(range: Range, stamps: [Stamp]) -> Rhythm? {
+pub fn Rhythm.learn(range: Range, stamps: [Stamp], dating: Dating = Dating {}) -> Rhythm? {
   var seen = List<Interval>(), estimated = List<Interval>()
   var batch: Size = 1, run: Size = 1
   for at in 1..stamps.size {
     from = stamps[at - 1]
     to = stamps[at]
     ticks = range.ticks(from.counter, to.counter)
-    elapsed = to.time - from.time
+    elapsed = dating.elapsed(from, to) else {
+      run = 1
+      continue
+    }
+
     run = if ticks == 1 and elapsed == 0s { run + 1 } else { 1 }
     batch = max(batch, run)
     if ticks == 1 {

@@ -4,26 +4,70 @@ import ./names { Stamp }
 import ./overlaps
 import ./rhythm { Rhythm }
 import ./steps { Step }
+import ./undated { Dating }
 
 // `reused` has the files that repeat a number with another time, and so have no place of their own.
-pub data Sequence { range: Range, stamps: List<Stamp>, reused: List<Reuse>, rhythm: Rhythm? }
+// `unplaced` has the undated files that no place was found for, in order of time.
+pub data Sequence {
+  range: Range,
+  stamps: List<Stamp> = [],
+  reused: List<Reuse> = [],
+  unplaced: List<Stamp> = [],
+  rhythm: Rhythm?,
+  dating: Dating = Dating {},
+}
 
 pub data Reuse { original: Stamp, again: Stamp }
 
 // Files go in order of time, except where the counter shows that a time is wrong. Times after
 // `horizon` are known to be wrong.
 pub fn Sequence.rebuild(range: Range, take by_time: List<Stamp>, horizon: Moment) -> Sequence {
-  // Each file is in the sequence or among the reuses, once, and no file is made up.
+  // Each file is in the sequence, among the reuses or unplaced, once, and no file is made up. So
+  // one file fills one hole at most.
+  claim every wanted: Stamp {
+    result.stamps.count(stamp => stamp == wanted)
+        + result.reused.count(reuse => reuse.again == wanted)
+        + result.unplaced.count(stamp => stamp == wanted)
+      == (old by_time).count(stamp => stamp == wanted)
+  }
+
+  by_time.sort_by(stamp => (stamp.time, stamp.counter))
+  dating = Dating.of(by_time, horizon)
+  var sequence =
+    Sequence.of_dated(range, by_time.filter(stamp => not dating.is_undated(stamp)), horizon)
+  sequence.add_undated(dating, by_time.filter(stamp => dating.is_undated(stamp)))
+  sequence
+}
+
+fn Sequence.add_undated(edit self, dating: Dating, files: [Stamp]) {
+  claim every wanted: Stamp {
+    @stamps.count(stamp => stamp == wanted) + @unplaced.count(stamp => stamp == wanted)
+      == (old @stamps).count(stamp => stamp == wanted)
+        + (old @unplaced).count(stamp => stamp == wanted)
+        + files.count(stamp => stamp == wanted)
+  }
+
+  if files.is_empty() { return }
+  @dating = dating
+  @rhythm = @rhythm else Rhythm.learn(@range, files, dating)
+  places = undated.places_of(@range, @stamps, files, (before, after) => @step(before, after))
+  @stamps.append(files.filter(stamp => places.has(stamp)))
+  @unplaced.append(files.filter(stamp => not places.has(stamp)))
+  @stamps.sort_by(stamp => places[stamp])
+  @rhythm = Rhythm.learn(@range, @stamps, dating) else @rhythm
+}
+
+fn Sequence.of_dated(range: Range, take by_time: List<Stamp>, horizon: Moment) -> Sequence {
+  claim result.unplaced.is_empty()
   claim every wanted: Stamp {
     result.stamps.count(stamp => stamp == wanted)
         + result.reused.count(reuse => reuse.again == wanted)
       == (old by_time).count(stamp => stamp == wanted)
   }
 
-  sort_by_time(range, edit by_time)
-  move_ancient_run(range, edit by_time)
+  order_ties(range, edit by_time)
   overlaps.separate(range, edit by_time)
-  var sequence = Sequence { range, stamps: [], reused: [], rhythm: Rhythm.learn(range, by_time) }
+  var sequence = Sequence { range, rhythm: Rhythm.learn(range, by_time) }
   var run_start: Size = 0
   for at, stamp in by_time {
     invariant every wanted: Stamp {
@@ -109,10 +153,9 @@ fn Sequence.resumes(self, coming: [Stamp], tail: Stamp) -> Bool {
 }
 
 // Files that have the same time go in the counter's order, which may wrap or restart among them.
-fn sort_by_time(range: Range, edit stamps: [Stamp]) {
+fn order_ties(range: Range, edit stamps: [Stamp]) {
   claim is_permutation(stamps, old stamps)
 
-  stamps.sort_by(stamp => (stamp.time, stamp.counter))
   var start = 0
   while start < stamps.size {
     var end = start + 1
@@ -124,39 +167,6 @@ fn sort_by_time(range: Range, edit stamps: [Stamp]) {
 
     start = end
   }
-}
-
-const year = 365 * 24h
-
-// A switch that has lost the time dates its files in 1970 or 2000, until its clock is set. If the
-// first files are over a year older than the rest, and exactly fill a hole, they belong there.
-fn move_ancient_run(range: Range, edit stamps: [Stamp]) {
-  claim is_permutation(stamps, old stamps)
-
-  var size = 1
-  while size < stamps.size and range.ticks(stamps[size - 1].counter, stamps[size].counter) == 1 {
-    size += 1
-  }
-
-  if size >= stamps.size or stamps[size].time - stamps[size - 1].time <= year { return }
-  hole = hole_for(range, stamps[..size], stamps[size..]) else return
-
-  // Together, these move the run to just before the hole's end.
-  stamps[..size].reverse()
-  stamps[size..size + hole].reverse()
-  stamps[..size + hole].reverse()
-}
-
-// Returns the position in `others` before which `run` is just what's missing.
-fn hole_for(range: Range, run: [Stamp], others: [Stamp]) -> Size? {
-  (first, last) = (run[0].counter, run[run.size - 1].counter)
-  for at in 1..others.size {
-    (before, after) = (others[at - 1].counter, others[at].counter)
-    starts_there = first == range.first or range.ticks(before, first) == 1
-    if starts_there and range.ticks(last, after) == 1 and before != last { return at }
-  }
-
-  none
 }
 
 // Returns the counter that these stamps, sorted by counter, end at: the one before the widest hole.
@@ -174,20 +184,23 @@ fn last_of(range: Range, stamps: [Stamp]) -> Counter {
   last
 }
 
-// Without a rhythm, no reading can be ruled out.
+// Without a rhythm, no reading can be ruled out, unless the time goes back.
 fn Sequence.room(self, elapsed: Duration) -> Int {
-  if @rhythm is some(known) { known.room(elapsed) } else { @range.size() }
+  if @rhythm is some(known) { return known.room(elapsed) }
+  if elapsed < 0s { 0 } else { @range.size() }
 }
 
 pub fn Sequence.step(self, before: Stamp, after: Stamp) -> Step {
-  steps.judge(@range, before.counter, after.counter, @room(after.time - before.time))
+  elapsed = @dating.elapsed(before, after) else 0s
+  steps.judge(@range, before.counter, after.counter, @room(elapsed))
 }
 
 // Returns true if there was time for the counter to go all the way around between two neighbors,
 // which would leave no trace in their numbers. `caught_up` is time that only passed on the clock.
 pub fn Sequence.may_hide_lap(self, before: Stamp, after: Stamp, caught_up: Duration = 0s) -> Bool {
   rhythm = @rhythm else return false
-  rhythm.room(after.time - before.time - caught_up)
+  elapsed = @dating.elapsed(before, after) else return false
+  rhythm.room(elapsed - caught_up)
     >= @range.fewest_lost(before.counter, after.counter) + @range.size()
 }
 

@@ -73,9 +73,67 @@ test "files from a clock that was lost go in the hole that they fill" {
   expect order(files) == files.map(file => file.0)
 }
 
-test "old files stay first if they fill no hole" {
-  files = in_a_row(1, 2, -1_000_000) + in_a_row(100, 5, 0) + in_a_row(1, 5, 75)
-  expect order(files) == files.map(file => file.0)
+const long_ago = -1_000_000
+
+// Returns each placed file as it was given.
+fn placed(files: [(Int, Int)]) -> List<(Int, Int)> {
+  rebuilt(files).stamps.map(stamp => (Int(stamp.counter), (stamp.time - Moment.epoch()) / 1m))
+}
+
+test "old files have no place if they fill no hole" {
+  dated = in_a_row(100, 5, 0) + in_a_row(1, 5, 75)
+  files = in_a_row(1, 2, long_ago) + dated
+  expect placed(files) == dated
+  expect rebuilt(files).unplaced.map(stamp => Int(stamp.counter)) == [1, 2]
+}
+
+test "a file is undated after a pause of over a year, unless that ends in the future" {
+  year = 365 * 24 * 60
+  expect rebuilt([(7, -year), (100, 0), (101, 15)]).unplaced.is_empty()
+  expect rebuilt([(7, -year - 1), (100, 0), (101, 15)]).unplaced.size == 1
+  expect rebuilt([(7, -3 * year), (9, -year - 1), (100, 0), (101, 15)]).unplaced.size == 2
+  expect rebuilt([(7, 0), (8, 15), (100, 2 * year)]).unplaced.is_empty()
+}
+
+test "the oldest hole takes the earliest file, and a file fills one hole" {
+  (first, second, third) = (in_a_row(2, 4, 75), in_a_row(2, 4, 150), in_a_row(2, 4, 225))
+  files = in_a_row(100, 4, 0) + [(1, long_ago)] + first + [(1, long_ago + 1)] + second + third
+  expect placed(files) == files
+}
+
+test "an undated file may fill part of a hole, even at a wraparound" {
+  files = in_a_row(9995, 3, 0) + [(9999, long_ago), (1, long_ago + 15)] + in_a_row(3, 3, 105)
+  expect placed(files) == files
+}
+
+test "a gap that may be a restart doesn't take the files that a sure restart lacks" {
+  files =
+    in_a_row(20, 4, 0) + in_a_row(25, 4, 1000) + in_a_row(1, 2, long_ago) + in_a_row(3, 4, 1090)
+  expect placed(files) == files
+}
+
+test "a restart that overtakes the counter while undated keeps what's left of its files" {
+  undated = in_a_row(1, 2, long_ago) + in_a_row(4, 4, long_ago + 45)
+  files = in_a_row(2, 4, 0) + undated + in_a_row(8, 3, 165)
+  expect placed(files) == files
+}
+
+test "undated files that count up to the oldest dated one go before it, over any number of laps" {
+  files = in_a_row(9000, 12_000, long_ago) + in_a_row(21_000, 3, 0)
+  expect placed([(5, long_ago - 15)] + files) == files
+}
+
+test "the jump to a dated file is no pause" {
+  sequence = rebuilt(in_a_row(1, 3, long_ago) + [(4, 0)])
+  (undated, dated) = (sequence.stamps[2], sequence.stamps[3])
+  expect not sequence.may_hide_lap(undated, dated)
+  expect sequence.step(undated, Stamp { ..dated, counter: 5 }) is :loss(_)
+  expect rebuilt([(1, long_ago), (2, 0)]).rhythm is none
+}
+
+test "a restart with an unset clock is plain even without a rhythm" {
+  sequence = rebuilt([(520, 0), (1, long_ago), (2, 30)])
+  expect sequence.step(sequence.stamps[0], sequence.stamps[1]) == :restart([])
 }
 
 test "a run that's over doesn't stand in for a file that the next run lost" {
