@@ -1,3 +1,4 @@
+import random
 import ./counter { Span }
 import ./inventory { File }
 
@@ -51,9 +52,12 @@ type Event = deliver(Few) | lose(Few) | restart | idle(Few)
 // What happened between two files that were delivered. `lost` counts from the restart, if any.
 data Truth { before: Stamp, after: Stamp, has_restarted: Bool, lost: List<Int> }
 
-// The switch writes a file every 15 minutes, give or take 20 seconds.
-fn play(range: Range, start: Int, events: [Event]) -> List<Truth> {
-  var truths = List<Truth>(), lost = List<Int>(), has_restarted = false
+// A steady switch writes a file every 15 minutes, give or take 20 seconds. An uneven one has its
+// own wait before each file.
+type Pace = steady | uneven(waits: List<Duration>)
+
+fn play(range: Range, start: Int, events: [Event], pace: Pace) -> List<Truth> {
+  var truths = List<Truth>(), lost = List<Int>(), has_restarted = false, files = 0
   var latest = Stamp { time: minute(0), counter: start }, clock = minute(0), shown = start
   opening: List<Event> = [:deliver(3)]
   for event in opening + events + [:deliver(1)] {
@@ -66,13 +70,19 @@ fn play(range: Range, start: Int, events: [Event]) -> List<Truth> {
       }
       :deliver(count) | :lose(count) => for _ in 0..count {
         shown = if shown == range.last { range.first } else { shown + 1 }
-        clock += 15m
+        clock += match pace {
+          :steady => 15m
+          :uneven(waits) => waits[files]
+        }
+
+        files += 1
         if event is :lose(_) {
           lost.push(shown)
           continue
         }
 
-        stamp = Stamp { time: clock + 20s * (shown % 3 - 1), counter: shown }
+        off_by = if pace is :steady { 20s * (shown % 3 - 1) } else { 0s }
+        stamp = Stamp { time: clock + off_by, counter: shown }
         truths.push(Truth { before: latest, after: stamp, has_restarted, lost })
         latest = stamp
         has_restarted = false
@@ -88,8 +98,8 @@ fn listed(spans: [Span]) -> List<Int> {
   spans.flat_map(span => List.filled_by(span.size(), at => span.low + at))
 }
 
-fn check_history(range: Range, start: Int, events: [Event]) {
-  truths = play(range, start, events)
+fn check_history(range: Range, start: Int, events: [Event], pace: Pace = :steady) {
+  truths = play(range, start, events, pace)
   written = [truths[0].before] + truths.map(truth => truth.after)
   var switch = Switch { counter_digits: 4 }
   for stamp in reverse written { switch.files[stamp] = File { was_in_first_look: true } }
@@ -119,10 +129,50 @@ fn check_history(range: Range, start: Int, events: [Event]) {
   }
 }
 
+fn check_at_each_counter(events: [Event], before_last: Few, pace: Pace) {
+  check_history(Range { first: 0, last: 9 }, 9 - before_last, events, pace)
+  check_history(Range { first: 1, last: 9999 }, 9999 - 4 * before_last, events, pace)
+  check_history(Range { first: 1, last: 9999 }, 500, events, pace)
+}
+
 test "what really happened is among the readings" (events: List<Event>, before_last: Few) {
-  check_history(Range { first: 0, last: 9 }, 9 - before_last, events)
-  check_history(Range { first: 1, last: 9999 }, 9999 - 4 * before_last, events)
-  check_history(Range { first: 1, last: 9999 }, 500, events)
+  check_at_each_counter(events, before_last, :steady)
+}
+
+// A jittery switch misses its quarter of an hour by minutes, and an irregular one has no beat.
+table Spread | quickest: Duration | slowest: Duration {
+  jittery    | 12m                | 18m
+  irregular  | 1m                 | 90m
+}
+
+// Returns enough waits for these events.
+fn Spread.draw(self, events: [Event], seed: u16) -> List<Duration> {
+  var rng = random.new(seed)
+  seconds = (@slowest - @quickest) / 1s
+  List.filled_by(4 * events.size + 4, _ => @quickest + 1s * rng.below(seconds + 1))
+}
+
+test "an uneven switch that has shown its quick pace is read rightly" (
+  events: List<Event>,
+  before_last: Few,
+  spread: Spread,
+  seed: u16,
+) {
+  // A tenth of the intervals set the quick pace, and a reading only fits if there was time at that.
+  opening = List.filled(events.size / 2 + 1, Event.deliver(1))
+  waits = List.filled(opening.size, spread.quickest) + spread.draw(events, seed)
+  check_at_each_counter(opening + events, before_last, :uneven(waits))
+}
+
+test "so is any uneven switch that loses nothing, or doesn't start over" (
+  events: List<Event>,
+  before_last: Few,
+  spread: Spread,
+  seed: u16,
+) {
+  pace = Pace.uneven(spread.draw(events, seed))
+  check_at_each_counter(events.filter(event => event is not :lose(_)), before_last, pace)
+  check_history(four_digits, 500, events.filter(event => event is not :restart), pace)
 }
 
 test "a second restart doesn't make up for the file that the first one lost" {
