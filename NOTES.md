@@ -42,6 +42,8 @@
   and doesn't make a gap awaited.
 - Files go in order of time, but one whose time can't be right goes in the hole that its number
   fills.
+- Files with the same time count on from the file before them. But if their numbers span no more
+  than the switch's largest batch, they stay in their own order, and a restart comes before them.
 - Where the files from before and after a restart overlap in time, those whose numbers follow one
   another stay together, and the run that began first comes first. The oldest run's start may have
   been purged, so its counter and the rhythm say when it began.

@@ -53,17 +53,22 @@ type Event = deliver(Few) | lose(Few) | restart | idle(Few)
 data Truth { before: Stamp, after: Stamp, has_restarted: Bool, lost: List<Int> }
 
 // A steady switch writes a file every 15 minutes, give or take 20 seconds. An uneven one has its
-// own wait before each file.
-type Pace = steady | uneven(waits: List<Duration>)
+// own wait before each file. The third writes several at once, every 15 minutes.
+type Pace = steady | uneven(waits: List<Duration>) | batches(size: Int)
 
 fn play(range: Range, start: Int, events: [Event], pace: Pace) -> List<Truth> {
   var truths = List<Truth>(), lost = List<Int>(), has_restarted = false, files = 0
   var latest = Stamp { time: minute(0), counter: start }, clock = minute(0), shown = start
+  var in_a_row = 0
   opening: List<Event> = [:deliver(3)]
   for event in opening + events + [:deliver(1)] {
     match event {
-      :idle(hours) => clock += 1h * hours
+      :idle(hours) => {
+        clock += 1h * hours
+        in_a_row = 0
+      }
       :restart => {
+        in_a_row = 0
         shown = range.last
         has_restarted = true
         lost.clear()
@@ -73,9 +78,11 @@ fn play(range: Range, start: Int, events: [Event], pace: Pace) -> List<Truth> {
         clock += match pace {
           :steady => 15m
           :uneven(waits) => waits[files]
+          :batches(size) => if in_a_row % size == 0 { 15m } else { 0s }
         }
 
         files += 1
+        in_a_row += 1
         if event is :lose(_) {
           lost.push(shown)
           continue
@@ -173,6 +180,30 @@ test "so is any uneven switch that loses nothing, or doesn't start over" (
   pace = Pace.uneven(spread.draw(events, seed))
   check_at_each_counter(events.filter(event => event is not :lose(_)), before_last, pace)
   check_history(four_digits, 500, events.filter(event => event is not :restart), pace)
+}
+
+test "a switch that writes in batches is read rightly" (
+  events: List<Event>,
+  before_last: Few,
+  others_in_batch: Few,
+) {
+  whole_batch: List<Event> = [:deliver(4)]
+  check_at_each_counter(whole_batch + events, before_last, :batches(1 + others_in_batch))
+}
+
+test "many restarts don't make a batch-writing switch look as if its clock was set back" {
+  runs: List<List<Event>> = [
+    [:deliver(4), :idle(1), :deliver(3), :lose(3), :deliver(2)],
+    [:restart, :deliver(3)],
+    [:restart, :lose(1), :idle(1), :deliver(2)],
+    [:restart, :lose(3), :deliver(2)],
+    [:restart, :lose(2), :idle(1), :deliver(4), :lose(2), :deliver(3)],
+    [:restart, :deliver(1), :idle(1), :lose(2), :idle(1), :deliver(3)],
+    [:restart, :deliver(2), :lose(4), :deliver(1)],
+    [:restart, :idle(2), :lose(4), :deliver(3)],
+  ]
+
+  check_history(Range { first: 0, last: 9 }, 8, runs.flat_map(events => events), :batches(4))
 }
 
 test "a second restart doesn't make up for the file that the first one lost" {

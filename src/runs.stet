@@ -33,7 +33,13 @@ pub fn deal(range: Range, rhythm: Rhythm, by_time: [Stamp]) -> List<Run> {
 // two runs have the same numbers, a first guess at it helps to tell them apart.
 pub fn learn_rhythm(range: Range, by_time: [Stamp]) -> Rhythm? {
   guess = try rhythm_by_numbers(range, by_time, none)
-  rhythm_by_numbers(range, by_time, guess)
+  learned = try rhythm_by_numbers(range, by_time, guess)
+  if learned.batch == 1 or learned.usual == learned.quick { return learned }
+
+  // After many restarts, the numbers alone can scatter a batch among runs that ended long ago. That
+  // makes the switch look slow and unsteady, and a right clock look wrong.
+  in_order_of_time = Rhythm.learn(range, by_time) else return learned
+  Rhythm { ..learned, quick: min(learned.quick, in_order_of_time.quick) }
 }
 
 fn rhythm_by_numbers(range: Range, by_time: [Stamp], guess: Rhythm?) -> Rhythm? {

@@ -156,17 +156,38 @@ fn Sequence.resumes(self, coming: [Stamp], tail: Stamp) -> Bool {
 fn order_ties(range: Range, edit stamps: [Stamp]) {
   claim is_permutation(stamps, old stamps)
 
+  largest = largest_tie(stamps)
   var start = 0
   while start < stamps.size {
-    var end = start + 1
-    while end < stamps.size and stamps[end].time == stamps[start].time { end += 1 }
+    end = end_of_tie(stamps, start)
     if end - start > 1 {
-      previous = if start > 0 { stamps[start - 1].counter } else { last_of(range, stamps[..end]) }
+      // A batch isn't split around the file before it, whose number it may pass after a restart.
+      last = last_of(range, stamps[start..end])
+      is_one_batch = stamps[start..end].all(stamp => range.ticks(stamp.counter, last) < largest)
+      previous = if start == 0 or is_one_batch { last } else { stamps[start - 1].counter }
       stamps[start..end].sort_by(stamp => range.count_between(previous, stamp.counter))
     }
 
     start = end
   }
+}
+
+// Returns the most files that have the same time.
+fn largest_tie(by_time: [Stamp]) -> Int {
+  var largest = 0, start = 0
+  while start < by_time.size {
+    end = end_of_tie(by_time, start)
+    largest = max(largest, end - start)
+    start = end
+  }
+
+  largest
+}
+
+fn end_of_tie(by_time: [Stamp], start: Int) -> Int {
+  var end = start + 1
+  while end < by_time.size and by_time[end].time == by_time[start].time { end += 1 }
+  end
 }
 
 // Returns the counter that these stamps, sorted by counter, end at: the one before the widest hole.

@@ -21,6 +21,12 @@ test "files with the same time follow the counter" {
   expect order([(1, 0), (9999, 0), (2, 0), (3, 15)]) == [9999, 1, 2, 3]
 }
 
+test "a batch stays whole when a restart makes it pass the number before it" {
+  first_run: List<(Int, Int)> = [(497, 0), (498, 0), (499, 0), (500, 0), (1, 15), (2, 15)]
+  expect order(first_run + [(1, 30), (2, 30), (3, 30), (4, 30), (5, 45)])[6..] == [1, 2, 3, 4, 5]
+  expect order(first_run + [(1, 30), (4, 30), (5, 45)])[6..] == [1, 4, 5]
+}
+
 test "without a rhythm, a fall has both readings" {
   sequence = rebuilt([(500, 0), (1, 15)])
   expect sequence.step(sequence.stamps[0], sequence.stamps[1]) is :loss_or_restart(_, _)
