@@ -41,7 +41,7 @@
 - A file is dated in the future if it's ahead by more than the transit time. It's no sign of life,
   and doesn't make a gap awaited.
 - Files go in order of time, but one whose time can't be right goes in the hole that its number
-  fills.
+  fills, or in front if its number comes before them all.
 - Files with the same time count on from the file before them. But if their numbers span no more
   than the switch's largest batch, they stay in their own order, and a restart comes before them.
 - Where the files from before and after a restart overlap in time, those whose numbers follow one

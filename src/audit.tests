@@ -394,3 +394,60 @@ test "a file that's lost after a restart with an unset clock is reported" (unset
     expect (lost, audit_of(rest).missing()) == (lost, [Int(lost.counter)])
   }
 }
+
+// These switches have their clocks set back while they go on counting.
+
+type Style = steady | uneven(Spread) | batches(others: Few)
+
+// The clock goes back by `minutes` after `before` files, and `after` more follow. In a batch, it
+// waits for the next.
+data SetBack { after: Files, minutes: Minutes, style: Style, seed: u16 }
+
+fn SetBack.written(self, first: Int, before: Int) -> List<Stamp> {
+  events = List.filled(before + @after - 5, Event.deliver(1))
+  pace: Pace = match @style {
+    :steady => :steady
+    :uneven(spread) => :uneven(spread.draw(events, @seed))
+    :batches(others) => :batches(1 + others)
+  }
+
+  truths = play(four_digits, first, events, pace)
+  var written = [truths[0].before] + truths.map(truth => truth.after)
+  set_at = copy written[before - 1].time
+  for edit stamp in written {
+    if stamp.time > set_at { stamp.time -= 1m * @minutes }
+  }
+
+  written
+}
+
+test "a clock that's set back without a restart makes no gap, and hides none" (
+  first: u16,
+  set_back: SetBack,
+) {
+  // With a short history, the clock may go back to before the oldest file.
+  before = each(15, 120)
+  written = set_back.written(1000 + first % 8000, before)
+  result = audit_of(written)
+  expect result.sequence.stamps == written
+  expect result.is_clean()
+
+  for lost in written[before - 10..written.size - 1] {
+    expect (lost, audit_of(written.filter(stamp => stamp != lost)).missing())
+      == (lost, [Int(lost.counter)])
+  }
+}
+
+// Here a restart may fit the names too, so there may be more gaps than the true one.
+test "a clock that's set back near a wraparound doesn't hide a loss" (
+  early: u8,
+  set_back: SetBack,
+) {
+  written = set_back.written(9999 - 100 - early % 40, before: 120)
+  for lost in written[110..written.size - 1] {
+    // If the clock leaves no time for the last number, its loss is a restart for all that names
+    // show.
+    if lost.counter == 9999 { continue }
+    expect (lost, audit_of(written.filter(stamp => stamp != lost)).is_clean()) == (lost, false)
+  }
+}

@@ -3,6 +3,7 @@ import ./counter { Counter, Range }
 import ./names { Stamp }
 import ./overlaps
 import ./rhythm { Rhythm }
+import ./runs
 import ./steps { Step }
 import ./undated { Dating }
 
@@ -67,7 +68,7 @@ fn Sequence.of_dated(range: Range, take by_time: List<Stamp>, horizon: Moment) -
 
   order_ties(range, edit by_time)
   overlaps.separate(range, edit by_time)
-  var sequence = Sequence { range, rhythm: Rhythm.learn(range, by_time) }
+  var sequence = Sequence { range, rhythm: rhythm_of(range, by_time) }
   var run_start: Size = 0
   for at, stamp in by_time {
     invariant every wanted: Stamp {
@@ -88,6 +89,20 @@ fn Sequence.of_dated(range: Range, take by_time: List<Stamp>, horizon: Moment) -
   sequence
 }
 
+// A clock that's set back can mix all the files, so that only their numbers show the rhythm.
+fn rhythm_of(range: Range, by_time: [Stamp]) -> Rhythm? {
+  has_two_in_a_row = any at in 1..by_time.size {
+    range.ticks(by_time[at - 1].counter, by_time[at].counter) == 1
+      and by_time[at - 1].time < by_time[at].time
+  }
+
+  if has_two_in_a_row or by_time.is_empty() {
+    Rhythm.learn(range, by_time)
+  } else {
+    runs.learn_rhythm(range, by_time)
+  }
+}
+
 type Place = end | hole_before(Int) | taken_by(Stamp)
 
 // When a clock is set back, the files from before and after it are mixed by time, as in 10, 14, 11,
@@ -103,7 +118,10 @@ fn Sequence.place_for(self, by_time: [Stamp], at: Size, run_start: Size, horizon
     stamp.time <= horizon and @can_follow(tail, stamp, stamp.time - by_time[at - 1].time)
 
   match @look_back(behind, run_start) {
-    :hole_before(next) if not fits_at_end or @is_due_in_hole(stamp, next) => :hole_before(next)
+    // The clock may go back to before the oldest file, as it does once the archive is purged.
+    :hole_before(0) if not fits_at_end and behind < lost_after_restart => :hole_before(0)
+    :hole_before(next) if next > 0 and (not fits_at_end or @is_due_in_hole(stamp, next)) =>
+      :hole_before(next)
 
     // A restart that lost a few files also lands on a used number, but far back, and for good.
     :taken_by(original)
@@ -128,7 +146,7 @@ fn Sequence.look_back(self, behind: Int, run_start: Size) -> Place {
     if left < 0 { return :hole_before(at) }
   }
 
-  :end
+  if run_start == 0 { :hole_before(0) } else { :end }
 }
 
 // Whether the counter jumped over this hole faster than the switch writes files, and `stamp` came

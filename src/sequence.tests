@@ -50,9 +50,19 @@ test "a clock that's set back leaves the order alone, even at a wraparound" {
   expect order(before + after) == (before + after).map(file => file.0)
 }
 
+test "a clock that's set back to before the oldest file leaves the order alone" {
+  files = in_a_row(5000, 10, 0) + in_a_row(5010, each(1, 20), each(0, -10, -200))
+  expect order(files) == files.map(file => file.0)
+}
+
+test "a clock that's set back leaves the order alone, even if it mixes all the batches" {
+  files: List<(Int, Int)> = [(194, 0), (195, 0), (196, 15), (197, 15), (198, 1), (199, 1)]
+  expect order(files) == files.map(file => file.0)
+}
+
 test "one file with a wrong time keeps its place" {
   var files = in_a_row(100, 40, 0)
-  files[20].1 = each(22, 530, 30_000)
+  files[20].1 = each(-60, 22, 530, 30_000)
   expect order(files) == files.map(file => file.0)
 }
 
