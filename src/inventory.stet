@@ -23,8 +23,43 @@ pub data Inventory {
   strays: Map<Location, StrayReason> = Map(),
 }
 
-// A file counts as present if either look saw it.
+pub spec fn Inventory.file(self, switch: Text, stamp: Stamp) -> File? {
+  (try @switches.get(switch)).files.get(stamp)
+}
+
+// Whether an entry is this file of this switch, complete or still arriving.
+pub spec fn shows(entry: Entry, pattern: Pattern, switch: Text, stamp: Stamp) -> Bool {
+  parsed = match entry.kind {
+    :file => pattern.read(entry.location.file_name())
+    :arriving => pattern.read_temporary(entry.location.file_name())
+    :abandoned | :not_file => none
+  }
+
+  parsed is some(name) and name.switch == switch and name.stamp == stamp
+}
+
 pub fn Inventory.of(seen: Survey, pattern: Pattern) -> Inventory {
+  // A file counts as present just when either look saw it.
+  claim every switch: Text, stamp: Stamp {
+    (result.file(switch, stamp) is not none)
+      == (seen.first_look.any(entry => shows(entry, pattern, switch, stamp))
+        or seen.second_look.any(entry => shows(entry, pattern, switch, stamp)))
+  }
+
+  // It's marked as seen by the first look just when it was.
+  claim every switch: Text, stamp: Stamp {
+    (result.file(switch, stamp) is some(file) and file.was_in_first_look)
+      == seen.first_look.any(entry => shows(entry, pattern, switch, stamp))
+  }
+
+  // Its locations are just those where either look saw a complete copy.
+  claim every switch: Text, stamp: Stamp, location: Location {
+    complete = Entry { location, kind: :file }
+    (result.file(switch, stamp) is some(file) and file.locations.has(location))
+      == (shows(complete, pattern, switch, stamp)
+        and (seen.first_look.has(complete) or seen.second_look.has(complete)))
+  }
+
   var inventory = Inventory {}
   for entry in seen.first_look { inventory.add(entry, pattern, is_first_look: true) }
 

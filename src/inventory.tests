@@ -31,3 +31,12 @@ test "the strays are those that the second look saw" {
   expect inventory.strays.keys() == [notes.location, link.location]
   expect inventory.strays.values() == [:bad_name, :not_file]
 }
+
+test "a file that's arriving is present but has no copy yet, and one that's abandoned is a stray" {
+  arriving = Entry { ..entry(:incoming, "A_1_202701070900.part"), kind: :arriving }
+  abandoned = Entry { ..entry(:incoming, "A_2_202701070915.part"), kind: :abandoned }
+  inventory = inventory_of([], [arriving, abandoned])
+  expect inventory.switches["A"].files.values()
+    == [File { temporary: arriving.location, was_in_first_look: false }]
+  expect inventory.strays.values() == [:abandoned]
+}

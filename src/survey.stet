@@ -47,6 +47,13 @@ pub fn run(folders: Folders, pause: Duration, transit: Duration) -> Survey {
 
   claim if succeeds { list_folder.calls.size == 6 and list_folder never failed _ }
 
+  // Whatever a listing found is in one of the two looks.
+  claim if succeeds {
+    every list_folder(_, _, _) returned entries {
+      entries.all(entry => result.first_look.has(entry) or result.second_look.has(entry))
+    }
+  }
+
   first_look = look(folders, transit)
   if tasks.sleep(pause) is not :woke { fail io.error(folders.incoming, :canceled) }
   second_look = look(folders, transit)
