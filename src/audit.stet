@@ -40,13 +40,47 @@ pub data SwitchAudit {
 pub data Silence { latest: Stamp, lasted: Duration }
 
 pub fn SwitchAudit.of(switch: Switch, given_range: Range?, timing: Timing) -> SwitchAudit {
+  spec order = result.sequence.stamps
+
+  // Each file that's present is accounted for, and no other.
+  claim every stamp: Stamp {
+    switch.files.has(stamp) == (result.sequence.has(stamp) or result.out_of_range.has(stamp))
+  }
+
+  // A range that the operator gave is used, and only files outside the range are left out.
+  claim if given_range is some(given) { result.sequence.range == given }
+  claim every stamp in result.out_of_range { not result.sequence.range.has(stamp.counter) }
+
+  // Neighbors have a link unless there's nothing to say of them. No other link is made up.
+  claim every at in 1..order.size {
+    is_uneventful(result.sequence, order[at - 1], order[at])
+      or any link in result.links { is_link_at(link, at, result.sequence, switch, timing) }
+  }
+
+  claim every link in result.links {
+    any at in 1..order.size { is_link_at(link, at, result.sequence, switch, timing) }
+  }
+
+  // The silence is judged from all the files, by the rhythm of their sequence.
+  claim (result.silence is not none)
+    == is_overdue(switch.files.keys(), result.sequence.rhythm, timing)
+
   stamps = switch.files.keys().sorted_by(stamp => stamp.time)
   range = given_range
     else counter.guess_range(switch.counter_digits, stamps.any(stamp => stamp.counter == 0))
   sequence =
     Sequence.rebuild(range, stamps.filter(stamp => range.has(stamp.counter)), timing.horizon())
-  in_first_look = sequence.stamps.map(stamp => switch.files[stamp].was_in_first_look)
-  links = links_of(sequence, in_first_look, timing).filter(link => link.is_notable())
+  prove every stamp: Stamp { stamps.has(stamp) == switch.files.has(stamp) }
+  prove every stamp: Stamp {
+    sequence.has(stamp) == (stamps.has(stamp) and range.has(stamp.counter))
+  }
+
+  all_links = links_of(sequence, switch, timing)
+  links = all_links.filter(link => link.is_notable())
+  prove every at in 1..sequence.stamps.size {
+    not all_links[at - 1].is_notable() or links.has(all_links[at - 1])
+  }
+
   SwitchAudit {
     sequence,
     links,
@@ -56,15 +90,54 @@ pub fn SwitchAudit.of(switch: Switch, given_range: Range?, timing: Timing) -> Sw
   }
 }
 
+spec fn is_uneventful(sequence: Sequence, before: Stamp, after: Stamp) -> Bool {
+  after.counter == before.counter + 1
+    and before.time <= after.time
+    and not has_room_for_lap(sequence, before, after)
+}
+
+spec fn has_room_for_lap(sequence: Sequence, before: Stamp, after: Stamp) -> Bool {
+  sequence.may_hide_lap(before, after, sequence.catch_ups().get(after) else 0s)
+}
+
+// Whether a link has the judgment of the step up to the file at `at`. It's awaited just when the
+// first look saw no file on one side of it, or the file after it is dated within the transit time.
+spec fn is_link_at(
+  link: Link,
+  at: Int,
+  sequence: Sequence,
+  switch: Switch,
+  timing: Timing,
+) -> Bool {
+  order = sequence.stamps
+  0 < at < order.size
+    and link.before == order[at - 1]
+    and link.after == order[at]
+    and link.step == sequence.step(link.before, link.after)
+    and link.may_hide_lap == has_room_for_lap(sequence, link.before, link.after)
+    and link.is_awaited
+      == ((every earlier in 0..at { not was_seen_first(switch, order[earlier]) })
+        or (every later in at..order.size { not was_seen_first(switch, order[later]) })
+        or timing.started - timing.transit < link.after.time <= timing.ended + timing.transit)
+}
+
+spec fn was_seen_first(switch: Switch, stamp: Stamp) -> Bool {
+  switch.files.get(stamp) is some(file) and file.was_in_first_look
+}
+
+// Whether every file is older than the rhythm allows. One that's dated in the future is no sign of
+// life.
+spec fn is_overdue(stamps: [Stamp], rhythm: Rhythm?, timing: Timing) -> Bool {
+  horizon = timing.ended + timing.transit
+  rhythm is some(pace)
+    and (any stamp in stamps { stamp.time <= horizon })
+    and every stamp in stamps {
+      stamp.time > horizon or timing.started - stamp.time > pace.slow + pace.usual + timing.transit
+    }
+}
+
 fn silence_of(stamps: [Stamp], known_rhythm: Rhythm?, timing: Timing) -> Silence? {
-  // A switch is silent just when every one of its files is older than its rhythm allows. One that's
-  // dated in the future is no sign of life.
-  claim (result is not none)
-    == (known_rhythm is some(pace)
-      and (any stamp in stamps { not timing.is_future(stamp.time) })
-      and every stamp in stamps {
-        timing.is_future(stamp.time) or pace.is_silent(timing.started - stamp.time, timing.transit)
-      })
+  claim (result is not none) == is_overdue(stamps, known_rhythm, timing)
 
   rhythm = try known_rhythm
   believable = stamps.filter(stamp => not timing.is_future(stamp.time))
@@ -73,26 +146,13 @@ fn silence_of(stamps: [Stamp], known_rhythm: Rhythm?, timing: Timing) -> Silence
   if rhythm.is_silent(lasted, timing.transit) { Silence { latest, lasted } } else { none }
 }
 
-fn links_of(sequence: Sequence, in_first_look: [Bool], timing: Timing) -> List<Link> {
-  require in_first_look.size == sequence.stamps.size
-
+fn links_of(sequence: Sequence, switch: Switch, timing: Timing) -> List<Link> {
   // Every pair of neighbors is judged.
   claim result.size == max(sequence.stamps.size - 1, 0)
-  claim every at, link in result {
-    link.before == sequence.stamps[at]
-      and link.after == sequence.stamps[at + 1]
-      and link.step == sequence.step(link.before, link.after)
-  }
+  claim every at, link in result { is_link_at(link, at + 1, sequence, switch, timing) }
 
-  // A gap is only declared if the first look had already seen files on both sides of it, and if its
-  // files have had the transit time to arrive. Then it's always declared.
-  claim every at, link in result {
-    link.is_awaited
-      == ((every earlier in 0..=at { not in_first_look[earlier] })
-        or (every later in at + 1..in_first_look.size { not in_first_look[later] })
-        or timing.started - timing.transit < link.after.time <= timing.ended + timing.transit)
-  }
-
+  in_first_look = sequence.stamps.map(stamp => switch.files[stamp].was_in_first_look)
+  prove every at, stamp in sequence.stamps { in_first_look[at] == was_seen_first(switch, stamp) }
   first_seen = in_first_look.find_where(seen => seen) else in_first_look.size
   last_seen = in_first_look.find_last_where(seen => seen) else 0
   catch_ups = sequence.catch_ups()

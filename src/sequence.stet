@@ -20,6 +20,10 @@ pub data Sequence {
 
 pub data Reuse { original: Stamp, again: Stamp }
 
+pub spec fn Sequence.has(self, stamp: Stamp) -> Bool {
+  @stamps.has(stamp) or @reused.any(reuse => reuse.again == stamp) or @unplaced.has(stamp)
+}
+
 // Files go in order of time, except where the counter shows that a time is wrong. Times after
 // `horizon` are known to be wrong.
 pub fn Sequence.rebuild(range: Range, take by_time: List<Stamp>, horizon: Moment) -> Sequence {
@@ -32,15 +36,38 @@ pub fn Sequence.rebuild(range: Range, take by_time: List<Stamp>, horizon: Moment
       == (old by_time).count(stamp => stamp == wanted)
   }
 
+  claim every stamp: Stamp { result.has(stamp) == (old by_time).has(stamp) }
+  claim result.range == range
+
   by_time.sort_by(stamp => (stamp.time, stamp.counter))
   dating = Dating.of(by_time, horizon)
   var sequence =
     Sequence.of_dated(range, by_time.filter(stamp => not dating.is_undated(stamp)), horizon)
   sequence.add_undated(dating, by_time.filter(stamp => dating.is_undated(stamp)))
+  prove every wanted: Stamp {
+    sequence.stamps.count(stamp => stamp == wanted)
+        + sequence.reused.count(reuse => reuse.again == wanted)
+        + sequence.unplaced.count(stamp => stamp == wanted)
+      == (old by_time).count(stamp => stamp == wanted)
+  }
+
+  prove every wanted: Stamp { sequence.has(wanted) == (old by_time).has(wanted) } by {
+    counted_once(sequence, old by_time, wanted)
+  }
+
   sequence
 }
 
+proof fn counted_once(sequence: Sequence, files: [Stamp], wanted: Stamp) {
+  require sequence.stamps.count(stamp => stamp == wanted)
+      + sequence.reused.count(reuse => reuse.again == wanted)
+      + sequence.unplaced.count(stamp => stamp == wanted)
+    == files.count(stamp => stamp == wanted)
+  claim sequence.has(wanted) == files.has(wanted)
+}
+
 fn Sequence.add_undated(edit self, dating: Dating, files: [Stamp]) {
+  claim @range == old @range
   claim every wanted: Stamp {
     @stamps.count(stamp => stamp == wanted) + @unplaced.count(stamp => stamp == wanted)
       == (old @stamps).count(stamp => stamp == wanted)
@@ -59,7 +86,7 @@ fn Sequence.add_undated(edit self, dating: Dating, files: [Stamp]) {
 }
 
 fn Sequence.of_dated(range: Range, take by_time: List<Stamp>, horizon: Moment) -> Sequence {
-  claim result.unplaced.is_empty()
+  claim result.range == range and result.unplaced.is_empty()
   claim every wanted: Stamp {
     result.stamps.count(stamp => stamp == wanted)
         + result.reused.count(reuse => reuse.again == wanted)
