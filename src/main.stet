@@ -7,12 +7,16 @@ import system
 import zone
 import ./audit { SwitchAudit, Timing, Transit }
 import ./copies
-import ./counter { RangeRule }
-import ./inventory { Inventory }
+import ./counter { Range, RangeRule }
+import ./inventory { Inventory, Switch }
 import ./names { Pattern }
 import ./report { Report }
 import ./survey { Folders }
 import ./times { NameClock }
+
+// The audit changes nothing in the folders, or anywhere else.
+claim never uses files except [files.read]
+claim never uses programs
 
 // Audits the numbered statistics files of network switches, while collectors go on moving them.
 // Exits with 0 if all is well, with 1 if there are problems, and with 2 if there's no verdict.
@@ -46,6 +50,19 @@ type NoVerdict { reason: Text }
 fn run(options: Options) -> u8 {
   // Nothing is reported until both looks are complete.
   claim before io.write_stdout(_) { survey.run returned _ }
+
+  // The report is on what both looks saw. It's printed, and it alone sets the exit code.
+  claim before Inventory.of(looks, _) { last survey.run returned surveyed and surveyed == looks }
+  claim before report_on(audited, _, _, _) {
+    last Inventory.of returned all and identical(all, audited)
+  }
+
+  claim if succeeds {
+    last report_on returned findings
+      and result == (if findings.has_problem() { 1 } else { 0 })
+      and io.printed() is some(out)
+      and findings.is_printed_in(out)
+  }
 
   started = options.now else Clock.now()
   clock: NameClock = if options.local_time {
@@ -81,12 +98,35 @@ fn run(options: Options) -> u8 {
 
   findings = report_on(seen, folders, ranges, timing)
   io.write_stdout(findings.finish(seen.switches.size))
-  if findings.problems > 0 { 1 } else { 0 }
+  if findings.problems() > 0 { 1 } else { 0 }
 }
 
 fn report_on(seen: Inventory, folders: Folders, ranges: [RangeRule], timing: Timing) -> Report {
+  // Every switch is audited, and every file's copies are checked.
+  claim every name, switch in seen.switches {
+    was_audited(switch, counter.given_range(ranges, name), timing) and has_checked_copies(switch)
+  }
+
+  // All that they find goes in the one report.
+  claim Report.new.calls.size == 1
+  claim after SwitchAudit.of(_, _, _) returned audit { Report.add_switch(audit: audit) called }
+  claim after copies.check(_, _, _) returned verdict { Report.add_copies(verdict: verdict) called }
+
+  // There's a problem just when one of those found something that needs action.
+  claim result.has_problem()
+    == ((any SwitchAudit.of(_, _, _) returned audit { report.needs_action(audit) })
+      or any copies.check(_, _, _) returned verdict { verdict is :conflict(_, _) | :unreadable(_) })
+
   var findings = Report.new()
-  for name in seen.switches.keys().sorted() {
+  in_order = seen.switches.keys().sorted()
+  prove every name, _ in seen.switches { in_order.has(name) }
+  for at, name in in_order {
+    invariant every done in in_order[..at] {
+      seen.switches.get(done) is some(switch)
+        and was_audited(switch, counter.given_range(ranges, done), timing)
+        and has_checked_copies(switch)
+    }
+
     switch = seen.switches[name]
     findings.add_switch(name, SwitchAudit.of(switch, counter.given_range(ranges, name), timing))
     for _, file in switch.files {
@@ -101,7 +141,21 @@ fn report_on(seen: Inventory, folders: Folders, ranges: [RangeRule], timing: Tim
   findings
 }
 
+spec fn was_audited(switch: Switch, range: Range?, timing: Timing) -> Bool {
+  any SwitchAudit.of(audited, given, at_time) returned _ {
+    identical(audited, switch) and given == range and at_time == timing
+  }
+}
+
+spec fn has_checked_copies(switch: Switch) -> Bool {
+  every _, file in switch.files { copies.check(file: file) returned _ }
+}
+
 fn main() -> u8 {
+  // The exit code is the audit's, or 2 if the audit couldn't be finished.
+  claim every run(_) returned code { result == code }
+  claim if run failed _ { result == 2 }
+
   options = cli.read<Options>("switch-audit") catch e { return cli.report(e) }
   run(options) catch failure {
     match failure {

@@ -26,35 +26,93 @@ pub table Kind | is_problem: Bool {
   ignored      | false
 }
 
-pub type Report { text: Text = "", pub readonly problems: Int = 0 }
+pub data Line { kind: Kind, subject: Text, details: Text }
+
+// Anyone who can put a file in the folders chooses a name, and mustn't be able to forge a line.
+fn Line.printed(self) -> Text {
+  printf.replace_control_chars("{@kind.name.pad_end(8)} {@subject}: {@details}") + "\n"
+}
+
+pub type Report { pub readonly lines: List<Line> = [] }
 
 pub fn Report.new() -> Report { Report {} }
 
-pub fn Report.add(edit self, kind: Kind, subject: Str, details: Str) {
-  // Anyone who can put a file in the folders chooses a name, and mustn't be able to forge a line.
-  @text.add(printf.replace_control_chars("{kind.name.pad_end(8)} {subject}: {details}"))
-  @text.add("\n")
-  if kind.is_problem { @problems += 1 }
+pub spec fn Report.kinds(self) -> [Kind] { @lines.map(line => line.kind) }
+
+pub fn Report.add(edit self, kind: Kind, subject: Str, take details: Text) {
+  claim @kinds() == (old self).kinds() + [kind]
+  claim @has_problem() == ((old self).has_problem() or kind.is_problem)
+
+  @lines.push(Line { kind, subject, details })
+}
+
+pub fn Report.problems(self) -> Int {
+  claim (result > 0) == @has_problem()
+
+  @lines.count(line => line.kind.is_problem)
+}
+
+pub spec fn Report.is_printed_in(self, out: [u8]) -> Bool {
+  @lines.flat_map(line => line.printed().bytes).is_prefix_of(out)
 }
 
 pub fn Report.finish(self, switches: Int) -> Text {
-  "{@text}{switches.with_noun("switch", "switches")}, {@problems.with_noun("problem", "problems")}\n"
+  claim @is_printed_in(result)
+
+  var text = ""
+  for line in @lines { text.add(line.printed()) }
+  problems = @problems().with_noun("problem", "problems")
+  text + "{switches.with_noun("switch", "switches")}, {problems}\n"
+}
+
+// The lines that are owed for one link, by README.md's table.
+spec fn kinds_for(link: Link) -> [Kind] {
+  for_step: [Kind] = match link.step {
+    :next | :wraparound => []
+    :restart([]) => [:restart]
+    :loss(_) | :restart(_) => if link.is_awaited { [:awaited] } else { [:missing] }
+    :loss_or_restart(_, _) => if link.is_awaited { [:awaited] } else { [:unclear] }
+  }
+
+  for_step + only_if(link.after.time < link.before.time, :clock) + only_if(link.may_hide_lap, :lap)
+}
+
+spec fn only_if(is_due: Bool, kind: Kind) -> [Kind] {
+  if is_due { [kind] } else { [] }
 }
 
 pub fn Report.add_switch(edit self, name: Str, audit: SwitchAudit) {
+  // Each finding gets one line, of its own kind.
+  claim @kinds()
+    == (old self).kinds()
+      + [:switch]
+      + audit.links.flat_map(link => kinds_for(link))
+      + audit.sequence.reused.map(_ => Kind.conflict)
+      + only_if(audit.silence is not none, :silent)
+      + only_if(audit.sequence.unplaced.size > 0, :undated)
+      + only_if(audit.future_dated.size > 0, :future)
+      + only_if(audit.out_of_range.size > 0, :range)
+
+  claim @has_problem() == ((old self).has_problem() or needs_action(audit))
+
   @add(:switch, name, summary(audit))
   range = audit.sequence.range
-  for link in audit.links {
-    between = between_text(range, link.before, link.after)
-    if finding(range, link) is some((kind, details)) { @add(kind, name, "{between}: {details}") }
+  spec before_links = self
+  for at, link in audit.links {
+    invariant @kinds() == before_links.kinds() + audit.links[..at].flat_map(done => kinds_for(done))
+    invariant @has_problem()
+      == (before_links.has_problem()
+        or audit.links[..at].any(done => is_declared_gap(done) or done.may_hide_lap))
 
-    if link.goes_back_in_time() { @add(:clock, name, "{between}: the time goes back") }
-    if link.may_hide_lap {
-      @add(:lap, name, "{between}: there was time to lose a whole lap of the counter unseen")
-    }
+    @add_link(name, range, link)
   }
 
-  for reuse in audit.sequence.reused {
+  spec before_reuses = self
+  for at, reuse in audit.sequence.reused {
+    invariant @kinds()
+      == before_reuses.kinds() + audit.sequence.reused[..at].map(_ => Kind.conflict)
+    invariant @has_problem() == (before_reuses.has_problem() or at > 0)
+
     again = format_time(reuse.again.time)
     @add(:conflict, name, "the number of {stamp_text(range, reuse.original)} is reused at {again}")
   }
@@ -80,7 +138,47 @@ pub fn Report.add_switch(edit self, name: Str, audit: SwitchAudit) {
   }
 }
 
+fn Report.add_link(edit self, name: Str, range: Range, link: Link) {
+  claim @kinds() == (old self).kinds() + kinds_for(link)
+  claim @has_problem() == ((old self).has_problem() or is_declared_gap(link) or link.may_hide_lap)
+
+  between = between_text(range, link.before, link.after)
+  if finding(range, link) is some((kind, details)) { @add(kind, name, "{between}: {details}") }
+
+  if link.goes_back_in_time() { @add(:clock, name, "{between}: the time goes back") }
+  if link.may_hide_lap {
+    @add(:lap, name, "{between}: there was time to lose a whole lap of the counter unseen")
+  }
+}
+
+pub spec fn Report.has_problem(self) -> Bool { @lines.any(line => line.kind.is_problem) }
+
+// What an operator has to hear of, whichever kinds of line are called problems.
+pub spec fn needs_action(audit: SwitchAudit) -> Bool {
+  audit.links.any(link => is_declared_gap(link) or link.may_hide_lap)
+    or audit.sequence.reused.size > 0
+    or audit.silence is not none
+    or audit.sequence.unplaced.size > 0
+    or audit.future_dated.size > 0
+    or audit.out_of_range.size > 0
+}
+
+spec fn is_declared_gap(link: Link) -> Bool {
+  not link.is_awaited and link.step is not :next | :wraparound | :restart([])
+}
+
 pub fn Report.add_copies(edit self, name: Str, folders: Folders, verdict: Verdict) {
+  claim @kinds()
+    == (old self).kinds() + match verdict {
+      :agree => []
+      :conflict(_, _) => [:conflict]
+      :being_written(_) => [:awaited]
+      :compressed_differently(_, _) => [:copies]
+      :unreadable(_) => [:unread]
+    }
+
+  claim @has_problem() == ((old self).has_problem() or verdict is :conflict(_, _) | :unreadable(_))
+
   match verdict {
     :agree => {}
     :conflict(one, other) =>
