@@ -158,6 +158,37 @@ test "duplicates are a problem only if they differ" with scenarios {
   })
 }
 
+test "copies that weren't compared are a problem only if they couldn't be read" with scenarios {
+  name = "A_9998_202701070900.dat"
+  with_files(wrapping + ["in/{name}.gz"], () => {
+    summary = "switch   A: 4 files, every 15m, counter 0001-9999, 1 wraparound"
+    expect audit_at("10:00") == printed(0, [
+      summary,
+      "copies   A: in/{name}.gz and old/{name} are compressed differently, and weren't compared",
+      "1 switch, 0 problems",
+    ])
+
+    main_host().edit_disk(disk => { disk.denied = ["old/{name}"] })
+    expect audit_at("10:00") == printed(1, [
+      summary,
+      "unread   A: copies couldn't be compared: old/{name}: access is denied",
+      "1 switch, 1 problem",
+    ])
+  })
+}
+
+test "a transfer that's under way fills its gap, and is awaited" with scenarios {
+  with_files(before_restart + ["in/LON_0521_202701071000.part", "in/LON_0522_202701071015"], () => {
+    expect audit_at("10:40") == printed(
+      0,
+      summary_of(6) + [
+        "awaited  LON: in/LON_0521_202701071000.part is still being written",
+        "1 switch, 0 problems",
+      ],
+    )
+  })
+}
+
 test "a wrong time isn't a gap, and a reused number is a conflict" with scenarios {
   others: List<Text> = [
     "in/A_0003_202701070940",
