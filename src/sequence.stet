@@ -78,11 +78,58 @@ fn Sequence.add_undated(edit self, dating: Dating, files: [Stamp]) {
   if files.is_empty() { return }
   @dating = dating
   @rhythm = @rhythm else Rhythm.learn(@range, files, dating)
-  places = undated.places_of(@range, @stamps, files, (before, after) => @step(before, after))
+  @place_undated(files)
+  @rhythm = Rhythm.learn(@range, @stamps, dating) else @rhythm
+}
+
+fn Sequence.place_undated(edit self, files: [Stamp]) {
+  spec dated = old @stamps
+  claim @range == old @range and @reused == old @reused
+  claim every wanted: Stamp {
+    @stamps.count(stamp => stamp == wanted) + @unplaced.count(stamp => stamp == wanted)
+      == dated.count(stamp => stamp == wanted)
+        + (old @unplaced).count(stamp => stamp == wanted)
+        + files.count(stamp => stamp == wanted)
+  }
+
+  // Each file that's added comes between two dated neighbors that left its number absent, or counts
+  // up to the oldest.
+  claim every position, stamp in @stamps {
+    dated.has(stamp) or any at in 0..dated.size {
+      undated.fits_before(at, stamp, @range, dated, files, (old self).all_steps())
+        and (every other in @stamps[..position] { files.has(other) or dated[..at].has(other) })
+        and every other in @stamps[position + 1..] { files.has(other) or dated[at..].has(other) }
+    }
+  }
+
+  between = @all_steps()
+  places = undated.places_of(@range, @stamps, files, between)
   @stamps.append(files.filter(stamp => places.has(stamp)))
   @unplaced.append(files.filter(stamp => not places.has(stamp)))
   @stamps.sort_by(stamp => places[stamp])
-  @rhythm = Rhythm.learn(@range, @stamps, dating) else @rhythm
+  prove every stamp in @stamps { places.has(stamp) }
+  prove every j in 0..@stamps.size {
+    every i in 0..j { places[@stamps[i]] <= places[@stamps[j]] }
+  }
+
+  prove every position, stamp in @stamps {
+    (at, offset) = places[stamp]
+    dated.has(stamp)
+      or (offset < 0
+        and undated.fits_before(at, stamp, @range, dated, files, between)
+        and (every other in @stamps[..position] { files.has(other) or dated[..at].has(other) })
+        and every other in @stamps[position + 1..] { files.has(other) or dated[at..].has(other) })
+  }
+}
+
+fn Sequence.all_steps(self) -> List<Step> {
+  claim result.size == max(@stamps.size - 1, 0)
+  claim every at, step in result { step == @step(@stamps[at], @stamps[at + 1]) }
+  claim every at, step in result {
+    steps.lists_rightly(step, @range, @stamps[at].counter, @stamps[at + 1].counter)
+  }
+
+  List.filled_by(max(@stamps.size - 1, 0), at => @step(@stamps[at], @stamps[at + 1]))
 }
 
 fn Sequence.of_dated(range: Range, take by_time: List<Stamp>, horizon: Moment) -> Sequence {

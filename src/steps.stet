@@ -9,17 +9,10 @@ pub type Step =
   | restart(List<Span>)
   | loss_or_restart(if_loss: List<Span>, if_restart: List<Span>)
 
-// `room` is the most files that the switch had time to write between the two.
-pub fn judge(range: Range, from: Counter, to: Counter, room: Int) -> Step {
-  require range.has(from), range.has(to)
-
-  // A normal wraparound is never a gap, and nothing else passes for one.
-  claim (result is :wraparound) == (from == range.last and to == range.first)
-  claim (result is :next) == (to == from + 1)
-
-  // Each reading lists exactly the numbers that it leaves missing.
-  claim every number: Int {
-    match result {
+// Whether each reading lists exactly the numbers that it leaves missing.
+pub spec fn lists_rightly(step: Step, range: Range, from: Int, to: Int) -> Bool {
+  every number: Int {
+    match step {
       :next | :wraparound => true
       :loss(lost) => covers(lost, number) == is_between(range, from, to, number)
       :restart(lost) => covers(lost, number) == (range.first <= number < to)
@@ -28,6 +21,17 @@ pub fn judge(range: Range, from: Counter, to: Counter, room: Int) -> Step {
         and covers(if_restart, number) == (range.first <= number < to)
     }
   }
+}
+
+// `room` is the most files that the switch had time to write between the two.
+pub fn judge(range: Range, from: Counter, to: Counter, room: Int) -> Step {
+  require range.has(from), range.has(to)
+
+  // A normal wraparound is never a gap, and nothing else passes for one.
+  claim (result is :wraparound) == (from == range.last and to == range.first)
+  claim (result is :next) == (to == from + 1)
+
+  claim lists_rightly(result, range, from, to)
 
   // When both readings fit, both are given. After the last number they'd be the same reading.
   spec skipped = if from < to { to - from - 1 } else { range.last - from + to - range.first }

@@ -1,6 +1,6 @@
 // Finds places for the files of a switch that had lost the time, and dated them in 1970 or 2000.
 import sorted { SortedMap }
-import ./counter { Counter, Range, Span }
+import ./counter { Counter, Range, Span, covers, is_between }
 import ./names { Stamp }
 import ./steps { Step }
 
@@ -33,40 +33,136 @@ pub fn Dating.elapsed(self, before: Stamp, after: Stamp) -> Duration? {
 // The position of the dated file that a file goes before, and by how many ticks, as a negative.
 pub type Place = (Int, Int)
 
+// Whether an undated file may go just before the dated file at `at`.
+pub spec fn fits_before(
+  at: Int,
+  stamp: Stamp,
+  range: Range,
+  dated: [Stamp],
+  undated: [Stamp],
+  between: [Step],
+) -> Bool {
+  0 <= at < dated.size
+    and if at == 0 {
+      counts_up(range, undated, stamp.counter, dated[0].counter)
+    } else {
+      between.get(at - 1) is some(step) and leaves_absent(step, stamp.counter)
+    }
+}
+
+// Whether some reading of a step lists this number as missing.
+spec fn leaves_absent(step: Step, number: Int) -> Bool {
+  match step {
+    :next | :wraparound => false
+    :loss(lost) | :restart(lost) => covers(lost, number)
+    :loss_or_restart(if_loss, if_restart) => covers(if_loss, number) or covers(if_restart, number)
+  }
+}
+
+// Whether there's an undated file for each number between this one and the oldest dated file's.
+spec fn counts_up(range: Range, undated: [Stamp], number: Int, oldest: Int) -> Bool {
+  every later: Int {
+    if is_between(range, number, oldest, later) { undated.any(stamp => stamp.counter == later) }
+  }
+}
+
+pub spec fn are_well_placed(
+  places: Map<Stamp, Place>,
+  range: Range,
+  dated: [Stamp],
+  undated: [Stamp],
+  between: [Step],
+) -> Bool {
+  dated.all(stamp => places.has(stamp)) and every stamp, (at, offset) in places {
+    if offset == 0 {
+      dated.get(at) == stamp
+    } else {
+      offset < 0 and undated.has(stamp) and fits_before(at, stamp, range, dated, undated, between)
+    }
+  }
+}
+
 // Returns the place of each dated file, and of each undated one that has a place. The first are in
-// their order, and the second in order of time. `judge` says what lies between two dated files.
+// their order, and the second in order of time. `between` has the step after each dated file.
 pub fn places_of(
   range: Range,
   dated: [Stamp],
   undated: [Stamp],
-  judge: fn(Stamp, Stamp) -> Step,
+  between: [Step],
 ) -> Map<Stamp, Place> {
-  var filler = Filler { range }
+  require between.size == max(dated.size - 1, 0)
+  proved require every at in 1..dated.size {
+    steps.lists_rightly(between[at - 1], range, dated[at - 1].counter, dated[at].counter)
+  }
+
+  claim are_well_placed(result, range, dated, undated, between)
+
+  var filler = Filler { range, undated: proof_only(undated) }
   for stamp in undated {
+    invariant filler.range == range and filler.undated == undated and filler.places.is_empty()
+
     filler.spare.get_or_insert(stamp.counter, Deque()).push_back(stamp)
   }
 
-  for at, stamp in dated { filler.places[stamp] = (at, 0) }
+  for at, stamp in dated {
+    invariant filler.range == range and filler.undated == undated
+    invariant dated[..at].all(done => filler.places.has(done))
+    invariant every done, (to, offset) in filler.places { offset == 0 and dated.get(to) == done }
+
+    filler.places[stamp] = (at, 0)
+  }
 
   // Numbers that only one of two readings leaves absent may not be a hole at all. Unless they're
   // all there, they wait until the sure holes have been filled.
   var waiting = List<(Span, Int)>()
   for at in 1..dated.size {
+    invariant filler.range == range and filler.undated == undated
+    invariant are_well_placed(filler.places, range, dated, undated, between)
+    invariant every (span, to) in waiting {
+      0 < to < dated.size and every number in span.low..=span.high {
+        number != dated[to].counter and leaves_absent(between[to - 1], number)
+      }
+    }
+
     (before, after) = (dated[at - 1].counter, dated[at].counter)
-    (sure, doubtful) = holes_of(range, before, judge(dated[at - 1], dated[at]), after)
-    for span in sure { filler.fill(span, at, after) }
+    (sure, doubtful) = holes_of(range, before, between[at - 1], after)
+    prove not leaves_absent(between[at - 1], after)
+    for span in sure {
+      invariant filler.range == range and filler.undated == undated
+      invariant are_well_placed(filler.places, range, dated, undated, between)
+
+      prove every number in span.low..=span.high { covers(sure, number) }
+      prove every number in span.low..=span.high {
+        leaves_absent(between[at - 1], number) and number != after
+      }
+
+      filler.fill(span, at, after)
+    }
+
     if doubtful is some(span) {
       if filler.has_all(span) { filler.fill(span, at, after) } else { waiting.push((span, at)) }
     }
   }
 
-  for (span, at) in waiting { filler.fill(span, at, dated[at].counter) }
+  for (span, at) in waiting {
+    invariant filler.range == range and filler.undated == undated
+    invariant are_well_placed(filler.places, range, dated, undated, between)
+
+    filler.fill(span, at, dated[at].counter)
+  }
+
   if dated.first() is some(oldest) { filler.count_up_to(oldest.counter) }
   filler.places
 }
 
 // Returns the numbers that are absent by every reading of a step, and those absent by just one.
 fn holes_of(range: Range, before: Counter, step: Step, after: Counter) -> (List<Span>, Span?) {
+  proved require steps.lists_rightly(step, range, before, after)
+  claim every number: Int {
+    (covers(result.0, number) or (result.1 is some(span) and span.low <= number <= span.high))
+      == leaves_absent(step, number)
+  }
+
   match step {
     :next | :wraparound => ([], none)
     :loss(lost) | :restart(lost) => (lost, none)
@@ -77,30 +173,89 @@ fn holes_of(range: Range, before: Counter, step: Step, after: Counter) -> (List<
 }
 
 // `spare` has the undated files that have no place yet, by number, the earliest first.
-data Filler {
+type Filler {
   range: Range,
+  undated: ProofOnly<List<Stamp>>,
   spare: SortedMap<Counter, Deque<Stamp>> = SortedMap(),
   places: Map<Stamp, Place> = Map(),
 }
+  claim @spare.is_valid()
+  claim every entry in @spare.entries() {
+    every stamp in entry.value { stamp.counter == entry.key and @undated.has(stamp) }
+  }
+  claim every method { @range == old @range and @undated == old @undated }
+  claim every method {
+    every stamp, _ in old @places { @places.has(stamp) }
+  }
 
 fn Filler.spare_in(self, span: Span) -> List<Counter> {
+  claim every number in result { span.low <= number <= span.high }
+
   @spare.iter().at_least(span.low).at_most(span.high).map((number, _) => number)
 }
 
 fn Filler.has_all(self, span: Span) -> Bool { @spare_in(span).size == span.size() }
 
 fn Filler.fill(edit self, span: Span, at: Int, after: Counter) {
+  claim every stamp, place in @places {
+    (old @places).get(stamp) == place
+      or (@undated.has(stamp)
+        and span.low <= stamp.counter <= span.high
+        and place.0 == at
+        and (place.1 < 0 or stamp.counter == after))
+  }
+
   for number in @spare_in(span) {
+    invariant @spare.is_valid()
+    invariant every entry in @spare.entries() {
+      every stamp in entry.value { stamp.counter == entry.key and @undated.has(stamp) }
+    }
+
+    invariant every stamp, place in @places {
+      (old @places).get(stamp) == place
+        or (@undated.has(stamp)
+          and span.low <= stamp.counter <= span.high
+          and place.0 == at
+          and (place.1 < 0 or stamp.counter == after))
+    }
+
     edit files = @spare.get(number) else panic("it was just listed")
+    prove every stamp in files { stamp.counter == number and @undated.has(stamp) }
     stamp = files.pop_front() else panic("a number is dropped with its last file")
+    prove stamp.counter == number and @undated.has(stamp)
+    prove span.low <= number <= span.high
     if files.is_empty() { _ = @spare.remove(number) }
     @places[stamp] = (at, -@range.ticks(number, after))
   }
 }
 
 fn Filler.count_up_to(edit self, oldest: Counter) {
+  claim every stamp, place in @places {
+    (old @places).get(stamp) == place
+      or (@undated.has(stamp)
+        and place.0 == 0
+        and place.1 < 0
+        and counts_up(@range, @undated, stamp.counter, oldest))
+  }
+
   var number = oldest, ticks = 0
   loop {
+    invariant if ticks == 0 {
+      number == oldest
+    } else {
+      ticks > 0
+        and counts_up(@range, @undated, number, oldest)
+        and @undated.any(stamp => stamp.counter == number)
+    }
+
+    invariant every stamp, place in @places {
+      (old @places).get(stamp) == place
+        or (@undated.has(stamp)
+          and place.0 == 0
+          and place.1 < 0
+          and counts_up(@range, @undated, stamp.counter, oldest))
+    }
+
     number = @range.previous(number)
     ticks += 1
     edit files = @spare.get(number) else return
