@@ -1,5 +1,15 @@
 # Notes
 
+## Open questions
+- Should a long pause just before a restart be a problem? A switch that lost a day's files and then
+  restarted leaves the same names as one that was down for that day. Today both get a `restart` line
+  and exit with 0, unless the counter could have wrapped meanwhile. Reporting it would also fail the
+  audit after every real outage, until its files are purged.
+- Should rule 3 outrank the quick pace? A switch with no beat can lose files faster than that pace
+  allows. If it has just restarted or wrapped, the audit may then take its right clock for a wrong
+  one, and report a reuse, the wrong numbers or, very rarely, nothing. Always believing the clock
+  would break rule 8.
+
 ## Rules that must always hold
 1. A file that's only moving between the folders is never called missing. Nothing is called missing
    until a second look, through incoming, working and archive in that order, has failed to find it.

@@ -90,7 +90,8 @@ Names can't show everything:
   wraparound, and nothing else is. Each reading of any other skip lists exactly the numbers that it
   leaves missing.
 - Given how many files there was time for, both readings are kept when a restart and a loss both
-  fit, unless they'd name the same files. A restart never hides a loss that there was time for.
+  fit, unless they'd name the same files. A restart is only the sole reading if the counter had no
+  time to go around at the switch's quick pace. Files lost just before a restart can't be seen.
 - A gap counts as awaited just when the first look hadn't seen files on both sides of it, or the
   file after it is dated within the transit time.
 - Given a switch's rhythm, it's judged silent just when all of its files, apart from any dated in

@@ -237,6 +237,30 @@ fn in_a_row(first: Int, count: Int, from: Str) -> List<Text> {
   })
 }
 
+// This is the open question in NOTES.md. The names are the same as if the switch had been down.
+test "a day without files before a restart is no problem, unless the counter could have wrapped in it"
+    with scenarios {
+  first = each(517, 9917)
+  with_files(in_a_row(first, 4, "202701060900") + in_a_row(1, 2, "202701070945"), () => {
+    between = "LON: between {(first + 3).zero_pad(4)} (2027-01-06T09:45:00Z) and 0001 (2027-01-07T09:45:00Z)"
+    expect audit_at("10:15")
+      == if first == 517 {
+        printed(
+          0,
+          summary_of(6) + ["restart  {between}: the switch restarted", "1 switch, 0 problems"],
+        )
+      } else {
+        printed(
+          1,
+          summary_of(6) + [
+            "unclear  {between}: either 9921-9999 (79 files) are missing, or the switch restarted",
+            "1 switch, 1 problem",
+          ],
+        )
+      }
+  })
+}
+
 test "a file that's lost after the clock was set back at a restart is missing" with scenarios {
   after = in_a_row(1, 5, "202701070902") + in_a_row(7, 2, "202701071032")
   with_files(in_a_row(7515, 6, "202701070830") + after, () => {

@@ -4,12 +4,13 @@ import ./names { Stamp }
 import ./undated { Dating }
 
 type Interval = Duration where it > 0s
+type Batch = Size where it > 0
 
 pub data Rhythm {
   quick: Interval,  // about the shortest wait for the next file
   usual: Interval,
   slow: Interval,  // about the longest wait that keeps coming back, such as a quiet night
-  batch: Size,     // the most files in a row that had the same time
+  batch: Batch,    // the most files in a row that had the same time
 }
 
 // A switch's pace can be changed, so the present one is judged from its latest intervals.
@@ -19,7 +20,7 @@ const recent_for_usual = 1000
 // Returns none if the files, which are in order, don't show how long the switch takes for one.
 pub fn Rhythm.learn(range: Range, stamps: [Stamp], dating: Dating = Dating {}) -> Rhythm? {
   var seen = List<Interval>(), estimated = List<Interval>()
-  var batch: Size = 1, run: Size = 1
+  var batch: Batch = 1, run: Size = 1
   for at in 1..stamps.size {
     from = stamps[at - 1]
     to = stamps[at]
@@ -61,6 +62,8 @@ fn percentile(intervals: [Interval], percent: Int) -> Interval {
 // Returns the most files that the switch could have written between two that are this far apart.
 // It errs toward more, by an interval and a ninth, since that only adds a reading to the report.
 pub fn Rhythm.room(self, elapsed: Duration) -> Int {
+  claim result >= 0 and elapsed.micros() < @quick.micros() * (result + 1)
+
   quickest = @quick - @quick / 10
   (max(elapsed, 0s) / quickest + 1) * @batch - 1
 }

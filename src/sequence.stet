@@ -304,6 +304,17 @@ fn Sequence.room(self, elapsed: Duration) -> Int {
 }
 
 pub fn Sequence.step(self, before: Stamp, after: Stamp) -> Step {
+  // A restart is only the sole reading if, at its quick pace, the switch had no time to count on to
+  // the later number. This says nothing of files that it wrote and lost before it restarted.
+  spec waited = after.time - before.time
+  claim if result is :restart(_) and not @dating.is_undated(before) {
+    if @rhythm is some(pace) {
+      waited.micros() < pace.quick.micros() * @range.count_between(before.counter, after.counter)
+    } else {
+      waited < 0s
+    }
+  }
+
   elapsed = @dating.elapsed(before, after) else 0s
   steps.judge(@range, before.counter, after.counter, @room(elapsed))
 }

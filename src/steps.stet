@@ -43,7 +43,7 @@ pub fn judge(range: Range, from: Counter, to: Counter, room: Int) -> Step {
   claim if 0 < skipped <= room < to - range.first { result is :loss(_) }
   claim if to - range.first <= room < skipped { result is :restart(_) }
 
-  // A restart never hides a loss that there was time for, or a counter that jumped ahead.
+  // A restart is only the sole reading if the counter didn't rise, and had no time to go around.
   claim if result is :restart(_) { to <= from and skipped > room }
 
   lost = range.count_between(from, to)
