@@ -117,6 +117,15 @@ test "a switch is silent by its own rhythm" with scenarios {
   })
 }
 
+test "without --now, lateness is judged by the machine's clock" with scenarios {
+  // The simulated clock starts just after 09:00 on 2027-03-01.
+  with_files(in_a_row(517, 4, "202703010815"), () => {
+    expect run_command("in work old") == printed(0, summary_of(4) + ["1 switch, 0 problems"])
+    wait(1h)
+    expect run_command("in work old").stdout.contains("silent   LON: nothing for 1h")
+  })
+}
+
 test "a file from the future is reported, and doesn't hide a silence" with scenarios {
   with_files(wrapping + ["in/A_0003_202701090000"], () => {
     expect audit_at("12:00") == printed(1, [

@@ -49,3 +49,13 @@ test "a file with a temporary name is arriving, until it has been left for the t
   expect described(survey.first_look) == ["incoming a.part arriving"]
   expect described(survey.second_look) == ["incoming a.part abandoned"]
 }
+
+test "whatever fails, a survey that ends has seen every file"
+    with Fs, Disk, FileInfo, FileControl =
+      disk_with(["in/a", "work/b", "old/2026/c", "old/2027/d"]) {
+  simulate(() => {
+    survey = run(folders, 2s, 15m) catch _ { return }
+    expect survey.first_look.map(entry => entry.location.file_name()) == ["a", "b", "c", "d"]
+    expect survey.second_look == survey.first_look
+  })
+}
