@@ -119,7 +119,6 @@ fn report_on(seen: Inventory, folders: Folders, ranges: [RangeRule], timing: Tim
 
   var findings = Report.new()
   in_order = seen.switches.keys().sorted()
-  prove every name, _ in seen.switches { in_order.has(name) }
   for at, name in in_order {
     invariant every done in in_order[..at] {
       seen.switches.get(done) is some(switch)

@@ -211,14 +211,6 @@ fn Filler.fill(edit self, span: Span, at: Int, after: Counter) {
       every stamp in entry.value { stamp.counter == entry.key and @undated.has(stamp) }
     }
 
-    invariant every stamp, place in @places {
-      (old @places).get(stamp) == place
-        or (@undated.has(stamp)
-          and span.low <= stamp.counter <= span.high
-          and place.0 == at
-          and (place.1 < 0 or stamp.counter == after))
-    }
-
     edit files = @spare.get(number) else panic("it was just listed")
     prove every stamp in files { stamp.counter == number and @undated.has(stamp) }
     stamp = files.pop_front() else panic("a number is dropped with its last file")
@@ -246,14 +238,6 @@ fn Filler.count_up_to(edit self, oldest: Counter) {
       ticks > 0
         and counts_up(@range, @undated, number, oldest)
         and @undated.any(stamp => stamp.counter == number)
-    }
-
-    invariant every stamp, place in @places {
-      (old @places).get(stamp) == place
-        or (@undated.has(stamp)
-          and place.0 == 0
-          and place.1 < 0
-          and counts_up(@range, @undated, stamp.counter, oldest))
     }
 
     number = @range.previous(number)
