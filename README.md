@@ -76,32 +76,66 @@ reported.
 Names can't show everything:
 - If they also fit a right clock and a loss, the loss is reported. That happens when all of a
   restart's files are dated before the switch's oldest, or within one of its pauses. It can also
-  happen when runs that overlap have nearly the same numbers at the same times.
+  happen when runs that overlap have nearly the same numbers at the same times, or when a clock is
+  set back at a low counter. Both are commoner on a switch that writes in batches.
+- **Files that were lost just before a restart go unseen,** even a whole day of them, since the
+  switch may have been down. The `restart` line gives the times on both sides.
 - A loss goes unseen if another run ends on the lost number just when it was due, or if the numbers
-  on both sides of a restart follow one another.
+  on both sides of a restart follow one another. It can also pass for a restart, if the clock is set
+  back right at the loss while the counter is low or wrapping.
+- A switch that loses files faster than its quick pace, just after a restart or a wraparound, can
+  have its right clock taken for a wrong one.
 
 ## What's proved
-- No report is printed until incoming, working and archive have been listed twice in that order,
-  with no listing failing.
-- Putting a switch's files in order neither drops, repeats nor invents one: each is in the order, or
-  set aside as a reuse or as too old to place. So one file fills one hole at most. Every pair of
-  neighbors in that order is judged. That the order is the right one is only tested.
-- Given the counter's range, a step from its last number to its first is always judged a
-  wraparound, and nothing else is. Each reading of any other skip lists exactly the numbers that it
-  leaves missing.
-- Given how many files there was time for, both readings are kept when a restart and a loss both
-  fit, unless they'd name the same files. A restart is only the sole reading if the counter had no
-  time to go around at the switch's quick pace. Files lost just before a restart can't be seen.
-- A gap counts as awaited just when the first look hadn't seen files on both sides of it, or the
-  file after it is dated within the transit time.
-- Given a switch's rhythm, it's judged silent just when all of its files, apart from any dated in
-  the future, are older than that rhythm and the transit time allow.
+The numbers are those of the rules in [NOTES.md](NOTES.md). Each proof is about a run that doesn't
+crash.
+
+- **Two looks (1, 7).** No report is printed until incoming, working and archive have been listed
+  twice in that order, with no listing failing. If the audit fails, it exits with 2. The program
+  only reads files, and runs no other program. That a listing finds every file is only tested.
+- **What's present (1).** A file counts as present just when a listing in either look saw it, under
+  its own name or as a transfer under way. Reading a name is only tested.
+- **No file is dropped (3, 9).** Every switch is audited. Each of its files is in its order, or set
+  aside as a reuse, as too old to place or as out of range. Putting files in order neither drops,
+  repeats nor invents one, so one file fills one hole at most. That the dated files are in the right
+  order is only tested.
+- **Undated files (9).** One is only put between two dated neighbors if a reading of the step
+  between them leaves its number absent. It's only put before the oldest if there are undated files
+  for all the numbers in between. That it's placed whenever it could be, which file and hole are
+  chosen, and which files are undated, are only tested.
+- **Wraparounds and gaps (2, 3).** Every pair of neighbors in the order is judged. A step from the
+  counter's last number to its first is always a wraparound, and nothing else is. Each reading of
+  any other skip lists exactly the numbers that it leaves missing. A range from `--counter` is used
+  once it's been read and picked. Guessing one is only tested.
+- **Restart or loss (4).** Given how many files there was time for, both readings are kept when both
+  fit, unless they'd name the same files. After a dated file, a restart is only the sole reading if
+  the counter had no time to go around at the switch's quick pace. This says nothing of files that
+  were lost just before a restart. Learning the pace is only tested.
+- **Awaited (1).** A gap is awaited just when the first look hadn't seen files on both sides of it,
+  or the file after it is dated within the transit time.
+- **Copies (5).** Unless it finds a conflict or a read fails, the audit looks for each copy that it
+  saw in all three folders. If the copies that it opens don't change meanwhile, they pass just when
+  those that are compressed alike have the same bytes. They're a conflict unless each is the start
+  of another. That a short copy is awaited at first, and a conflict later, is only tested.
+- **Silence (6).** Given a switch's rhythm, it's judged silent just when all of its files, apart
+  from any dated in the future, are older than that rhythm and the transit time allow.
+- **Lines and the exit code.** Each gap gets one line, of the kind that the table above gives, and so
+  does each other finding on a switch or its copies. Every line is printed. A finished audit exits
+  with 1 just when it found a gap that isn't awaited, or something else that the table calls a
+  problem, and otherwise with 0. The wording after a line's kind is only tested.
 
 ## What's only tested
-Reading names, walking the folders, guessing a counter's range, learning a rhythm and how many files
-it leaves time for, seeing through a wrong clock, comparing copies, and turning the judgments into
-lines and an exit code. The tests check the audit against simulated switches, with right and wrong
-clocks, move a file before each of the audit's file operations in turn, and run the built program
-among real collectors and on a large archive.
+Besides what's named above: reading the options, working out how many files a pause leaves time for,
+seeing through a wrong clock (rule 8), and noticing a reused number, a file from the future or a
+pause that could hide a lap.
 
-That the program can't change any file is enforced at run time, by the limits in package.stet.
+The tests play switches that are steady, jittery, irregular or write in batches, and check the audit
+against what really happened. With a right clock, their files have to stay in order of time. (An
+uneven one that both loses files and starts over is first made to show its quick pace.) Each kind
+also has its clock set back without a restart, and steady ones restart with it set back or unset.
+Other tests move a file before each of the audit's file operations in turn, fail the disk during a
+survey, and run the built program among real collectors and on a large archive.
+
+## What's checked at run time
+The limits in package.stet also keep the program from changing any file, or reading outside the
+folders that it's given and the machine's time zone.
