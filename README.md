@@ -113,16 +113,17 @@ crash.
   were lost just before a restart. Learning the pace is only tested.
 - **Awaited (1).** A gap is awaited just when the first look hadn't seen files on both sides of it,
   or the file after it is dated within the transit time.
-- **Copies (5).** Unless it finds a conflict or a read fails, the audit looks for each copy that it
-  saw in all three folders. If the copies that it opens don't change meanwhile, they pass just when
-  those that are compressed alike have the same bytes. They're a conflict unless each is the start
-  of another. That a short copy is awaited at first, and a conflict later, is only tested.
+- **Copies (5).** If a file was seen in several places, each copy is looked for in all three
+  folders, until there's a conflict or a read fails. If the copies that are opened don't change
+  meanwhile, they pass just when those that are compressed alike have the same bytes. Two that
+  differ are a conflict, unless one is the start of the other. That such a short copy is awaited at
+  first, and a conflict later, is only tested.
 - **Silence (6).** Given a switch's rhythm, it's judged silent just when all of its files, apart
   from any dated in the future, are older than that rhythm and the transit time allow.
-- **Lines and the exit code.** Each gap gets one line, of the kind that the table above gives, and so
-  does each other finding on a switch or its copies. Every line is printed. A finished audit exits
-  with 1 just when it found a gap that isn't awaited, or something else that the table calls a
-  problem, and otherwise with 0. The wording after a line's kind is only tested.
+- **Lines and the exit code.** Each gap gets one line, of the kind that the table above gives, and
+  so does each other finding on a switch or its copies. Every line is printed. A finished audit
+  exits with 1 just when it found a gap that isn't awaited, or something else that the table calls a
+  problem, and otherwise with 0. Putting a line into words is only tested.
 
 ## What's only tested
 Besides what's named above: reading the options, working out how many files a pause leaves time for,
