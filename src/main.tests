@@ -426,6 +426,29 @@ test "a conflict is found even if a copy moves on during the audit" with scenari
   })
 }
 
+// LON's files 0001 to 0005, each in a folder of its own, as if for each day.
+const by_day: List<Text> = [
+  "old/1/LON_0001_202701070845",
+  "old/2/LON_0002_202701070900",
+  "old/3/LON_0003_202701070915",
+  "old/4/LON_0004_202701070930",
+  "old/5/LON_0005_202701070945",
+]
+
+// Removes the oldest folders, the oldest first.
+fn purge(days: Int) {
+  for day in 1..=days {
+    io.remove_tree("old/{day}") catch e { panic("the purge failed: {e}") }
+  }
+}
+
+test "a purge that overtakes the first look leaves no gap" with scenarios {
+  with_files(by_day, () => {
+    result = audit_interrupted(each(1..=max_operations), () => purge(2)) else return
+    expect result.exit_code == 0
+  })
+}
+
 test "a file that turns up between the looks isn't missing" with scenarios {
   with_files(with_gap, () => {
     process = start_command("in work old --now 2027-01-07T10:20:00Z --wait 1m")
