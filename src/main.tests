@@ -388,7 +388,7 @@ fn move_file(name: Str, from: Str, to: Str) {
   }
 }
 
-const max_operations = 80
+const max_operations = 160
 
 // Runs an audit, and calls `meanwhile` just before its nth file operation. Returns none if the
 // audit made fewer than that.
@@ -446,6 +446,26 @@ test "a purge that overtakes the first look leaves no gap" with scenarios {
   with_files(by_day, () => {
     result = audit_interrupted(each(1..=max_operations), () => purge(2)) else return
     expect result.exit_code == 0
+  })
+}
+
+test "a purge at any moment leaves the findings that an audit after it has" with scenarios {
+  // With a counter of one digit, nine files are a whole lap. The last day has really lost one.
+  (per_day, days) = (each(3, 4, 9), each(1..=4))
+  start = times.parse_time("202701070945") else panic("that's a time")
+  var files = List.filled_by(5 * per_day, at => {
+    time = times.format_time(start - 15m * (5 * per_day - at)).replace("-", "").replace(":", "")
+    "old/{at / per_day + 1}/LON_{at % 9 + 1}_{time}"
+  })
+
+  _ = files.remove(files.size - 2)
+  with_files(files, () => {
+    during = audit_interrupted(each(1..=max_operations), () => purge(days)) else return
+    after = audit_at("10:00")
+    expect during.exit_code == 1 and after.stdout.ends_with(" 1 problem\n")
+
+    // The summary may count files that were there when the audit began.
+    expect during.stdout.lines()[1..] == after.stdout.lines()[1..]
   })
 }
 
