@@ -37,8 +37,9 @@
   isn't reported.
 - Subfolders are surveyed too, except for hidden ones and lost+found. Links inside the folders
   aren't followed. One of the three folders may be inside another, but no two may be the same.
-- Nothing before a switch's oldest file is missing, so the archive may be purged. Nor can names show
-  files that were lost just before a restart.
+- Nothing before the oldest file that the second look saw is missing, so the archive may be purged.
+  A purge that runs during an audit has to remove the oldest files first, or its holes are gaps.
+- Names can't show files that were lost just before a restart.
 - A counter has at most 18 digits. One that goes up by one is never taken for a restart, and nor is
   one that starts over from its last number.
 - A reading fits if the switch had time for its missing files, at a ninth above its quick pace. That

@@ -103,8 +103,8 @@ crash.
   between them leaves its number absent. It's only put before the oldest if there are undated files
   for all the numbers in between. That it's placed whenever it could be, which file and hole are
   chosen, and which files are undated, are only tested.
-- **Wraparounds and gaps (2, 3).** Every pair of neighbors in the order is judged. A step from the
-  counter's last number to its first is always a wraparound, and nothing else is. Each reading of
+- **Wraparounds and gaps (2, 3).** Every pair of neighbors in the order is judged, starting at the
+  oldest file that the second look saw. A step from the counter's last number to its first is always a wraparound, and nothing else is. Each reading of
   any other skip lists exactly the numbers that it leaves missing. A range from `--counter` is used
   once it's been read and picked. Guessing one is only tested.
 - **Restart or loss (4).** Given how many files there was time for, both readings are kept when both

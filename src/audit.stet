@@ -22,13 +22,24 @@ fn Timing.is_recent(self, time: Moment) -> Bool {
 }
 
 // Two neighbors in a sequence. Files that are missing between them may yet come if `is_awaited`.
-pub data Link { before: Stamp, after: Stamp, step: Step, is_awaited: Bool, may_hide_lap: Bool }
+// If `is_purged`, all the files up to `before` had gone by the second look.
+pub data Link {
+  before: Stamp,
+  after: Stamp,
+  step: Step,
+  is_awaited: Bool,
+  is_purged: Bool,
+  may_hide_lap: Bool,
+}
 
 pub fn Link.goes_back_in_time(self) -> Bool { @after.time < @before.time }
 
-fn Link.is_notable(self) -> Bool { @step is not :next or @may_hide_lap or @goes_back_in_time() }
+// A purge that overtakes the first look leaves holes among the files that it saw.
+fn Link.is_notable(self) -> Bool {
+  not @is_purged and (@step is not :next or @may_hide_lap or @goes_back_in_time())
+}
 
-// `links` leaves out those where one number simply follows another.
+// `links` leaves out those where one number simply follows another, and those that were purged.
 pub data SwitchAudit {
   sequence: Sequence,
   links: List<Link>,
@@ -51,14 +62,17 @@ pub fn SwitchAudit.of(switch: Switch, given_range: Range?, timing: Timing) -> Sw
   claim if given_range is some(given) { result.sequence.range == given }
   claim every stamp in result.out_of_range { not result.sequence.range.has(stamp.counter) }
 
-  // Neighbors have a link unless there's nothing to say of them. No other link is made up.
+  // Neighbors have a link unless there's nothing to say of them, or they come before the oldest
+  // file that the second look saw. No other link is made up.
   claim every at in 1..order.size {
     is_uneventful(result.sequence, order[at - 1], order[at])
+      or is_purged_before(at, order, switch)
       or any link in result.links { is_link_at(link, at, result.sequence, switch, timing) }
   }
 
   claim every link in result.links {
-    any at in 1..order.size { is_link_at(link, at, result.sequence, switch, timing) }
+    not link.is_purged
+      and any at in 1..order.size { is_link_at(link, at, result.sequence, switch, timing) }
   }
 
   // The silence is judged from all the files, by the rhythm of their sequence.
@@ -115,6 +129,7 @@ spec fn is_link_at(
     and link.after == order[at]
     and link.step == sequence.step(link.before, link.after)
     and link.may_hide_lap == has_room_for_lap(sequence, link.before, link.after)
+    and link.is_purged == is_purged_before(at, order, switch)
     and link.is_awaited
       == ((every earlier in 0..at { not was_seen_first(switch, order[earlier]) })
         or (every later in at..order.size { not was_seen_first(switch, order[later]) })
@@ -123,6 +138,14 @@ spec fn is_link_at(
 
 spec fn was_seen_first(switch: Switch, stamp: Stamp) -> Bool {
   switch.files.get(stamp) is some(file) and file.was_in_first_look
+}
+
+spec fn is_purged_before(at: Int, order: [Stamp], switch: Switch) -> Bool {
+  every earlier in 0..at { not was_seen_second(switch, order[earlier]) }
+}
+
+spec fn was_seen_second(switch: Switch, stamp: Stamp) -> Bool {
+  switch.files.get(stamp) is some(file) and file.was_in_second_look
 }
 
 // Whether every file is older than the rhythm allows. One that's dated in the future is no sign of
@@ -155,6 +178,8 @@ fn links_of(sequence: Sequence, switch: Switch, timing: Timing) -> List<Link> {
   prove every at, stamp in sequence.stamps { in_first_look[at] == was_seen_first(switch, stamp) }
   first_seen = in_first_look.find_where(seen => seen) else in_first_look.size
   last_seen = in_first_look.find_last_where(seen => seen) else 0
+  oldest_kept = sequence.stamps.find_where(stamp => switch.files[stamp].was_in_second_look)
+    else sequence.stamps.size
   catch_ups = sequence.catch_ups()
   List.filled_by(max(sequence.stamps.size - 1, 0), at => {
     before = sequence.stamps[at]
@@ -162,6 +187,7 @@ fn links_of(sequence: Sequence, switch: Switch, timing: Timing) -> List<Link> {
     had_two_looks = first_seen <= at < last_seen
     is_awaited = not had_two_looks or timing.is_recent(after.time)
     may_hide_lap = sequence.may_hide_lap(before, after, catch_ups.get(after) else 0s)
-    Link { before, after, step: sequence.step(before, after), is_awaited, may_hide_lap }
+    step = sequence.step(before, after)
+    Link { before, after, step, is_awaited, is_purged: at < oldest_kept, may_hide_lap }
   })
 }

@@ -8,12 +8,14 @@ fn at_minute(number: Int) -> Timing {
   Timing { started: minute(number), ended: minute(number), transit: 15m }
 }
 
+const settled = File { was_in_first_look: true, was_in_second_look: true }
+
 // A switch that writes file n at minute 15n. `late` has those that only the second look saw.
 fn steady_switch(counters: [Int], late: [Int] = []) -> Switch {
   var switch = Switch { counter_digits: 4 }
   for counter in counters {
     stamp = Stamp { time: minute(15 * counter), counter }
-    switch.files[stamp] = File { was_in_first_look: not late.has(counter) }
+    switch.files[stamp] = File { ..settled, was_in_first_look: not late.has(counter) }
   }
 
   switch
@@ -109,7 +111,7 @@ fn check_history(range: Range, start: Int, events: [Event], pace: Pace = :steady
   truths = play(range, start, events, pace)
   written = [truths[0].before] + truths.map(truth => truth.after)
   var switch = Switch { counter_digits: 4 }
-  for stamp in reverse written { switch.files[stamp] = File { was_in_first_look: true } }
+  for stamp in reverse written { switch.files[stamp] = settled }
   result = SwitchAudit.of(switch, range, at_minute(10_000_000))
   expect result.sequence.stamps == written
 
@@ -251,7 +253,7 @@ fn written_by(
 
 fn audit_of(stamps: [Stamp], range: Range = four_digits) -> SwitchAudit {
   var switch = Switch { counter_digits: 4 }
-  for stamp in stamps { switch.files[stamp] = File { was_in_first_look: true } }
+  for stamp in stamps { switch.files[stamp] = settled }
   SwitchAudit.of(switch, range, at_minute(10_000_000))
 }
 

@@ -8,6 +8,7 @@ pub data File {
   locations: List<Location> = [],
   temporary: Location? = none,
   was_in_first_look: Bool,
+  was_in_second_look: Bool,
 }
 
 pub data Switch { files: Map<Stamp, File> = Map(), counter_digits: Int = 0 }
@@ -46,10 +47,15 @@ pub fn Inventory.of(seen: Survey, pattern: Pattern) -> Inventory {
         or seen.second_look.any(entry => shows(entry, pattern, switch, stamp)))
   }
 
-  // It's marked as seen by the first look just when it was.
+  // It's marked as seen by each look just when it was.
   claim every switch: Text, stamp: Stamp {
     (result.file(switch, stamp) is some(file) and file.was_in_first_look)
       == seen.first_look.any(entry => shows(entry, pattern, switch, stamp))
+  }
+
+  claim every switch: Text, stamp: Stamp {
+    (result.file(switch, stamp) is some(file) and file.was_in_second_look)
+      == seen.second_look.any(entry => shows(entry, pattern, switch, stamp))
   }
 
   // Its locations are just those where either look saw a complete copy.
@@ -61,7 +67,13 @@ pub fn Inventory.of(seen: Survey, pattern: Pattern) -> Inventory {
   }
 
   var inventory = Inventory {}
-  for entry in seen.first_look { inventory.add(entry, pattern, is_first_look: true) }
+  for entry in seen.first_look {
+    invariant every switch: Text, stamp: Stamp {
+      not (inventory.file(switch, stamp) is some(file) and file.was_in_second_look)
+    }
+
+    inventory.add(entry, pattern, is_first_look: true)
+  }
 
   // A stray that's gone by the second look isn't worth a line in the report.
   inventory.strays.clear()
@@ -70,6 +82,22 @@ pub fn Inventory.of(seen: Survey, pattern: Pattern) -> Inventory {
 }
 
 fn Inventory.add(edit self, entry: Entry, pattern: Pattern, is_first_look: Bool) {
+  claim every switch: Text, stamp: Stamp {
+    (was, now) = ((old self).file(switch, stamp), @file(switch, stamp))
+    is_shown = shows(entry, pattern, switch, stamp)
+    (now is not none) == (was is not none or is_shown)
+      and (now is some(file) and file.was_in_first_look)
+        == ((was is some(file) and file.was_in_first_look) or (is_shown and is_first_look))
+      and (now is some(file) and file.was_in_second_look)
+        == ((was is some(file) and file.was_in_second_look) or (is_shown and not is_first_look))
+  }
+
+  claim every switch: Text, stamp: Stamp, location: Location {
+    (@file(switch, stamp) is some(file) and file.locations.has(location))
+      == (((old self).file(switch, stamp) is some(file) and file.locations.has(location))
+        or (entry == Entry { location, kind: :file } and shows(entry, pattern, switch, stamp)))
+  }
+
   file_name = entry.location.file_name()
   parsed = match entry.kind {
     :file => pattern.read(file_name)
@@ -81,7 +109,9 @@ fn Inventory.add(edit self, entry: Entry, pattern: Pattern, is_first_look: Bool)
   name = parsed else return @strays.put(entry.location, :bad_name)
   edit switch = @switches.get_or_insert(name.switch, Switch {})
   switch.counter_digits = max(switch.counter_digits, name.counter_digits)
-  edit file = switch.files.get_or_insert(name.stamp, File { was_in_first_look: is_first_look })
+  unseen = File { was_in_first_look: false, was_in_second_look: false }
+  edit file = switch.files.get_or_insert(name.stamp, unseen)
+  if is_first_look { file.was_in_first_look = true } else { file.was_in_second_look = true }
   if entry.kind is :arriving {
     file.temporary = entry.location
   } else {

@@ -17,9 +17,13 @@ test "a file counts once, whichever look saw it and wherever it was" {
   switch = inventory.switches.get("A") else panic("A has files")
   expect switch.counter_digits == 3
   expect switch.files.values() == [
-    File { locations: [moved_from.location, moved_to.location], was_in_first_look: true },
-    File { locations: [left.location], was_in_first_look: true },
-    File { locations: [arrived.location], was_in_first_look: false },
+    File {
+      locations: [moved_from.location, moved_to.location],
+      was_in_first_look: true,
+      was_in_second_look: true,
+    },
+    File { locations: [left.location], was_in_first_look: true, was_in_second_look: false },
+    File { locations: [arrived.location], was_in_first_look: false, was_in_second_look: true },
   ]
 }
 
@@ -37,6 +41,6 @@ test "a file that's arriving is present but has no copy yet, and one that's aban
   abandoned = Entry { ..entry(:incoming, "A_2_202701070915.part"), kind: :abandoned }
   inventory = inventory_of([], [arriving, abandoned])
   expect inventory.switches["A"].files.values()
-    == [File { temporary: arriving.location, was_in_first_look: false }]
+    == [File { temporary: arriving.location, was_in_first_look: false, was_in_second_look: true }]
   expect inventory.strays.values() == [:abandoned]
 }
