@@ -221,6 +221,27 @@ test "a whole lap that's lost after a restart is noticed" {
   check_history(Range { first: 0, last: 9 }, 8, [:restart, :lose(2), :lose(4), :lose(4)])
 }
 
+// These switches write several files within seconds, and then nothing until the next period.
+
+// `seconds` has the wait for each file of a burst.
+fn bursts(range: Range, first: Int, count: Int, period: Duration, seconds: [Int]) -> List<Stamp> {
+  var written = List<Stamp>()
+  for burst in 0..count {
+    var time = minute(0) + period * burst
+    for wait in seconds {
+      time += 1s * wait
+      written.push(Stamp { time, counter: (first - 1 + written.size) % range.last + 1 })
+    }
+  }
+
+  written
+}
+
+test "the hour between two bursts hides no lap" {
+  expect audit_of(bursts(four_digits, 9990, count: 24, period: 1h, seconds: [0, 0, 0, 1]))
+    .is_clean()
+}
+
 // These switches come back from their restarts with the wrong time.
 
 // After a restart, the first `wrong` of the `files` are dated this many minutes early.
