@@ -242,6 +242,40 @@ test "the hour between two bursts hides no lap" {
     .is_clean()
 }
 
+type Second = Int where 0 <= it <= 3
+type Burst = List<Second> where 1 <= it.size <= 12
+
+test "a switch that writes in bursts has a lap just when it lost one" (
+  burst: Burst,
+  first: u16,
+  minutes: Minutes,
+  more_bursts: Files,
+) {
+  range = Range { first: 1, last: each(999, 9999) }
+  (start, period) = (1 + first % range.last, 5m * (1 + minutes))
+  kept = bursts(range, start, 3 + more_bursts, period, burst)
+  expect audit_of(kept, range).is_clean()
+
+  all = bursts(range, start, 4 + more_bursts + range.last / burst.size, period, burst)
+  at = kept.size / 2
+
+  // After a pause of over a year, the files before it are undated.
+  if all[at + range.last].time - all[at - 1].time > 365 * 24h { return }
+  links = audit_of(all[..at] + all[at + range.last..], range).links
+  expect links.filter(link => link.may_hide_lap).map(link => link.before) == [all[at - 1]]
+}
+
+test "a backlog that's written all at once doesn't make each later pause a lap" {
+  three_digits = Range { first: 1, last: 999 }
+  var written = written_by(2000, 2000, [], three_digits)
+  for edit stamp in written[1000..1600] { stamp.time = minute(15 * 1600) }
+
+  // The wait for the backlog itself had time for one.
+  for link in audit_of(written, three_digits).links {
+    expect not link.may_hide_lap or link.before == written[999]
+  }
+}
+
 // These switches come back from their restarts with the wrong time.
 
 // After a restart, the first `wrong` of the `files` are dated this many minutes early.
