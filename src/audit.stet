@@ -65,7 +65,7 @@ pub fn SwitchAudit.of(switch: Switch, given_range: Range?, timing: Timing) -> Sw
   // Neighbors have a link unless there's nothing to say of them, or they come before the oldest
   // file that the second look saw. No other link is made up.
   claim every at in 1..order.size {
-    is_uneventful(result.sequence, order[at - 1], order[at])
+    is_uneventful(result.sequence, at)
       or is_purged_before(at, order, switch)
       or any link in result.links { is_link_at(link, at, result.sequence, switch, timing) }
   }
@@ -104,14 +104,15 @@ pub fn SwitchAudit.of(switch: Switch, given_range: Range?, timing: Timing) -> Sw
   }
 }
 
-spec fn is_uneventful(sequence: Sequence, before: Stamp, after: Stamp) -> Bool {
+spec fn is_uneventful(sequence: Sequence, at: Int) -> Bool {
+  (before, after) = (sequence.stamps[at - 1], sequence.stamps[at])
   after.counter == before.counter + 1
     and before.time <= after.time
-    and not has_room_for_lap(sequence, before, after)
+    and not has_room_for_lap(sequence, at)
 }
 
-spec fn has_room_for_lap(sequence: Sequence, before: Stamp, after: Stamp) -> Bool {
-  sequence.may_hide_lap(before, after, sequence.catch_ups().get(after) else 0s)
+spec fn has_room_for_lap(sequence: Sequence, at: Int) -> Bool {
+  sequence.may_hide_lap(at, sequence.catch_ups().get(sequence.stamps[at]) else 0s)
 }
 
 // Whether a link has the judgment of the step up to the file at `at`. It's awaited just when the
@@ -128,7 +129,7 @@ spec fn is_link_at(
     and link.before == order[at - 1]
     and link.after == order[at]
     and link.step == sequence.step(link.before, link.after)
-    and link.may_hide_lap == has_room_for_lap(sequence, link.before, link.after)
+    and link.may_hide_lap == has_room_for_lap(sequence, at)
     and link.is_purged == is_purged_before(at, order, switch)
     and link.is_awaited
       == ((every earlier in 0..at { not was_seen_first(switch, order[earlier]) })
@@ -186,7 +187,7 @@ fn links_of(sequence: Sequence, switch: Switch, timing: Timing) -> List<Link> {
     after = sequence.stamps[at + 1]
     had_two_looks = first_seen <= at < last_seen
     is_awaited = not had_two_looks or timing.is_recent(after.time)
-    may_hide_lap = sequence.may_hide_lap(before, after, catch_ups.get(after) else 0s)
+    may_hide_lap = sequence.may_hide_lap(at + 1, catch_ups.get(after) else 0s)
     step = sequence.step(before, after)
     Link { before, after, step, is_awaited, is_purged: at < oldest_kept, may_hide_lap }
   })

@@ -221,6 +221,14 @@ test "a whole lap that's lost after a restart is noticed" {
   check_history(Range { first: 0, last: 9 }, 8, [:restart, :lose(2), :lose(4), :lose(4)])
 }
 
+test "two lost laps don't hide each other, however close they are" {
+  three_digits = Range { first: 1, last: 999 }
+  written = written_by(2300, 2300, [], three_digits)
+  between = each(1, 2, 49, 50, 100)
+  kept = written[..100] + written[1099..1099 + between] + written[2098 + between..]
+  expect audit_of(kept, three_digits).links.count(link => link.may_hide_lap) == 2
+}
+
 // These switches write several files within seconds, and then nothing until the next period.
 
 // `seconds` has the wait for each file of a burst.

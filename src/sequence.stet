@@ -319,13 +319,32 @@ pub fn Sequence.step(self, before: Stamp, after: Stamp) -> Step {
   steps.judge(@range, before.counter, after.counter, @room(elapsed))
 }
 
-// Returns true if there was time for the counter to go all the way around between two neighbors,
-// which would leave no trace in their numbers. `caught_up` is time that only passed on the clock.
-pub fn Sequence.may_hide_lap(self, before: Stamp, after: Stamp, caught_up: Duration = 0s) -> Bool {
+// Returns true if there was time for the counter to go all the way around just before the file at
+// `at`, which would leave no trace in the numbers. `caught_up` is time that only passed on the
+// clock.
+pub fn Sequence.may_hide_lap(self, at: Int, caught_up: Duration = 0s) -> Bool {
   rhythm = @rhythm else return false
+  (before, after) = (@stamps[at - 1], @stamps[at])
   elapsed = @dating.elapsed(before, after) else return false
-  rhythm.room(elapsed - caught_up)
-    >= @range.fewest_lost(before.counter, after.counter) + @range.size()
+  pause = elapsed - caught_up
+  rhythm.room(pause) >= @range.fewest_lost(before.counter, after.counter) + @range.size()
+    and pause >= @time_around(at)
+}
+
+// A switch may only keep up its quick pace for a burst. Returns how long it really took for the
+// files around the pause before `at`, up to a twentieth of a lap on each side. The longest wait
+// among those is left out, since it may be another lost lap.
+fn Sequence.time_around(self, at: Int) -> Duration {
+  reach = @range.size() / 20
+  var total = 0s, longest = 0s
+  for other in max(at - reach, 1)..min(at + reach + 1, @stamps.size) {
+    if other == at { continue }
+    wait = @dating.elapsed(@stamps[other - 1], @stamps[other]) else continue
+    total += wait
+    longest = max(longest, wait)
+  }
+
+  total - longest
 }
 
 // A clock that a restart set back leaps ahead when it's put right, and that's no pause. Returns how
