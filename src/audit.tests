@@ -516,3 +516,30 @@ test "a clock that's set back near a wraparound doesn't hide a loss" (
     expect (lost, audit_of(written.filter(stamp => stamp != lost)).is_clean()) == (lost, false)
   }
 }
+
+// These switches only write during the day.
+
+// Returns the files of a switch that writes from the start of each day, for `open_for`.
+fn by_day(days: Int, interval: Duration, open_for: Duration) -> List<Stamp> {
+  var written = List<Stamp>()
+  for day in 0..days {
+    for at in 0..open_for / interval {
+      time = minute(0) + 24h * day + interval * at
+      written.push(Stamp { time, counter: written.size % 9999 + 1 })
+    }
+  }
+
+  written
+}
+
+fn is_silent_after(written: [Stamp], quiet_for: Duration) -> Bool {
+  var switch = Switch { counter_digits: 4 }
+  for stamp in written { switch.files[stamp] = settled }
+  now = written[written.size - 1].time + quiet_for
+  SwitchAudit.of(switch, none, Timing { started: now, ended: now, transit: 15m }).silence
+    is not none
+}
+
+test "a switch that writes every five minutes by day isn't silent at night" {
+  expect not is_silent_after(by_day(20, interval: 5m, open_for: 10h), 6h)
+}
