@@ -543,3 +543,29 @@ fn is_silent_after(written: [Stamp], quiet_for: Duration) -> Bool {
 test "a switch that writes every five minutes by day isn't silent at night" {
   expect not is_silent_after(by_day(20, interval: 5m, open_for: 10h), 6h)
 }
+
+type Hours = Int where 1 <= it <= 22
+
+test "a switch is silent just when it outstays its night, however busy its day is" (
+  minutes: Files,
+  hours: Hours,
+  more_days: Few,
+) {
+  interval = 1m * minutes
+  written = by_day(5 + more_days, interval, open_for: 1h * hours)
+  night = minute(0) + 24h * (5 + more_days) - written[written.size - 1].time
+  expect not is_silent_after(written, night + interval + 15m)
+  expect is_silent_after(written, night + interval + 16m)
+}
+
+test "a few outages, or many old ones, don't excuse a silence" (minutes: Files, hours: Hours) {
+  (interval, outage) = (1m * minutes, 1h * hours)
+  steady = List.filled(11 * 24h / interval, interval)
+  waits = each(steady + List.filled(4, outage), List.filled(20, outage) + steady)
+  var written: List<Stamp> = [Stamp { time: minute(0), counter: 1 }]
+  for at, wait in waits {
+    written.push(Stamp { time: written[at].time + wait, counter: (at + 1) % 9999 + 1 })
+  }
+
+  expect is_silent_after(written, interval * 2 + 16m)
+}
