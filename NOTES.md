@@ -51,6 +51,7 @@
   large. A switch whose rhythm is unknown gets both, unless its time goes back there.
 - A switch is silent once its latest name is older than its slow interval, its usual one and the
   transit time together. Those are the 99th percentile and the median of its last 1,000 intervals.
+  The slow one is at least the fifth longest of its last ten days, which is a busy switch's night.
   A switch whose rhythm is unknown, as with a single file, is never called silent.
 - A file is dated in the future if it's ahead by more than the transit time. It's no sign of life,
   and doesn't make a gap awaited.

@@ -44,10 +44,11 @@ pub fn Rhythm.learn(range: Range, stamps: [Stamp], dating: Dating = Dating {}) -
   if intervals.is_empty() { return none }
 
   recent = intervals.last_items(recent_for_usual)
+  usual = percentile(recent, 50)
   Rhythm {
     quick: min(percentile(intervals, 10), percentile(intervals.last_items(recent_for_quick), 10)),
-    usual: percentile(recent, 50),
-    slow: percentile(recent, 99),
+    usual,
+    slow: max(percentile(recent, 99), longest_recurring(intervals) else usual),
     batch,
   }
 }
@@ -57,6 +58,22 @@ fn percentile(intervals: [Interval], percent: Int) -> Interval {
   require intervals.size > 0, 0 <= percent <= 100
 
   intervals.sorted()[(intervals.size - 1) * percent / 100]
+}
+
+const recurring_within = 10 * 24h
+const recurrences = 5
+
+// A busy switch's quiet night is too few of its intervals for any percentile. Returns the longest
+// wait that has kept coming back lately.
+fn longest_recurring(intervals: [Interval]) -> Interval? {
+  var start = intervals.size, covered = 0s
+  while start > 0 and covered < recurring_within {
+    start -= 1
+    covered += intervals[start]
+  }
+
+  lately = intervals[start..].sorted()
+  lately.get(lately.size - recurrences)
 }
 
 // Returns the most files that the switch could have written between two that are this far apart.
