@@ -63,3 +63,10 @@ test "a temporary name gives the fields of the real one" {
   expect pattern.read_temporary(temporary)?.switch == "A"
   expect pattern.read_temporary(temporary) == pattern.read(real)
 }
+
+fn temporary_switch(file_name: Str, pattern: Str) -> Text? {
+  (Pattern.parse(pattern) else panic("the pattern is valid")).read_temporary(file_name)?.switch
+}
+
+expect temporary_switch("A_0003_202701070930.tmp", `{switch}_{counter}_{time}.dat`) == "A"
+expect temporary_switch(".0003_202701070930_lon.net", `{counter}_{time}_{switch}`) == "lon.net"
