@@ -56,11 +56,19 @@ test "a name reads back as it was written" (switch: Text, counter: Counter, minu
 }
 
 test "a temporary name gives the fields of the real one" {
-  real = "A_0042_202701070900.dat"
-  temporary = each("{real}.part", "{real}.tmp", ".{real}", ".{real}.x7Qz1a")
-  pattern = Pattern.parse(`{switch}_{counter}_{time}.dat`) else panic("the pattern is valid")
+  switch = each("A", "lon.net", "lon.example.org")
+  (form, stem, extension): (Str, Text, Str) = each(
+    (`{switch}_{counter}_{time}`, "{switch}_0042_202701070900", each("", ".dat", ".xml.gz")),
+    (`{switch}.{time}.{counter}`, "{switch}.202701070900.000042", each("", ".dat")),
+    (`{counter}_{time}_{switch}`, "0042_202701070900_{switch}", each("", ".dat")),
+  )
+
+  real = stem + extension
+  ending = each(".part", ".partial", ".filepart", ".tmp")
+  temporary = each(real + ending, stem + ending, ".{real}", ".{real}{ending}", ".{real}.x7Qz1a")
+  pattern = Pattern.parse(form + extension) else panic("the pattern is valid")
   expect is_temporary(temporary) and not is_temporary(real)
-  expect pattern.read_temporary(temporary)?.switch == "A"
+  expect pattern.read_temporary(temporary)?.switch == switch
   expect pattern.read_temporary(temporary) == pattern.read(real)
 }
 
