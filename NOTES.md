@@ -73,7 +73,8 @@
 - The jump from an undated file to a dated one counts as no time when a gap there is judged. Undated
   files that have no place only give the rhythm if the others don't show one.
 - A name that begins with a dot, or ends in .part, .partial, .filepart or .tmp, is a transfer under
-  way. It counts as present until it has been unchanged for the transit time.
+  way. It counts as present until it has been unchanged for the transit time. Such an ending may
+  stand in place of the pattern's extension. A hidden name's ending of six characters is rsync's.
 - Files with the same switch, counter and time are copies, whatever else their names have. To leave
   out checksum files that lie beside the data, end the pattern with the data's extension.
 - A copy that's just the start of another is awaited until it has been unchanged for the transit

@@ -64,15 +64,36 @@ pub fn Pattern.read(self, file_name: Str) -> Name? {
 
 const temporary_endings: List<Text> = [".part", ".partial", ".filepart", ".tmp"]
 
-// Whether it's a name that transfer programs use until a file is complete.
-pub fn is_temporary(file_name: Str) -> Bool {
-  file_name.starts_with(".") or temporary_endings.any(ending => file_name.ends_with(ending))
+fn has_temporary_ending(file_name: Str) -> Bool {
+  temporary_endings.any(ending => file_name.ends_with(ending))
 }
 
-// Reads the name that a file will have, from NAME.part, .NAME or rsync's .NAME.XXXXXX.
+// Whether it's a name that transfer programs use until a file is complete.
+pub fn is_temporary(file_name: Str) -> Bool {
+  file_name.starts_with(".") or has_temporary_ending(file_name)
+}
+
+// Reads the name that a file will have, from NAME.part, .NAME or rsync's .NAME.XXXXXX. The .part
+// may stand in place of the extension.
 pub fn Pattern.read_temporary(self, file_name: Str) -> Name? {
   visible = file_name.trim_prefix(".")
-  @read(visible.cut_last('.').0) else @read(visible)
+  (stem, ending) = visible.cut_last('.')
+  if has_temporary_ending(visible) {
+    return @read(stem) else @read(stem + @extension()) else @read(visible)
+  }
+
+  // Any other ending may belong to the name, as in a switch called lon.net.
+  if ending?.size == "XXXXXX".size {
+    @read(stem) else @read(visible)
+  } else {
+    @read(visible) else @read(stem)
+  }
+}
+
+// Returns what the pattern ends with, such as .dat, or else nothing.
+fn Pattern.extension(self) -> Str {
+  some(:literal(literal)) = @parts.last() else return ""
+  literal[literal.find_or_end('.')..]
 }
 
 const decimal_digits = ascii_set("0123456789")

@@ -78,3 +78,4 @@ fn temporary_switch(file_name: Str, pattern: Str) -> Text? {
 
 expect temporary_switch("A_0003_202701070930.tmp", `{switch}_{counter}_{time}.dat`) == "A"
 expect temporary_switch(".0003_202701070930_lon.net", `{counter}_{time}_{switch}`) == "lon.net"
+expect temporary_switch("A_0003_202701070930.tmp", `{switch}_{counter}_{time}.*`) == "A"
