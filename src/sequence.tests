@@ -164,3 +164,14 @@ test "a counter that leaps ahead under a right clock stays in order of time" {
   files = in_a_row(1, 3, 0) + in_a_row(517, 4, 45) + in_a_row(1, 30, 105) + in_a_row(600, 4, 555)
   expect order(files) == files.map(file => file.0)
 }
+
+test "wild names don't stop the audit" {
+  now = Moment.epoch() + 57 * 365 * 24h
+  stamps = List.filled_by(50, at => Stamp { time: now, counter: 10 + at }) + [
+    Stamp { time: now + 1m, counter: 50_000_059 },
+    Stamp { time: now + 7900 * 365 * 24h, counter: 1 },
+  ]
+
+  widest = Range { first: 1, last: 999_999_999_999_999_999 }
+  expect Sequence.rebuild(widest, stamps, horizon: now).stamps == stamps
+}
