@@ -79,6 +79,7 @@ fn longest_recurring(intervals: [Interval]) -> Interval? {
 // Returns the most files that the switch could have written between two that are this far apart.
 // It errs toward more, by an interval and a ninth, since that only adds a reading to the report.
 pub fn Rhythm.room(self, elapsed: Duration) -> Int {
+  claim never panics
   claim result >= 0 and elapsed.micros() < @quick.micros() * (result + 1)
 
   quickest = @quick - @quick / 10
