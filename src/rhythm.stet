@@ -83,7 +83,10 @@ pub fn Rhythm.room(self, elapsed: Duration) -> Int {
   claim result >= 0 and elapsed.micros() < @quick.micros() * (result + 1)
 
   quickest = @quick - @quick / 10
-  (max(elapsed, 0s) / quickest + 1) * @batch - 1
+  batches = max(elapsed, 0s) / quickest + 1
+
+  // No counter has so many numbers that more room would change a reading.
+  (batches.checked_mul(@batch) else Int.max_value()) - 1
 }
 
 // `quiet_for` counts from the time in the latest name. That's often when the file was opened, so
