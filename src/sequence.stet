@@ -304,12 +304,28 @@ fn Sequence.room(self, elapsed: Duration) -> Int {
 }
 
 pub fn Sequence.step(self, before: Stamp, after: Stamp) -> Step {
+  spec from = before.counter
+  spec to = after.counter
+
+  // This is the step that's reported, so no gap may pass for a wraparound here either.
+  claim (result is :wraparound) == (from == @range.last and to == @range.first)
+  claim (result is :next) == (to == from + 1)
+  claim steps.lists_rightly(result, @range, from, to)
+
+  // When there was time for both readings, both are given.
+  spec room = @room(@dating.elapsed(before, after) else 0s)
+  claim if 0 < @range.count_between(from, to) <= room
+      and to - @range.first <= room
+      and from != @range.last {
+    result is :loss_or_restart(_, _)
+  }
+
   // A restart is only the sole reading if, at its quick pace, the switch had no time to count on to
   // the later number. This says nothing of files that it wrote and lost before it restarted.
   spec waited = after.time - before.time
   claim if result is :restart(_) and not @dating.is_undated(before) {
     if @rhythm is some(pace) {
-      waited.micros() < pace.quick.micros() * @range.count_between(before.counter, after.counter)
+      waited.micros() < pace.quick.micros() * @range.count_between(from, to)
     } else {
       waited < 0s
     }
