@@ -9,6 +9,18 @@
   allows. If it has just restarted or wrapped, the audit may then take its right clock for a wrong
   one, and report a reuse, the wrong numbers or, very rarely, nothing. Always believing the clock
   would break rule 8.
+- Should a guessed range be enough? Without `--counter`, a switch that wraps at 65535 and loses its
+  last files gets just a `restart` line, and exits with 0. So does one whose name is misspelled in
+  `--counter`. Refusing a name that has no files would also stop the audit once a switch is retired.
+- Should the operator list the switches? One that has a single file left, or none, is never called
+  silent, and an archive that isn't mounted passes if the other folders have files.
+- Is a weekend part of a rhythm? A switch that only writes on weekdays is called silent every
+  weekend. Allowing for that would hide a real silence for as long on a weekday.
+- Should a switch's ordinary pause always be trusted? With a counter of one or two digits, a night
+  or the wait between bursts can fit a lap, and gets a `lap` line each time. With any counter, a
+  restart between bursts can be `unclear`. Trusting those pauses could hide a loss.
+- Should compressed copies be unpacked? The same data, compressed twice by gzip, can differ in its
+  header, and is then a `conflict`.
 
 ## Rules that must always hold
 1. A file that's only moving between the folders is never called missing. Nothing is called missing
@@ -27,7 +39,8 @@
 
 ## Other rules
 - Files are named like `LON-01_0042_202701070900.dat`, in UTC, unless the operator gives another
-  pattern. One pattern covers a whole run.
+  pattern. One pattern covers a whole run. An end time, as in `202701070915-0930`, can pass for an
+  offset, unless the pattern has `{time}-*`.
 - A counter's range is guessed from the most digits that a switch's names have: four mean 1 to 9999,
   or 0 to 9999 if it has a file numbered 0. A counter that wraps sooner, as at 65535, looks like a
   restart until the operator gives `--counter`. Without that, the loss of a switch's only file 0

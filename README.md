@@ -83,6 +83,8 @@ Names can't show everything:
 - A loss goes unseen if another run ends on the lost number just when it was due, or if the numbers
   on both sides of a restart follow one another. It can also pass for a restart, if the clock is set
   back right at the loss while the counter is low or wrapping.
+- With `--local-time`, the hour that repeats is a clock that's set back. If the counter wraps in
+  that hour, a file may be called missing until it's over, and a lost last number can go unseen.
 - A switch that loses files faster than its quick pace, just after a restart or a wraparound, can
   have its right clock taken for a wrong one.
 
@@ -104,9 +106,10 @@ crash.
   for all the numbers in between. That it's placed whenever it could be, which file and hole are
   chosen, and which files are undated, are only tested.
 - **Wraparounds and gaps (2, 3).** Every pair of neighbors in the order is judged, starting at the
-  oldest file that the second look saw. A step from the counter's last number to its first is always a wraparound, and nothing else is. Each reading of
-  any other skip lists exactly the numbers that it leaves missing. A range from `--counter` is used
-  once it's been read and picked. Guessing one is only tested.
+  oldest file that the second look saw. A step from the counter's last number to its first is always
+  a wraparound, and nothing else is. Each reading of any other skip lists exactly the numbers that
+  it leaves missing. A range from `--counter` is used once it's been read and picked. Guessing one
+  is only tested.
 - **Restart or loss (4).** Given how many files there was time for, both readings are kept when both
   fit, unless they'd name the same files. After a dated file, a restart is only the sole reading if
   the counter had no time to go around at the switch's quick pace. This says nothing of files that
@@ -119,7 +122,8 @@ crash.
   differ are a conflict, unless one is the start of the other. That such a short copy is awaited at
   first, and a conflict later, is only tested.
 - **Silence (6).** Given a switch's rhythm, it's judged silent just when all of its files, apart
-  from any dated in the future, are older than that rhythm and the transit time allow.
+  from any dated in the future, are older than that rhythm and the transit time allow. Learning
+  the rhythm is only tested.
 - **Lines and the exit code.** Each gap gets one line, of the kind that the table above gives, and
   so does each other finding on a switch or its copies. Every line is printed. A finished audit
   exits with 1 just when it found a gap that isn't awaited, or something else that the table calls a
@@ -134,8 +138,9 @@ The tests play switches that are steady, jittery, irregular or write in batches,
 against what really happened. With a right clock, their files have to stay in order of time. (An
 uneven one that both loses files and starts over is first made to show its quick pace.) Each kind
 also has its clock set back without a restart, and steady ones restart with it set back or unset.
-Other tests move a file before each of the audit's file operations in turn, fail the disk during a
-survey, and run the built program among real collectors and on a large archive.
+Others write in bursts, or only by day. More tests move a file or purge the archive before each of
+the audit's file operations in turn, fail the disk during a survey, and run the built program among
+real collectors and on a large archive.
 
 ## What's checked at run time
 The limits in package.stet also keep the program from changing any file, or reading outside the
