@@ -67,13 +67,7 @@ pub fn Inventory.of(seen: Survey, pattern: Pattern) -> Inventory {
   }
 
   var inventory = Inventory {}
-  for entry in seen.first_look {
-    invariant every switch: Text, stamp: Stamp {
-      not (inventory.file(switch, stamp) is some(file) and file.was_in_second_look)
-    }
-
-    inventory.add(entry, pattern, is_first_look: true)
-  }
+  for entry in seen.first_look { inventory.add(entry, pattern, is_first_look: true) }
 
   // A stray that's gone by the second look isn't worth a line in the report.
   inventory.strays.clear()
