@@ -73,11 +73,12 @@ test "restarts, with one reading or with two" with scenarios {
     expect audit_at("10:00") == printed(1, [
       "switch   S0: {summary}",
       "restart  S0: between 0500 {before} and 0001 {after}: the switch restarted",
+      "unclear  S0: between 0500 {before} and 0001 {after}: either the switch was down, or files from 0501 on are missing",
       "switch   S1: {summary}",
       "missing  S1: between 0500 {before} and 0002 {after}: the switch restarted and 0001 is missing",
       "switch   S2: {summary}",
       "unclear  S2: between 9998 {before} and 0001 {after}: either 9999 is missing, or the switch restarted",
-      "3 switches, 2 problems",
+      "3 switches, 3 problems",
     ])
   })
 }
@@ -237,36 +238,139 @@ test "a clock that's set back at a restart is no problem" with scenarios {
   })
 }
 
-// Returns LON's files in a row, 15 minutes apart, the first at a time such as 202701070900.
-fn in_a_row(first: Int, count: Int, from: Str) -> List<Text> {
+// Returns a switch's files in a row, 15 minutes apart, the first at a time such as 202701070900.
+fn in_a_row(first: Int, count: Int, from: Str, switch: Str = "LON") -> List<Text> {
   start = times.parse_time(from) else panic("that's a time")
   List.filled_by(count, at => {
     digits = times.format_time(start + 15m * at).replace("-", "").replace(":", "")
-    "old/LON_{(first + at).zero_pad(4)}_{digits}.dat"
+    "old/{switch}_{(first + at).zero_pad(4)}_{digits}.dat"
   })
 }
 
-// This is the open question in NOTES.md. The names are the same as if the switch had been down.
-test "a day without files before a restart is no problem, unless the counter could have wrapped in it"
-    with scenarios {
-  first = each(517, 9917)
-  with_files(in_a_row(first, 4, "202701060900") + in_a_row(1, 2, "202701070945"), () => {
-    between = "LON: between {(first + 3).zero_pad(4)} (2027-01-06T09:45:00Z) and 0001 (2027-01-07T09:45:00Z)"
+fn down_or_lost(between: Str, from: Str) -> Text {
+  "unclear  {between}: either the switch was down, or files from {from} on are missing"
+}
+
+test "a day without files before a restart has both readings" with scenarios {
+  with_files(in_a_row(497, 4, "202701060900") + in_a_row(1, 3, "202701071000"), () => {
+    between = "LON: between 0500 (2027-01-06T09:45:00Z) and 0001 (2027-01-07T10:00:00Z)"
+    expect audit_at("10:45") == printed(
+      1,
+      summary_of(7) + [
+        "restart  {between}: the switch restarted",
+        "unclear  {between}: either the switch was down, or files from 0501 on are missing",
+        "1 switch, 1 problem",
+      ],
+    )
+  })
+}
+
+test "a day in which the counter could have wrapped gets no second line" with scenarios {
+  with_files(in_a_row(9917, 4, "202701060900") + in_a_row(1, 2, "202701070945"), () => {
+    between = "LON: between 9920 (2027-01-06T09:45:00Z) and 0001 (2027-01-07T09:45:00Z)"
+    expect audit_at("10:15") == printed(
+      1,
+      summary_of(6) + [
+        "unclear  {between}: either 9921-9999 (79 files) are missing, or the switch restarted",
+        "1 switch, 1 problem",
+      ],
+    )
+  })
+}
+
+test "a counter that starts over at midnight may have lost the day's last file" with scenarios {
+  lon_files = in_a_row(93, 3, "202701062300") + in_a_row(1, 3, "202701070000")
+  par_files = in_a_row(93, 3, "202701062300", "PAR") + in_a_row(1, 3, "202701062359", "PAR")
+  with_files(lon_files + par_files, () => {
+    lon = "LON: between 0095 (2027-01-06T23:30:00Z) and 0001 (2027-01-07T00:00:00Z)"
+    par = "PAR: between 0095 (2027-01-06T23:30:00Z) and 0001 (2027-01-06T23:59:00Z)"
+    expect audit_at("00:45") == printed(
+      1,
+      summary_of(6)
+        + ["restart  {lon}: the switch restarted", down_or_lost(lon, "0096")]
+        + summary_of(6, "PAR")
+        + ["restart  {par}: the switch restarted", "2 switches, 1 problem"],
+    )
+  })
+}
+
+test "files that are absent after a restart account for some of the pause" with scenarios {
+  lon_files = in_a_row(498, 3, "202701070915") + in_a_row(3, 3, "202701071030")
+  par_files = in_a_row(498, 3, "202701070915", "PAR") + in_a_row(3, 3, "202701071045", "PAR")
+  with_files(lon_files + par_files, () => {
+    lon = "LON: between 0500 (2027-01-07T09:45:00Z) and 0003 (2027-01-07T10:30:00Z)"
+    par = "PAR: between 0500 (2027-01-07T09:45:00Z) and 0003 (2027-01-07T10:45:00Z)"
+    lost = "the switch restarted and 0001-0002 (2 files) are missing"
+    expect audit_at("11:30") == printed(
+      1,
+      summary_of(6)
+        + ["missing  {lon}: {lost}"]
+        + summary_of(6, "PAR")
+        + ["missing  {par}: {lost}", down_or_lost(par, "0501"), "2 switches, 3 problems"],
+    )
+  })
+}
+
+test "the files of a pause before a restart are awaited, and then missing" with scenarios {
+  with_files(in_a_row(497, 4, "202701070600") + in_a_row(1, 1, "202701071000"), () => {
+    between = "LON: between 0500 (2027-01-07T06:45:00Z) and 0001 (2027-01-07T10:00:00Z)"
+    lines = summary_of(5) + ["restart  {between}: the switch restarted"]
+    expect audit_at("10:10") == printed(
+      0,
+      lines + [
+        "awaited  {between}: either the switch was down, or files from 0501 on are not here yet",
+        "1 switch, 0 problems",
+      ],
+    )
     expect audit_at("10:15")
-      == if first == 517 {
-        printed(
-          0,
-          summary_of(6) + ["restart  {between}: the switch restarted", "1 switch, 0 problems"],
-        )
-      } else {
-        printed(
-          1,
-          summary_of(6) + [
-            "unclear  {between}: either 9921-9999 (79 files) are missing, or the switch restarted",
-            "1 switch, 1 problem",
-          ],
-        )
-      }
+      == printed(1, lines + [down_or_lost(between, "0501"), "1 switch, 1 problem"])
+  })
+}
+
+// Returns files 0495 to 0500, which come after 15 and 45 minutes by turns.
+fn in_pairs(switch: Str) -> List<Text> {
+  in_a_row(495, 2, "202701070600", switch)
+    + in_a_row(497, 2, "202701070700", switch)
+    + in_a_row(499, 2, "202701070800", switch)
+}
+
+test "a pause before a restart is measured by the switch's slow interval" with scenarios {
+  lon_files = in_pairs("LON") + in_a_row(1, 1, "202701070914")
+  par_files = in_pairs("PAR") + in_a_row(1, 1, "202701070915", "PAR")
+  rom_files = in_a_row(9995, 3, "202701070730", "ROM") + in_a_row(1, 2, "202701070900", "ROM")
+  with_files(lon_files + par_files + rom_files, () => {
+    lon = "LON: between 0500 (2027-01-07T08:15:00Z) and 0001 (2027-01-07T09:14:00Z)"
+    par = "PAR: between 0500 (2027-01-07T08:15:00Z) and 0001 (2027-01-07T09:15:00Z)"
+    rom = "ROM: between 9997 (2027-01-07T08:00:00Z) and 0001 (2027-01-07T09:00:00Z)"
+    expect audit_at("09:45") == printed(
+      1,
+      summary_of(7)
+        + ["restart  {lon}: the switch restarted"]
+        + summary_of(7, "PAR")
+        + ["restart  {par}: the switch restarted", down_or_lost(par, "0501")]
+        + summary_of(5, "ROM")
+        + [
+          "unclear  {rom}: either 9998-9999 (2 files) are missing, or the switch restarted",
+          "3 switches, 2 problems",
+        ],
+    )
+  })
+}
+
+test "a clock that one restart sets back and the next puts right is no problem" with scenarios {
+  after = in_a_row(1, 5, "202701070902") + in_a_row(1, 2, "202701071115")
+  with_files(in_a_row(7516, 5, "202701070845") + after, () => {
+    first = "LON: between 7520 (2027-01-07T09:45:00Z) and 0001 (2027-01-07T09:02:00Z)"
+    second = "LON: between 0005 (2027-01-07T10:02:00Z) and 0001 (2027-01-07T11:15:00Z)"
+    expect audit_at("11:45") == printed(
+      0,
+      summary_of(12) + [
+        "restart  {first}: the switch restarted",
+        "clock    {first}: the time goes back",
+        "restart  {second}: the switch restarted",
+        "1 switch, 0 problems",
+      ],
+    )
   })
 }
 
@@ -292,8 +396,8 @@ fn restart_in_2000(number: Str, time: Str, minute: Str = "00") -> List<Text> {
   ["restart  {between}: the switch restarted", "clock    {between}: the time goes back"]
 }
 
-fn summary_of(files: Int) -> List<Text> {
-  ["switch   LON: {files} files, every 15m, counter 0001-9999, 0 wraparounds"]
+fn summary_of(files: Int, switch: Str = "LON") -> List<Text> {
+  ["switch   {switch}: {files} files, every 15m, counter 0001-9999, 0 wraparounds"]
 }
 
 test "a clock that starts in 2000 after a restart is no problem" with scenarios {
