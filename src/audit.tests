@@ -1,6 +1,8 @@
 import random
 import ./counter { Span }
 import ./inventory { File }
+import ./report { Line, Report }
+import ./times { format_time }
 
 fn minute(number: Int) -> Moment { Moment.epoch() + 1m * number }
 
@@ -51,8 +53,9 @@ test "a gap that only the second look revealed is awaited" {
 type Few = Int where 1 <= it <= 4
 type Event = deliver(Few) | lose(Few) | restart | idle(Few)
 
-// What happened between two files that were delivered. `lost` counts from the restart, if any.
-data Truth { before: Stamp, after: Stamp, has_restarted: Bool, lost: List<Int> }
+// What happened between two files that were delivered. `lost` counts from the restart, if any, and
+// `has_lost` covers the files before it too.
+data Truth { before: Stamp, after: Stamp, has_restarted: Bool, lost: List<Int>, has_lost: Bool }
 
 // A steady switch writes a file every 15 minutes, give or take 20 seconds. An uneven one has its
 // own wait before each file. The third writes several at once, every 15 minutes.
@@ -61,7 +64,7 @@ type Pace = steady | uneven(waits: List<Duration>) | batches(size: Int)
 fn play(range: Range, start: Int, events: [Event], pace: Pace) -> List<Truth> {
   var truths = List<Truth>(), lost = List<Int>(), has_restarted = false, files = 0
   var latest = Stamp { time: minute(0), counter: start }, clock = minute(0), shown = start
-  var in_a_row = 0
+  var in_a_row = 0, has_lost = false
   opening: List<Event> = [:deliver(3)]
   for event in opening + events + [:deliver(1)] {
     match event {
@@ -87,14 +90,16 @@ fn play(range: Range, start: Int, events: [Event], pace: Pace) -> List<Truth> {
         in_a_row += 1
         if event is :lose(_) {
           lost.push(shown)
+          has_lost = true
           continue
         }
 
         off_by = if pace is :steady { 20s * (shown % 3 - 1) } else { 0s }
         stamp = Stamp { time: clock + off_by, counter: shown }
-        truths.push(Truth { before: latest, after: stamp, has_restarted, lost })
+        truths.push(Truth { before: latest, after: stamp, has_restarted, lost, has_lost })
         latest = stamp
         has_restarted = false
+        has_lost = false
         lost.clear()
       }
     }
@@ -107,6 +112,24 @@ fn listed(spans: [Span]) -> List<Int> {
   spans.flat_map(span => List.filled_by(span.size(), at => span.low + at))
 }
 
+fn SwitchAudit.lines(self) -> List<Line> {
+  var findings = Report.new()
+  findings.add_switch("A", self)
+  findings.lines
+}
+
+fn Line.is_about(self, truth: Truth) -> Bool {
+  @details.contains("{truth.before.counter} ({format_time(truth.before.time)}) and ")
+    and @details.contains("{truth.after.counter} ({format_time(truth.after.time)}): ")
+}
+
+fn Line.is_for_pause(self) -> Bool { @details.contains("either the switch was down") }
+
+// No names can show a restart at the last number, or one that catches up with the counter.
+fn Truth.hides_restart(self, range: Range) -> Bool {
+  @has_restarted and (@before.counter == range.last or @after.counter == @before.counter + 1)
+}
+
 fn check_history(range: Range, start: Int, events: [Event], pace: Pace = :steady) {
   truths = play(range, start, events, pace)
   written = [truths[0].before] + truths.map(truth => truth.after)
@@ -114,6 +137,7 @@ fn check_history(range: Range, start: Int, events: [Event], pace: Pace = :steady
   for stamp in reverse written { switch.files[stamp] = settled }
   result = SwitchAudit.of(switch, range, at_minute(10_000_000))
   expect result.sequence.stamps == written
+  pause_lines = result.lines().filter(line => line.is_for_pause())
 
   for truth in truths {
     link = result.links.first_where(link => link.after == truth.after)
@@ -127,14 +151,18 @@ fn check_history(range: Range, start: Int, events: [Event], pace: Pace = :steady
     if truth.lost.size >= range.size() {
       expect link?.may_hide_lap == true
     } else if truth.has_restarted {
-      // No names can show a restart at the last number, or one that catches up with the counter.
-      is_hidden =
-        truth.before.counter == range.last or truth.after.counter == truth.before.counter + 1
-      expect is_hidden or if_restart == truth.lost
+      expect truth.hides_restart(range) or if_restart == truth.lost
     } else {
       expect if_loss == truth.lost
       expect (link?.is_gap() else false) == (truth.lost.size > 0)
     }
+
+    // Where a restart is the only reading, a long pause before it gets the other.
+    is_long = if_loss is none
+      and if_restart is some(absent)
+      and result.sequence.rhythm is some(rhythm)
+      and truth.after.time - truth.before.time >= rhythm.usual * (absent.size + 1) + rhythm.slow
+    expect pause_lines.any(line => line.is_about(truth)) == is_long
   }
 }
 
@@ -146,6 +174,23 @@ fn check_at_each_counter(events: [Event], before_last: Few, pace: Pace) {
 
 test "what really happened is among the readings" (events: List<Event>, before_last: Few) {
   check_at_each_counter(events, before_last, :steady)
+}
+
+test "a punctual switch has a problem wherever it lost files, even before a restart" (
+  events: List<Event>,
+  before_last: Few,
+) {
+  never_down = events.filter(event => event is not :idle(_))
+  punctual = Pace.uneven(List.filled(4 * events.size + 4, 15m))
+  truths = play(four_digits, each(500, 9999 - 4 * before_last), never_down, punctual)
+  lines = audit_of([truths[0].before] + truths.map(truth => truth.after)).lines()
+  for truth in truths.filter(truth => not truth.hides_restart(four_digits)) {
+    if truth.has_lost {
+      expect lines.any(line => line.kind.is_problem and line.is_about(truth))
+    } else {
+      expect not lines.any(line => line.is_for_pause() and line.is_about(truth))
+    }
+  }
 }
 
 // A jittery switch misses its quarter of an hour by minutes, and an irregular one has no beat.
