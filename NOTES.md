@@ -1,10 +1,6 @@
 # Notes
 
 ## Open questions
-- Should a long pause just before a restart be a problem? A switch that lost a day's files and then
-  restarted leaves the same names as one that was down for that day. Today both get a `restart` line
-  and exit with 0, unless the counter could have wrapped meanwhile. Reporting it would also fail the
-  audit after every real outage, until its files are purged.
 - Should rule 3 outrank the quick pace? A switch with no beat can lose files faster than that pace
   allows. If it has just restarted or wrapped, the audit may then take its right clock for a wrong
   one, and report a reuse, the wrong numbers or, very rarely, nothing. Always believing the clock
@@ -27,7 +23,8 @@
    until a second look, through incoming, working and archive in that order, has failed to find it.
 2. A normal wraparound is never a gap.
 3. No loss is hidden: each number that a switch skipped is in a gap, or is explained by a restart.
-4. When a restart and a loss both fit, the report gives both readings.
+4. When a restart and a loss both fit, the report gives both readings. That includes a long pause
+   before a restart, which is a problem unless it's awaited.
 5. Copies of a file that differ are reported, and copies that are the same aren't.
 6. A switch is called silent when it's later than its own rhythm allows, and not before.
 7. The audit changes nothing in the folders, and gives no verdict if it couldn't read them all.
@@ -36,6 +33,8 @@
    right clock. Where the names can't tell that from a loss, rules 3 and 4 come first.
 9. One file fills one hole at most, and a file that was really lost after such a restart is still
    reported.
+10. A clock that's set back or unset doesn't by itself make a pause before a restart, where the
+    names show what happened.
 
 ## Other rules
 - Files are named like `LON-01_0042_202701070900.dat`, in UTC, unless the operator gives another
@@ -52,7 +51,9 @@
   aren't followed. One of the three folders may be inside another, but no two may be the same.
 - Nothing before the oldest file that the second look saw is missing, so the archive may be purged.
   A purge that runs during an audit has to remove the oldest files first, or its holes are gaps.
-- Names can't show files that were lost just before a restart.
+- The line for a pause before a restart comes straight after the restart's own, and is awaited like
+  any gap. A gap that has two readings already doesn't get one, nor does a switch whose rhythm is
+  unknown.
 - A counter has at most 18 digits. One that goes up by one is never taken for a restart, and nor is
   one that starts over from its last number.
 - A reading fits if the switch had time for its missing files, at a ninth above its quick pace. That
@@ -79,6 +80,9 @@
 - Files that repeat a run's numbers while it goes on are reuses, and not a restart, unless they
   begin at the counter's first number or outlast that run.
 - After a restart has set the clock back, a leap ahead by up to as much gives no `lap` line.
+- Where the time goes back, with a restart or without, the clock is behind by as much as the file is
+  early. The next long pauses put it right, and that much of them is no pause before a restart. If
+  less than a usual interval is left over, the clock counts as right.
 - With a choice among undated files, the oldest hole takes the earliest. But numbers that only one
   reading of an `unclear` gap leaves absent are filled last, unless there's a file for each of them.
 - Undated files that count up to the oldest dated file may do so across a wraparound, and with a

@@ -54,16 +54,30 @@ Each line begins with its kind.
 | `range` | yes | Counters are outside the range given by `--counter` |
 | `switch` | no | A summary of one switch |
 | `awaited` | no | Files may still be on their way |
-| `restart` | no | The switch restarted, and nothing is known to be lost |
+| `restart` | no | The switch restarted, and no number after that is absent |
 | `clock` | no | The time goes back from one file to the next |
 | `copies` | no | Copies weren't compared, because they're compressed differently |
 | `ignored` | no | Something in the folders isn't a statistics file |
 
 [NOTES.md](NOTES.md) has the finer rules. Two million files on a RAM disk take 5 seconds and 800 MB.
 
+## A pause before a restart
+Before a restart, a switch may have been down, or have written files that were lost. Take the time
+between the two files, less one usual interval for each number that's absent after the restart. If
+that's at least the switch's slow interval and its usual one together, both readings are given:
+
+```text
+restart  LON: between 0500 (2027-01-06T09:45:00Z) and 0001 (2027-01-07T10:00:00Z): the switch restarted
+unclear  LON: between 0500 (2027-01-06T09:45:00Z) and 0001 (2027-01-07T10:00:00Z): either the switch was down, or files from 0501 on are missing
+```
+
+That's a problem, even if the switch really was down. **A shorter pause can still hide a loss.** For
+a switch that writes every 15 minutes, that's one under 30 minutes. For one that's quiet at night,
+it's as long as the night.
+
 ## Wrong clocks
 A restart with a clock that's set back or unset gets a `restart` line and a `clock` line, and is no
-problem.
+problem. The leap ahead when a set-back clock is put right is no pause before a restart.
 
 A file is *undated* if a pause of over a year (365 days) lies between it and the switch's later
 files, leaving aside those dated in the future. It goes in a hole that its number fills, wholly or
@@ -78,8 +92,11 @@ Names can't show everything:
   restart's files are dated before the switch's oldest, or within one of its pauses. It can also
   happen when runs that overlap have nearly the same numbers at the same times, or when a clock is
   set back at a low counter. Both are commoner on a switch that writes in batches.
-- **Files that were lost just before a restart go unseen,** even a whole day of them, since the
-  switch may have been down. The `restart` line gives the times on both sides.
+- Files that were lost just before a restart go unseen if that restart sets the clock back or unsets
+  it, or if their pause passes for a set-back clock being put right.
+- A set-back of one interval or less doesn't make the time go back, and one that's been purged has
+  left no trace. Putting such a clock right at a restart looks like a pause, as does setting a clock
+  ahead.
 - A loss goes unseen if another run ends on the lost number just when it was due, or if the numbers
   on both sides of a restart follow one another. It can also pass for a restart, if the clock is set
   back right at the loss while the counter is low or wrapping.

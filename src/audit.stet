@@ -2,6 +2,7 @@
 import ./counter { Range }
 import ./inventory { Switch }
 import ./names { Stamp }
+import ./pauses
 import ./rhythm { Rhythm }
 import ./sequence { Sequence }
 import ./steps { Step }
@@ -22,7 +23,8 @@ fn Timing.is_recent(self, time: Moment) -> Bool {
 }
 
 // Two neighbors in a sequence. Files that are missing between them may yet come if `is_awaited`.
-// If `is_purged`, all the files up to `before` had gone by the second look.
+// If `is_purged`, all the files up to `before` had gone by the second look. If
+// `may_hide_loss`, the step is a restart, and files may have been lost in the pause before it.
 pub data Link {
   before: Stamp,
   after: Stamp,
@@ -30,6 +32,7 @@ pub data Link {
   is_awaited: Bool,
   is_purged: Bool,
   may_hide_lap: Bool,
+  may_hide_loss: Bool,
 }
 
 pub fn Link.goes_back_in_time(self) -> Bool { @after.time < @before.time }
@@ -115,6 +118,10 @@ spec fn has_room_for_lap(sequence: Sequence, at: Int) -> Bool {
   sequence.may_hide_lap(at, sequence.catch_ups().get(sequence.stamps[at]) else 0s)
 }
 
+spec fn has_room_for_loss(sequence: Sequence, before: Stamp, after: Stamp) -> Bool {
+  pauses.may_hide_loss(sequence, before, after, pauses.leaps_of(sequence).get(after) else 0s)
+}
+
 // Whether a link has the judgment of the step up to the file at `at`. It's awaited just when the
 // first look saw no file on one side of it, or the file after it is dated within the transit time.
 spec fn is_link_at(
@@ -130,6 +137,7 @@ spec fn is_link_at(
     and link.after == order[at]
     and link.step == sequence.step(link.before, link.after)
     and link.may_hide_lap == has_room_for_lap(sequence, at)
+    and link.may_hide_loss == has_room_for_loss(sequence, link.before, link.after)
     and link.is_purged == is_purged_before(at, order, switch)
     and link.is_awaited
       == ((every earlier in 0..at { not was_seen_first(switch, order[earlier]) })
@@ -182,13 +190,23 @@ fn links_of(sequence: Sequence, switch: Switch, timing: Timing) -> List<Link> {
   oldest_kept = sequence.stamps.find_where(stamp => switch.files[stamp].was_in_second_look)
     else sequence.stamps.size
   catch_ups = sequence.catch_ups()
+  leaps = pauses.leaps_of(sequence)
   List.filled_by(max(sequence.stamps.size - 1, 0), at => {
     before = sequence.stamps[at]
     after = sequence.stamps[at + 1]
     had_two_looks = first_seen <= at < last_seen
     is_awaited = not had_two_looks or timing.is_recent(after.time)
     may_hide_lap = sequence.may_hide_lap(at + 1, catch_ups.get(after) else 0s)
+    may_hide_loss = pauses.may_hide_loss(sequence, before, after, leaps.get(after) else 0s)
     step = sequence.step(before, after)
-    Link { before, after, step, is_awaited, is_purged: at < oldest_kept, may_hide_lap }
+    Link {
+      before,
+      after,
+      step,
+      is_awaited,
+      is_purged: at < oldest_kept,
+      may_hide_lap,
+      may_hide_loss,
+    }
   })
 }

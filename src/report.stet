@@ -74,7 +74,11 @@ spec fn kinds_for(link: Link) -> [Kind] {
     :loss_or_restart(_, _) => if link.is_awaited { [:awaited] } else { [:unclear] }
   }
 
-  for_step + only_if(link.after.time < link.before.time, :clock) + only_if(link.may_hide_lap, :lap)
+  for_pause = only_if(link.may_hide_loss, if link.is_awaited { :awaited } else { :unclear })
+  for_step
+    + for_pause
+    + only_if(link.after.time < link.before.time, :clock)
+    + only_if(link.may_hide_lap, :lap)
 }
 
 spec fn only_if(is_due: Bool, kind: Kind) -> [Kind] {
@@ -145,6 +149,12 @@ fn Report.add_link(edit self, name: Str, range: Range, link: Link) {
   between = between_text(range, link.before, link.after)
   if finding(range, link) is some((kind, details)) { @add(kind, name, "{between}: {details}") }
 
+  if link.may_hide_loss {
+    lost = "files from {number(range, link.before.counter + 1)} on are {absence(link)}"
+    kind: Kind = if link.is_awaited { :awaited } else { :unclear }
+    @add(kind, name, "{between}: either the switch was down, or {lost}")
+  }
+
   if link.goes_back_in_time() { @add(:clock, name, "{between}: the time goes back") }
   if link.may_hide_lap {
     @add(:lap, name, "{between}: there was time to lose a whole lap of the counter unseen")
@@ -164,7 +174,8 @@ pub spec fn needs_action(audit: SwitchAudit) -> Bool {
 }
 
 spec fn is_declared_gap(link: Link) -> Bool {
-  not link.is_awaited and link.step is not :next | :wraparound | :restart([])
+  not link.is_awaited
+    and (link.may_hide_loss or link.step is not :next | :wraparound | :restart([]))
 }
 
 pub fn Report.add_copies(edit self, name: Str, folders: Folders, verdict: Verdict) {
@@ -216,9 +227,13 @@ fn summary(audit: SwitchAudit) -> Text {
   parts.join(", ")
 }
 
+// The word "missing" is kept for what has been declared so.
+fn absence(link: Link) -> Str {
+  if link.is_awaited { "not here yet" } else { "missing" }
+}
+
 fn finding(range: Range, link: Link) -> (Kind, Text)? {
-  // The word "missing" is kept for what has been declared so.
-  absent = if link.is_awaited { "not here yet" } else { "missing" }
+  absent = absence(link)
   (kind, details): (Kind, Text) = match link.step {
     :next | :wraparound => return none
     :restart([]) => return (:restart, "the switch restarted")

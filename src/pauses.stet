@@ -1,0 +1,42 @@
+// Judges the pause before a restart. The switch may have been down, or have written files that were
+// lost, and the numbers can't show which.
+import ./names { Stamp }
+import ./rhythm { Rhythm }
+import ./sequence { Sequence }
+
+// Whether a restart is the only reading between two neighbors, and there was time to lose files
+// before it. `leap` is time that only passed on the clock.
+pub fn may_hide_loss(sequence: Sequence, before: Stamp, after: Stamp, leap: Duration) -> Bool {
+  rhythm = sequence.rhythm else return false
+  if sequence.step(before, after) is not :restart(_) { return false }
+  elapsed = sequence.dating.elapsed(before, after) else return false
+  absent = after.counter - sequence.range.first
+  is_long(rhythm, elapsed - leap - rhythm.usual * absent)
+}
+
+fn is_long(rhythm: Rhythm, wait: Duration) -> Bool { wait >= rhythm.slow + rhythm.usual }
+
+// Returns how much of the wait for each file may be a set-back clock being put right. Unlike
+// Sequence.catch_ups, which is for laps, it follows a clock that's set back without a restart too,
+// and is exact enough for a pause of one file.
+pub fn leaps_of(sequence: Sequence) -> Map<Stamp, Duration> {
+  var leaps = Map<Stamp, Duration>(), behind = 0s
+  rhythm = sequence.rhythm else return leaps
+  dated = sequence.stamps.filter(stamp => not sequence.dating.is_undated(stamp))
+  for at in 1..dated.size {
+    (before, after) = (dated[at - 1], dated[at])
+    absent = sequence.range.fewest_lost(before.counter, after.counter)
+    wait = after.time - before.time - rhythm.usual * absent
+    if after.time < before.time {
+      behind += rhythm.usual - wait
+    } else if is_long(rhythm, wait) and behind > 0s {
+      leaps[after] = min(behind, wait - rhythm.usual)
+      behind -= leaps[after]
+
+      // The file at the set-back may just have come early, so this much mustn't excuse a pause.
+      if behind < rhythm.usual { behind = 0s }
+    }
+  }
+
+  leaps
+}
