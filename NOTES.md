@@ -83,6 +83,8 @@
 - Where the time goes back, with a restart or without, the clock is behind by as much as the file is
   early. The next long pauses put it right, and that much of them is no pause before a restart. If
   less than a usual interval is left over, the clock counts as right.
+- A clock that goes back by the length of the last long pause, to within a usual interval, had gone
+  ahead and is right again. So it excuses no later pause.
 - With a choice among undated files, the oldest hole takes the earliest. But numbers that only one
   reading of an `unclear` gap leaves absent are filled last, unless there's a file for each of them.
 - Undated files that count up to the oldest dated file may do so across a wraparound, and with a

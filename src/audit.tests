@@ -619,6 +619,19 @@ test "a clock that's been put right excuses no later pause" (minutes: Minutes, q
   check_put_right(written, 0s)
 }
 
+test "a clock that was ahead and has come back excuses no later pause" (minutes: Minutes) {
+  var written = written_by(520, 80, [])
+  for edit stamp in written[20..20 + each(1, 4)] { stamp.time += 1m * (16 + minutes) }
+  check_put_right(written, 0s)
+}
+
+test "an earlier outage isn't taken for a clock that was ahead" {
+  var written = written_by(520, 40, [Restart { files: 30, wrong: 30, early_by: 58 }])
+  outage = each(30m, 43m, 73m, 24h)
+  for edit stamp in written[20..] { stamp.time += outage }
+  check_put_right(written, 58m)
+}
+
 test "the jump from an undated file to a restart is no pause" {
   dated = restarted(written_by(9990, 4, []), 3h)
   undated = Stamp { time: minute(-1_000_000), counter: 9991 }

@@ -21,16 +21,22 @@ fn is_long(rhythm: Rhythm, wait: Duration) -> Bool { wait >= rhythm.slow + rhyth
 // and is exact enough for a pause of one file.
 pub fn leaps_of(sequence: Sequence) -> Map<Stamp, Duration> {
   var leaps = Map<Stamp, Duration>(), behind = 0s
+  var ahead = 0s  // The last long pause may have been the clock going ahead by this much.
   rhythm = sequence.rhythm else return leaps
   dated = sequence.stamps.filter(stamp => not sequence.dating.is_undated(stamp))
   for at in 1..dated.size {
     (before, after) = (dated[at - 1], dated[at])
     absent = sequence.range.fewest_lost(before.counter, after.counter)
     wait = after.time - before.time - rhythm.usual * absent
+    late = wait - rhythm.usual
     if after.time < before.time {
-      behind += rhythm.usual - wait
-    } else if is_long(rhythm, wait) and behind > 0s {
-      leaps[after] = min(behind, wait - rhythm.usual)
+      // Going back by as much as the clock had gone ahead leaves it right.
+      if (ahead + late).abs() >= rhythm.usual { behind -= late }
+      ahead = 0s
+    } else if is_long(rhythm, wait) and behind == 0s {
+      ahead = late
+    } else if is_long(rhythm, wait) {
+      leaps[after] = min(behind, late)
       behind -= leaps[after]
 
       // The file at the set-back may just have come early, so this much mustn't excuse a pause.
