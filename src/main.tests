@@ -156,6 +156,38 @@ test "the operator can give a counter's range" with scenarios {
   })
 }
 
+test "a misspelled name in --counter is a problem, and the audit goes on" with scenarios {
+  files: List<Text> = [
+    "old/LON_65532_202701070900.dat",
+    "old/LON_65533_202701070915.dat",
+    "old/LON_65534_202701070930.dat",
+    "work/LON_00000_202701071000.dat",
+    "in/LON_00001_202701071015.dat",
+    "old/README",
+  ]
+
+  with_files(files, () => {
+    between = "LON: between 65534 (2027-01-07T09:30:00Z) and 00000 (2027-01-07T10:00:00Z)"
+    options = "--counter LNO=0-65535 --counter AMS=1-999 --counter LNO=0-65535"
+    expect audit_at("10:30", options) == printed(1, [
+      "switch   LON: 5 files, every 15m, counter 00000-99999, 0 wraparounds",
+      "restart  {between}: the switch restarted",
+      down_or_lost(between, "65535"),
+      "range    AMS: --counter names this switch, but it has no files",
+      "range    LNO: --counter names this switch, but it has no files",
+      "ignored  old/README: the name doesn't match the pattern",
+      "1 switch, 3 problems",
+    ])
+  })
+}
+
+test "with no file to audit, a name in --counter doesn't make a verdict" with scenarios {
+  with_files(["old/README"], () => {
+    expect audit_at("10:30", "--counter LNO=0-65535")
+      == refused(`no file is named like {switch}_{counter}_{time}*`)
+  })
+}
+
 test "duplicates are a problem only if they differ" with scenarios {
   with_files(wrapping + ["in/A_9998_202701070900.dat"], () => {
     expect audit_at("10:00").exit_code == 0
