@@ -112,9 +112,11 @@ fn report_on(seen: Inventory, folders: Folders, ranges: [RangeRule], timing: Tim
   claim after SwitchAudit.of(_, _, _) returned audit { Report.add_switch(audit: audit) called }
   claim after copies.check(_, _, _) returned verdict { Report.add_copies(verdict: verdict) called }
 
-  // There's a problem just when one of those found something that needs action.
+  // There's a problem just when one of those found something that needs action, or the operator
+  // named a switch that wasn't audited.
   claim result.has_problem()
     == ((any SwitchAudit.of(_, _, _) returned audit { report.needs_action(audit) })
+      or (any rule in ranges { rule.switch is some(name) and not seen.switches.has(name) })
       or any copies.check(_, _, _) returned verdict { verdict is :conflict(_, _) | :unreadable(_) })
 
   var findings = Report.new()

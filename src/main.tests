@@ -181,6 +181,34 @@ test "a misspelled name in --counter is a problem, and the audit goes on" with s
   })
 }
 
+// In order of name. Only A has files, and the last rule is for all switches.
+table Named | prefix: Str {
+  upper     | "A="
+  longer    | "AB="
+  other     | "Z="
+  lower     | "a="
+  unnamed   | ""
+}
+
+test "each name in --counter is either audited or reported, once" (given: List<Named>)
+    with scenarios {
+  with_files(wrapping + ["in/stray"], () => {
+    result = audit_at("10:00", given.map(named => "--counter {named.prefix}1-9999").join(" "))
+    unused = Named.all.filter(named => given.has(named) and named is not :upper | :unnamed)
+    lines = unused.map(named => {
+      "range    {named.prefix.trim_suffix("=")}: --counter names this switch, but it has no files"
+    })
+
+    expect result == printed(
+      if unused.is_empty() { 0 } else { 1 },
+      ["switch   A: 4 files, every 15m, counter 0001-9999, 1 wraparound"] + lines + [
+        "ignored  in/stray: the name doesn't match the pattern",
+        "1 switch, {unused.size.with_noun("problem", "problems")}",
+      ],
+    )
+  })
+}
+
 test "with no file to audit, a name in --counter doesn't make a verdict" with scenarios {
   with_files(["old/README"], () => {
     expect audit_at("10:30", "--counter LNO=0-65535")
