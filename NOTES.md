@@ -44,9 +44,12 @@
   or 0 to 9999 if it has a file numbered 0. A counter that wraps sooner, as at 65535, looks like a
   restart until the operator gives `--counter`. Without that, the loss of a switch's only file 0
   also goes unnoticed.
+- Each name in `--counter` that has no `switch` line gets one `range` line, and isn't counted as a
+  switch. These lines come in order of name, after all the switches' lines and before any `ignored`
+  line. If no file's name matches at all, there's still no verdict.
 - After a restart, a counter begins at the number that it wraps around to.
 - There's no list of the switches that should be sending, so one with no file left in any folder
-  isn't reported.
+  isn't reported, unless `--counter` names it.
 - Subfolders are surveyed too, except for hidden ones and lost+found. Links inside the folders
   aren't followed. One of the three folders may be inside another, but no two may be the same.
 - Nothing before the oldest file that the second look saw is missing, so the archive may be purged.

@@ -51,7 +51,7 @@ Each line begins with its kind.
 | `silent` | yes | The switch is later than its rhythm allows |
 | `undated` | yes | Files are over a year older than the rest, and no place was found for them |
 | `future` | yes | Files are dated in the future, so a clock or the time zone is wrong |
-| `range` | yes | Counters are outside the range given by `--counter` |
+| `range` | yes | Counters are outside the range given by `--counter`, or it names a switch that has no files |
 | `switch` | no | A summary of one switch |
 | `awaited` | no | Files may still be on their way |
 | `restart` | no | The switch restarted, and no number after that is absent |

@@ -116,7 +116,7 @@ fn report_on(seen: Inventory, folders: Folders, ranges: [RangeRule], timing: Tim
   // named a switch that wasn't audited.
   claim result.has_problem()
     == ((any SwitchAudit.of(_, _, _) returned audit { report.needs_action(audit) })
-      or (any rule in ranges { rule.switch is some(name) and not seen.switches.has(name) })
+      or names_unknown_switch(ranges, seen)
       or any copies.check(_, _, _) returned verdict { verdict is :conflict(_, _) | :unreadable(_) })
 
   var findings = Report.new()
@@ -128,6 +128,12 @@ fn report_on(seen: Inventory, folders: Folders, ranges: [RangeRule], timing: Tim
         and has_checked_copies(switch)
     }
 
+    invariant findings.has_problem()
+      == ((any SwitchAudit.of(_, _, _) returned audit { report.needs_action(audit) })
+        or any copies.check(_, _, _) returned verdict {
+          verdict is :conflict(_, _) | :unreadable(_)
+        })
+
     switch = seen.switches[name]
     findings.add_switch(name, SwitchAudit.of(switch, counter.given_range(ranges, name), timing))
     for _, file in switch.files {
@@ -135,11 +141,31 @@ fn report_on(seen: Inventory, folders: Folders, ranges: [RangeRule], timing: Tim
     }
   }
 
+  findings.add_unknown_switches(unknown_switches(ranges, seen))
+  spec had_problem = findings.has_problem()
   for location, reason in seen.strays {
+    invariant findings.has_problem() == had_problem
+
     findings.add(:ignored, folders.display(location), reason.message)
   }
 
   findings
+}
+
+// Returns the switches that have a range but no files, once each and in order of name.
+fn unknown_switches(ranges: [RangeRule], seen: Inventory) -> List<Text> {
+  claim every name: Text {
+    result.has(name) == (ranges.any(rule => rule.switch == name) and not seen.switches.has(name))
+  }
+
+  claim (result.size > 0) == names_unknown_switch(ranges, seen)
+
+  named = Set.of(ranges.filter_map(rule => rule.switch))
+  named.keys().filter(name => not seen.switches.has(name)).sorted()
+}
+
+spec fn names_unknown_switch(ranges: [RangeRule], seen: Inventory) -> Bool {
+  any rule in ranges { rule.switch is some(name) and not seen.switches.has(name) }
 }
 
 spec fn was_audited(switch: Switch, range: Range?, timing: Timing) -> Bool {

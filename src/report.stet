@@ -204,6 +204,15 @@ pub fn Report.add_copies(edit self, name: Str, folders: Folders, verdict: Verdic
   }
 }
 
+pub fn Report.add_unknown_switches(edit self, names: [Text]) {
+  claim @kinds() == (old self).kinds() + names.map(_ => Kind.range)
+  claim @has_problem() == ((old self).has_problem() or names.size > 0)
+
+  for name in names {
+    @add(:range, name, "--counter names this switch, but it has no files")
+  }
+}
+
 fn summary(audit: SwitchAudit) -> Text {
   sequence = audit.sequence
   range = sequence.range
