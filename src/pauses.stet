@@ -7,6 +7,19 @@ import ./sequence { Sequence }
 // Whether a restart is the only reading between two neighbors, and there was time to lose files
 // before it. `leap` is time that only passed on the clock.
 pub fn may_hide_loss(sequence: Sequence, before: Stamp, after: Stamp, leap: Duration) -> Bool {
+  // The pause is what's left after one usual interval for each number that the restart's line
+  // lists.
+  spec elapsed_on_clock = after.time - before.time
+  claim result
+    == (sequence.step(before, after) is :restart(lost)
+      and sequence.rhythm is some(pace)
+      and not (sequence.dating.is_undated(before) and elapsed_on_clock > 365 * 24h)
+      and elapsed_on_clock - leap - pace.usual * lost.sum(span => span.size())
+        >= pace.slow + pace.usual)
+
+  // The first file that may be lost has a number that the counter can show.
+  claim if result { before.counter < sequence.range.last }
+
   rhythm = sequence.rhythm else return false
   if sequence.step(before, after) is not :restart(_) { return false }
   elapsed = sequence.dating.elapsed(before, after) else return false
@@ -20,11 +33,18 @@ fn is_long(rhythm: Rhythm, wait: Duration) -> Bool { wait >= rhythm.slow + rhyth
 // Sequence.catch_ups, which is for laps, it follows a clock that's set back without a restart too,
 // and is exact enough for a pause of one file.
 pub fn leaps_of(sequence: Sequence) -> Map<Stamp, Duration> {
+  // Allowing for wrong clocks never hides the loss of a switch whose time hasn't gone back.
+  claim if sequence.stamps.is_sorted_by(stamp => stamp.time) { result.is_empty() }
+
   var leaps = Map<Stamp, Duration>(), behind = 0s
   var ahead = 0s  // The last long pause may have been the clock going ahead by this much.
   rhythm = sequence.rhythm else return leaps
   dated = sequence.stamps.filter(stamp => not sequence.dating.is_undated(stamp))
+  spec is_in_order = sequence.stamps.is_sorted_by(stamp => stamp.time)
+  prove if is_in_order { dated.is_sorted_by(stamp => stamp.time) }
   for at in 1..dated.size {
+    invariant if is_in_order { behind == 0s and leaps.is_empty() }
+
     (before, after) = (dated[at - 1], dated[at])
     absent = sequence.range.fewest_lost(before.counter, after.counter)
     wait = after.time - before.time - rhythm.usual * absent
