@@ -1,23 +1,5 @@
 # Notes
 
-## Open questions
-- Should rule 3 outrank the quick pace? A switch with no beat can lose files faster than that pace
-  allows. If it has just restarted or wrapped, the audit may then take its right clock for a wrong
-  one, and report a reuse, the wrong numbers or, very rarely, nothing. Always believing the clock
-  would break rule 8.
-- Should a guessed range be enough? Without `--counter`, a switch that wraps at 65535 and loses its
-  last files gets just a `restart` line, and exits with 0. So does one whose name is misspelled in
-  `--counter`. Refusing a name that has no files would also stop the audit once a switch is retired.
-- Should the operator list the switches? One that has a single file left, or none, is never called
-  silent, and an archive that isn't mounted passes if the other folders have files.
-- Is a weekend part of a rhythm? A switch that only writes on weekdays is called silent every
-  weekend. Allowing for that would hide a real silence for as long on a weekday.
-- Should a switch's ordinary pause always be trusted? With a counter of one or two digits, a night
-  or the wait between bursts can fit a lap, and gets a `lap` line each time. With any counter, a
-  restart between bursts can be `unclear`. Trusting those pauses could hide a loss.
-- Should compressed copies be unpacked? The same data, compressed twice by gzip, can differ in its
-  header, and is then a `conflict`.
-
 ## Rules that must always hold
 1. A file that's only moving between the folders is never called missing. Nothing is called missing
    until a second look, through incoming, working and archive in that order, has failed to find it.
@@ -38,8 +20,7 @@
 
 ## Other rules
 - Files are named like `LON-01_0042_202701070900.dat`, in UTC, unless the operator gives another
-  pattern. One pattern covers a whole run. An end time, as in `202701070915-0930`, can pass for an
-  offset, unless the pattern has `{time}-*`.
+  pattern. One pattern covers a whole run.
 - A counter's range is guessed from the most digits that a switch's names have: four mean 1 to 9999,
   or 0 to 9999 if it has a file numbered 0. A counter that wraps sooner, as at 65535, looks like a
   restart until the operator gives `--counter`. Without that, the loss of a switch's only file 0
@@ -48,8 +29,6 @@
   switch. These lines come in order of name, after all the switches' lines and before any `ignored`
   line. If no file's name matches at all, there's still no verdict.
 - After a restart, a counter begins at the number that it wraps around to.
-- There's no list of the switches that should be sending, so one with no file left in any folder
-  isn't reported, unless `--counter` names it.
 - Subfolders are surveyed too, except for hidden ones and lost+found. Links inside the folders
   aren't followed. One of the three folders may be inside another, but no two may be the same.
 - Nothing before the oldest file that the second look saw is missing, so the archive may be purged.

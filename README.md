@@ -31,9 +31,9 @@ verdict, if an option is wrong, a folder can't be read or no file's name matches
 ## Options
 | Option | Default | Meaning |
 |-|-|-|
-| `--names PATTERN` | `{switch}_{counter}_{time}*` | How files are named. `*` is any text. A time is `YYYYMMDDhhmm`, and may have seconds, one of `T_-.` after the date, and `Z` or `+hhmm` at the end |
+| `--names PATTERN` | `{switch}_{counter}_{time}*` | How files are named. `*` is any text. A time is `YYYYMMDDhhmm`, and may have seconds, one of `T_-.` after the date, and `Z` or `+hhmm` at the end. Names with an end time, such as `202701070900-0915`, need `{time}-*`, or the end can pass for an offset |
 | `--local-time` | UTC | A time without an offset is in the zone of `TZ`, or else the machine's |
-| `--counter RANGE` | by its digits | `1-9999` for all switches, or `LON=0-65535` for one. It can be repeated |
+| `--counter RANGE` | by its digits | `1-9999` for all switches, or `LON=0-65535` for one. It can be repeated. A name that has no files is a problem |
 | `--transit DURATION` | `15m` | The longest that a finished file takes to arrive |
 | `--wait DURATION` | `2s` | The pause before the second look |
 | `--now TIME` | the present | Judge lateness as of this time, as for a copy of the folders |
@@ -102,8 +102,23 @@ Names can't show everything:
   back right at the loss while the counter is low or wrapping.
 - With `--local-time`, the hour that repeats is a clock that's set back. If the counter wraps in
   that hour, a file may be called missing until it's over, and a lost last number can go unseen.
-- A switch that loses files faster than its quick pace, just after a restart or a wraparound, can
-  have its right clock taken for a wrong one.
+
+## Other limits
+- **The quick pace is trusted.** A switch that loses files faster than that, just after a restart or
+  a wraparound, can have its right clock taken for a wrong one. The audit may then report a reuse,
+  the wrong numbers or, very rarely, nothing.
+- **A range may be guessed.** Without `--counter`, a wrap at 65535 looks like a restart, so the loss
+  of the last files only shows if it leaves a long pause.
+- **There's no list of switches.** One with a single file is never called silent, and one with none
+  is only reported if `--counter` names it. An archive that isn't mounted passes if the other
+  folders have files.
+- **A weekend is no part of a rhythm.** A switch that only writes on weekdays is silent each
+  weekend.
+- **An ordinary pause isn't always trusted.** With a counter of one or two digits, a night or the
+  wait between bursts can get a `lap` line. With any counter, a restart between bursts can be
+  `unclear`.
+- **Compressed copies aren't unpacked.** The same data, compressed twice by gzip, can be a
+  `conflict`.
 
 ## What's proved
 The numbers are those of the rules in [NOTES.md](NOTES.md). Each proof is about a run that doesn't
@@ -129,8 +144,13 @@ crash.
   is only tested.
 - **Restart or loss (4).** Given how many files there was time for, both readings are kept when both
   fit, unless they'd name the same files. After a dated file, a restart is only the sole reading if
-  the counter had no time to go around at the switch's quick pace. This says nothing of files that
-  were lost just before a restart. Learning the pace is only tested.
+  the counter had no time to go around at the switch's quick pace. Learning the pace is only tested.
+- **A pause before a restart (4, 10).** Given a switch's rhythm and how far its clock leapt, a sole
+  restart gets the second reading just when its pause is as long as is said above. The jump from an
+  undated file never does. Nothing is put down to a leap if the switch's time never goes back. If it
+  does go back, working out the leap is only tested.
+- **Names in `--counter`.** Once the options are read, it's a problem if one names a switch that has
+  no files. That each gets just one line, in order of name, is only tested.
 - **Awaited (1).** A gap is awaited just when the first look hadn't seen files on both sides of it,
   or the file after it is dated within the transit time.
 - **Copies (5).** If a file was seen in several places, each copy is looked for in all three
@@ -142,9 +162,10 @@ crash.
   from any dated in the future, are older than that rhythm and the transit time allow. Learning
   the rhythm is only tested.
 - **Lines and the exit code.** Each gap gets one line, of the kind that the table above gives, and
-  so does each other finding on a switch or its copies. Every line is printed. A finished audit
-  exits with 1 just when it found a gap that isn't awaited, or something else that the table calls a
-  problem, and otherwise with 0. Putting a line into words is only tested.
+  so does each other finding on a switch or its copies, such as a pause before a restart. Every line
+  is printed. A finished audit exits with 1 just when it found a gap that isn't awaited, or
+  something else that the table calls a problem, and otherwise with 0. Putting a line into words is
+  only tested.
 
 ## What's only tested
 Besides what's named above: reading the options, working out how many files a pause leaves time for,
@@ -154,10 +175,11 @@ pause that could hide a lap.
 The tests play switches that are steady, jittery, irregular or write in batches, and check the audit
 against what really happened. With a right clock, their files have to stay in order of time. (An
 uneven one that both loses files and starts over is first made to show its quick pace.) Each kind
-also has its clock set back without a restart, and steady ones restart with it set back or unset.
-Others write in bursts, or only by day. More tests move a file or purge the archive before each of
-the audit's file operations in turn, fail the disk during a survey, and run the built program among
-real collectors and on a large archive.
+also has its clock set back without a restart, and steady ones restart with it set back or unset. A
+punctual one has to have its losses before a restart reported. Others write in bursts, or only by
+day. More tests move a file or purge the archive before each of the audit's file operations in turn,
+fail the disk during a survey, and run the built program among real collectors and on a large
+archive.
 
 ## What's checked at run time
 The limits in package.stet also keep the program from changing any file, or reading outside the

@@ -216,6 +216,20 @@ test "with no file to audit, a name in --counter doesn't make a verdict" with sc
   })
 }
 
+test "names with an end time are read rightly by the pattern that README.md gives" with scenarios {
+  files: List<Text> = [
+    "old/LON_0001_202701070900-0915.dat",
+    "old/LON_0002_202701070915-0930.dat",
+    "old/LON_0003_202701070930-0945.dat",
+    "old/LON_0004_202701070945-1000.dat",
+  ]
+
+  with_files(files, () => {
+    expect audit_at("10:15", `--names {switch}_{counter}_{time}-*`)
+      == printed(0, summary_of(4) + ["1 switch, 0 problems"])
+  })
+}
+
 test "duplicates are a problem only if they differ" with scenarios {
   with_files(wrapping + ["in/A_9998_202701070900.dat"], () => {
     expect audit_at("10:00").exit_code == 0
