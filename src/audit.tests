@@ -632,6 +632,13 @@ test "an earlier outage isn't taken for a clock that was ahead" {
   check_put_right(written, 58m)
 }
 
+test "the time for undated files isn't taken for a clock that was ahead" (minutes: Minutes) {
+  // The undated files overtake the counter, so the dated ones alone skip too few numbers.
+  unset = Restart { files: 40, wrong: 5, early_by: 27 * 365 * 24 * 60 }
+  set_back = Restart { files: 30, wrong: 30, early_by: 16 + minutes }
+  check_put_right(written_by(10_002, 20, [unset, set_back]), 1m * set_back.early_by)
+}
+
 test "the jump from an undated file to a restart is no pause" {
   dated = restarted(written_by(9990, 4, []), 3h)
   undated = Stamp { time: minute(-1_000_000), counter: 9991 }

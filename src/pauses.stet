@@ -1,7 +1,6 @@
 // Judges the pause before a restart. The switch may have been down, or have written files that were
 // lost, and the numbers can't show which.
 import ./names { Stamp }
-import ./rhythm { Rhythm }
 import ./sequence { Sequence }
 
 // Whether a restart is the only reading between two neighbors, and there was time to lose files
@@ -24,10 +23,8 @@ pub fn may_hide_loss(sequence: Sequence, before: Stamp, after: Stamp, leap: Dura
   if sequence.step(before, after) is not :restart(_) { return false }
   elapsed = sequence.dating.elapsed(before, after) else return false
   absent = after.counter - sequence.range.first
-  is_long(rhythm, elapsed - leap - rhythm.usual * absent)
+  elapsed - leap - rhythm.usual * absent >= rhythm.slow + rhythm.usual
 }
-
-fn is_long(rhythm: Rhythm, wait: Duration) -> Bool { wait >= rhythm.slow + rhythm.usual }
 
 // Returns how much of the wait for each file may be a set-back clock being put right. Unlike
 // Sequence.catch_ups, which is for laps, it follows a clock that's set back without a restart too,
@@ -38,24 +35,32 @@ pub fn leaps_of(sequence: Sequence) -> Map<Stamp, Duration> {
 
   var leaps = Map<Stamp, Duration>(), behind = 0s
   var ahead = 0s  // The last long pause may have been the clock going ahead by this much.
+  var latest: Stamp? = none  // the last dated file
+  var due_after = 0s  // the usual time for the files since then, present or absent
   rhythm = sequence.rhythm else return leaps
-  dated = sequence.stamps.filter(stamp => not sequence.dating.is_undated(stamp))
-  spec is_in_order = sequence.stamps.is_sorted_by(stamp => stamp.time)
-  prove if is_in_order { dated.is_sorted_by(stamp => stamp.time) }
-  for at in 1..dated.size {
-    invariant if is_in_order { behind == 0s and leaps.is_empty() }
+  for at, after in sequence.stamps {
+    invariant if sequence.stamps.is_sorted_by(stamp => stamp.time) {
+      behind == 0s
+        and leaps.is_empty()
+        and if latest is some(stamp) { at > 0 and stamp.time <= sequence.stamps[at - 1].time }
+    }
 
-    (before, after) = (dated[at - 1], dated[at])
-    absent = sequence.range.fewest_lost(before.counter, after.counter)
-    wait = after.time - before.time - rhythm.usual * absent
-    late = wait - rhythm.usual
+    if at > 0 {
+      absent = sequence.range.fewest_lost(sequence.stamps[at - 1].counter, after.counter)
+      due_after += rhythm.usual * (absent + 1)
+    }
+
+    if sequence.dating.is_undated(after) { continue }
+    expected = replace(edit due_after, 0s)
+    before = replace(edit latest, after) else continue
+    late = after.time - before.time - expected
     if after.time < before.time {
       // Going back by as much as the clock had gone ahead leaves it right.
       if (ahead + late).abs() >= rhythm.usual { behind -= late }
       ahead = 0s
-    } else if is_long(rhythm, wait) and behind == 0s {
+    } else if late >= rhythm.slow and behind == 0s {
       ahead = late
-    } else if is_long(rhythm, wait) {
+    } else if late >= rhythm.slow {
       leaps[after] = min(behind, late)
       behind -= leaps[after]
 
