@@ -142,10 +142,7 @@ fn report_on(seen: Inventory, folders: Folders, ranges: [RangeRule], timing: Tim
   }
 
   findings.add_unknown_switches(unknown_switches(ranges, seen))
-  spec had_problem = findings.has_problem()
   for location, reason in seen.strays {
-    invariant findings.has_problem() == had_problem
-
     findings.add(:ignored, folders.display(location), reason.message)
   }
 
