@@ -1,5 +1,12 @@
 # Notes
 
+## Open questions
+- **May an entry of `--accept` be refused a line that its times and numbers cover?** That can be the
+  same number on another lap or after another restart, if a clock was set back or the entry's period
+  hid a lap. For now rule 11 comes first, and the line stays a problem until it's copied in too.
+- **Should the report tell apart switches whose names differ only in bytes that can't be printed?**
+  If two of them have the very same line, rules 11 and 12 clash. For now one entry accepts both.
+
 ## Rules that must always hold
 1. A file that's only moving between the folders is never called missing. Nothing is called missing
    until a second look, through incoming, working and archive in that order, has failed to find it.
@@ -17,6 +24,12 @@
    reported.
 10. A clock that's set back or unset doesn't by itself make a pause before a restart, where the
     names show what happened.
+11. An entry of `--accept` never excuses a different loss: not another switch's, not a number that
+    it doesn't list, and not the same number on another lap or after another restart.
+12. Any `missing`, `unclear`, `lap` or `silent` line that the audit prints is accepted when it's
+    copied into that file unchanged.
+13. Accepting drops no line and changes no finding. The audit exits with 1 just when a problem is
+    left unaccepted.
 
 ## Other rules
 - Files are named like `LON-01_0042_202701070900.dat`, in UTC, unless the operator gives another
@@ -84,3 +97,14 @@
 - A copy that moves after the survey is looked for under the same path in the other folders. If it
   has gone to a new subfolder or name, it's left for the next audit to compare.
 - With `--local-time`, a time in the hour that repeats is read as the later one, once that has come.
+- An entry is worded and spaced as the audit prints it, apart from the padding of its numbers. One
+  whose kind doesn't go with its words, or whose count of files is wrong, is a bad line.
+- The file of entries is read before the survey. It may begin with a byte-order mark, and its
+  comments and reasons needn't be UTF-8. A `#` with nothing after it gives no reason.
+- An entry accepts no line that comes before its first file or after its second, in the switch's
+  order, even where a wrong clock gives them the same times.
+- An entry excuses each number once. If files that were fetched again show it missing on two laps or
+  runs, only the earlier line is accepted. Of an `unclear` gap, the first reading counts for this.
+- If two switches' names print alike, their entries only accept a line that hasn't changed at all.
+- If a switch's name has an entry's words in it, so that the entry can be read in several ways, it's
+  for the longest name that has files, or else for the shortest.
