@@ -1,4 +1,4 @@
-// Reads the time in a file's name, and writes times for the report.
+// Reads the time in a file's name, and writes and reads the times in a report.
 import time
 import zone
 
@@ -55,6 +55,18 @@ fn number(text: [u8], at: Int, digits: Int) -> Int? {
 
 // Writes a time in UTC to the second, which is all that a name has.
 pub fn format_time(moment: Moment) -> Text { "{time.Timestamp.of(moment.round_down(1s))}" }
+
+// Returns a time as the report shows it. An offset in a name can take one outside the years 0 to
+// 9999, and it's then shown as their first or last moment.
+pub fn as_printed(moment: Moment) -> Moment { time.Timestamp.of(moment.round_down(1s)).moment() }
+
+// Reads just what format_time writes.
+pub fn parse_printed(text: Str) -> Moment? {
+  moment = try time.parse(text)
+  if text == format_time(moment) or text == last_printed { moment } else { none }
+}
+
+const last_printed = "9999-12-31T23:59:59.999999999Z"
 
 // Writes a duration to the second, as in 1h30m.
 pub fn format_duration(duration: Duration) -> Text {

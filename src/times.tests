@@ -41,3 +41,11 @@ test "local times, as summer time ends" {
   expect parse_time("202610250130Z", clock) == time.parse("2026-10-25T01:30:00Z")
   expect parse_time("202610250245", clock) == time.parse("2026-10-25T{now}:00Z")
 }
+
+test "a printed time reads back, even from beyond the years that can be printed" {
+  name = each("20270107090059", "196912312359", "000001010000+0100", "999912312359-0100")
+  moment = parse_time(name) else panic("that's a time")
+  expect parse_printed(format_time(moment)) == as_printed(moment)
+}
+
+expect parse_printed(each("2027-01-07T10:00:00+01:00", "2027-01-07T09:00:00.5Z", "")) is none
