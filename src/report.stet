@@ -3,9 +3,10 @@ import printf
 import ./audit { Link, SwitchAudit }
 import ./copies { Verdict }
 import ./counter { Counter, Range, Span }
+import ./losses { Form, Loss }
 import ./names { Stamp }
 import ./survey { Folders }
-import ./times { format_duration, format_time }
+import ./times { as_printed, format_duration, format_time }
 
 // Each line begins with its kind, for grep. A problem is something that an operator has to act on.
 pub table Kind | is_problem: Bool {
@@ -26,7 +27,9 @@ pub table Kind | is_problem: Bool {
   ignored      | false
 }
 
-pub data Line { kind: Kind, subject: Text, details: Text }
+// `loss` is what the details say, for the kinds of line that can be accepted.
+pub data Line { kind: Kind, subject: Text, details: Text, loss: Loss? }
+  where (loss is not none) == (kind is :missing | :unclear | :lap | :silent)
 
 // Anyone who can put a file in the folders chooses a name, and mustn't be able to forge a line.
 fn Line.printed(self) -> Text {
@@ -39,11 +42,17 @@ pub fn Report.new() -> Report { Report {} }
 
 pub spec fn Report.kinds(self) -> [Kind] { @lines.map(line => line.kind) }
 
-pub fn Report.add(edit self, kind: Kind, subject: Str, take details: Text) {
+pub fn Report.add(
+  edit self,
+  kind: Kind,
+  subject: Str,
+  take details: Text,
+  take loss: Loss? = none,
+) {
   claim @kinds() == (old self).kinds() + [kind]
   claim @has_problem() == ((old self).has_problem() or kind.is_problem)
 
-  @lines.push(Line { kind, subject, details })
+  @lines.push(Line { kind, subject, details, loss })
 }
 
 pub fn Report.problems(self) -> Int {
@@ -123,7 +132,8 @@ pub fn Report.add_switch(edit self, name: Str, audit: SwitchAudit) {
 
   if audit.silence is some(silence) {
     lasted = format_duration(silence.lasted)
-    @add(:silent, name, "nothing for {lasted}, since {stamp_text(range, silence.latest)}")
+    loss = loss_between(:silence, silence.latest, silence.latest)
+    @add(:silent, name, "nothing for {lasted}, since {stamp_text(range, silence.latest)}", loss)
   }
 
   if audit.sequence.unplaced.first() is some(first) {
@@ -147,19 +157,39 @@ fn Report.add_link(edit self, name: Str, range: Range, link: Link) {
   claim @has_problem() == ((old self).has_problem() or is_declared_gap(link) or link.may_hide_lap)
 
   between = between_text(range, link.before, link.after)
-  if finding(range, link) is some((kind, details)) { @add(kind, name, "{between}: {details}") }
+  if finding(range, link) is some((kind, details)) {
+    @add(kind, name, "{between}: {details}", if kind.is_problem { gap_of(link) } else { none })
+  }
 
   if link.may_hide_loss {
     lost = "files from {number(range, link.before.counter + 1)} on are {absence(link)}"
     kind: Kind = if link.is_awaited { :awaited } else { :unclear }
-    @add(kind, name, "{between}: either the switch was down, or {lost}")
+    loss = if link.is_awaited { none } else { loss_between(:pause, link.before, link.after) }
+    @add(kind, name, "{between}: either the switch was down, or {lost}", loss)
   }
 
   if link.goes_back_in_time() { @add(:clock, name, "{between}: the time goes back") }
   if link.may_hide_lap {
-    @add(:lap, name, "{between}: there was time to lose a whole lap of the counter unseen")
+    loss = loss_between(:lap, link.before, link.after)
+    @add(:lap, name, "{between}: there was time to lose a whole lap of the counter unseen", loss)
   }
 }
+
+fn gap_of(link: Link) -> Loss {
+  gap = loss_between(:gap, link.before, link.after)
+  match link.step {
+    :next | :wraparound => gap
+    :loss(numbers) | :restart(numbers) => Loss { ..gap, numbers }
+    :loss_or_restart(numbers, if_restart) => Loss { ..gap, numbers, if_restart }
+  }
+}
+
+fn loss_between(form: Form, before: Stamp, after: Stamp) -> Loss {
+  Loss { form, before: printed_stamp(before), after: printed_stamp(after) }
+}
+
+// An entry only knows a file by what was printed of it.
+fn printed_stamp(stamp: Stamp) -> Stamp { Stamp { ..stamp, time: as_printed(stamp.time) } }
 
 pub spec fn Report.has_problem(self) -> Bool { @lines.any(line => line.kind.is_problem) }
 
