@@ -8,6 +8,7 @@ import zone
 import ./audit { SwitchAudit, Timing, Transit }
 import ./copies
 import ./counter { Range, RangeRule }
+import ./entries { Readings }
 import ./inventory { Inventory, Switch }
 import ./names { Pattern }
 import ./report { Report }
@@ -30,6 +31,7 @@ data Options {
   transit: Transit = 15m,  // the longest that a finished file takes to arrive
   wait: Wait = 2s,  // the pause before the second look
   now: Moment?,  // judge lateness as of this time, as for a copy of the folders
+  accept: cli.File?,  // known losses, as lines from earlier reports, which are then no problem
 }
 
 Options is cli.Cli {
@@ -41,6 +43,7 @@ Options is cli.Cli {
   transit as "--transit DURATION"
   wait as "--wait DURATION"
   now as "--now TIME"
+  accept as "--accept FILE"
 }
 
 type Wait = Duration where it >= 0s, "can't be negative"
@@ -78,6 +81,8 @@ fn run(options: Options) -> u8 {
   ranges = options.counters.map(text => RangeRule.parse(text)
     else fail NoVerdict { reason: "--counter needs a range such as 1-9999 or SWITCH=0-65535" })
 
+  known_losses = options.accept.map(file => read_entries(file.path()))
+
   folders = Folders {
     incoming: options.incoming.path(),
     working: options.working.path(),
@@ -96,9 +101,18 @@ fn run(options: Options) -> u8 {
     fail NoVerdict { reason: "no file is named like {options.names}" }
   }
 
-  findings = report_on(seen, folders, ranges, timing)
+  var findings = report_on(seen, folders, ranges, timing)
+  if known_losses is some(given) { findings.accept(given) }
   io.write_stdout(findings.finish(seen.switches.size))
   if findings.problems() > 0 { 1 } else { 0 }
+}
+
+fn read_entries(path: Path) -> List<Readings> {
+  text = io.read(path).utf8_lossy()
+  entries.parse(text) catch bad {
+    expected = "a missing, unclear, lap or silent line from a report"
+    fail NoVerdict { reason: "line {bad.line_number} of --accept isn't {expected}" }
+  }
 }
 
 fn report_on(seen: Inventory, folders: Folders, ranges: [RangeRule], timing: Timing) -> Report {

@@ -1,8 +1,10 @@
 // Words the findings for an operator, one to a line.
 import printf
+import ./acceptance { Problem, Problems }
 import ./audit { Link, SwitchAudit }
 import ./copies { Verdict }
 import ./counter { Counter, Range, Span }
+import ./entries { Entry, Readings }
 import ./losses { Form, Loss }
 import ./names { Stamp }
 import ./survey { Folders }
@@ -25,6 +27,8 @@ pub table Kind | is_problem: Bool {
   clock        | false
   copies       | false
   ignored      | false
+  accepted     | false
+  unused       | false
 }
 
 // `loss` is what the details say, for the kinds of line that can be accepted.
@@ -36,7 +40,7 @@ fn Line.printed(self) -> Text {
   printf.replace_control_chars("{@kind.name.pad_end(8)} {@subject}: {@details}") + "\n"
 }
 
-pub type Report { pub readonly lines: List<Line> = [] }
+pub type Report { pub readonly lines: List<Line> = [], counts_accepted: Bool = false }
 
 pub fn Report.new() -> Report { Report {} }
 
@@ -71,7 +75,55 @@ pub fn Report.finish(self, switches: Int) -> Text {
   var text = ""
   for line in @lines { text.add(line.printed()) }
   problems = @problems().with_noun("problem", "problems")
-  text + "{switches.with_noun("switch", "switches")}, {problems}\n"
+  text.add("{switches.with_noun("switch", "switches")}, {problems}")
+  if @counts_accepted {
+    text.add(", {@lines.count(line => line.kind is :accepted)} accepted")
+  }
+
+  text + "\n"
+}
+
+// Marks the lines that the entries accept, and adds a line for each entry that accepts none.
+pub fn Report.accept(edit self, given: [Readings]) {
+  switches = Set.of(@lines.filter(line => line.kind is :switch).map(line => line.printed_subject()))
+  problems = Problems.new(acceptable(@lines))
+  var unused = List<Line>()
+  for readings in given {
+    entry = entries.choose(readings, switches)
+    accepted = problems.accepted_by(entry)
+    if accepted.is_empty() { unused.push(unused_line(entry)) }
+    for at in accepted { @lines[at].accept(entry) }
+  }
+
+  ignored = @lines.split_off(@lines.find_where(line => line.kind is :ignored) else @lines.size)
+  @lines.append(unused)
+  @lines.append(ignored)
+  @counts_accepted = true
+}
+
+fn acceptable(lines: [Line]) -> List<Problem> {
+  var problems = List<Problem>()
+  for at, line in lines {
+    if line.loss is some(loss) {
+      problems.push(Problem { at, switch: line.printed_subject(), loss })
+    }
+  }
+
+  problems
+}
+
+fn Line.printed_subject(self) -> Text { printf.replace_control_chars(@subject) }
+
+// A line that's accepted already keeps the first entry's reason.
+fn Line.accept(edit self, entry: Entry) {
+  if @kind is :accepted { return }
+  details = if entry.reason is some(reason) { "{@details} # {reason}" } else { @details }
+  self = Line { kind: :accepted, subject: @subject, details, loss: none }
+}
+
+fn unused_line(entry: Entry) -> Line {
+  details = "line {entry.line_number} of --accept matches no problem"
+  Line { kind: :unused, subject: entry.switch, details, loss: none }
 }
 
 // The lines that are owed for one link, by README.md's table.
