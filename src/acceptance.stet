@@ -1,21 +1,54 @@
 // Finds the lines of a report that an entry of --accept accepts.
 import ./entries { Entry }
 import ./losses { Loss }
+import ./names { Stamp }
 
 // A line that can be accepted. `at` is its place in the report, and `switch` is as it's printed.
 pub data Problem { at: Size, switch: Text, loss: Loss }
 
+// Where each of a switch's files comes in its order.
+type Order { places: Map<Stamp, Int> }
+
+fn Order.of(stamps: [Stamp]) -> Order {
+  var places = Map<Stamp, Int>()
+  for at, stamp in stamps { places[stamp] = at }
+  Order { places }
+}
+
+// A batch's files have the same time, and a wrong clock can give another run's the same times too.
+// Whether the order shows that `other` lies outside the two files of `known` all the same.
+fn Order.sets_apart(self, known: Loss, other: Loss) -> Bool {
+  @comes_before(other.before, known.before) or @comes_before(known.after, other.after)
+}
+
+fn Order.comes_before(self, one: Stamp, other: Stamp) -> Bool {
+  @places.get(one) is some(early) and @places.get(other) is some(late) and early < late
+}
+
 // They're kept in order of switch and time, so that an entry only has to look at its own period.
-pub type Problems { in_order: List<Problem> }
+pub type Problems { in_order: List<Problem>, orders: Map<Text, Order> = Map() }
 
 pub fn Problems.new(take problems: List<Problem>) -> Problems {
   problems.sort_by(problem => (problem.switch[..], problem.loss.before.time))
   Problems { in_order: problems }
 }
 
+// `name` is as it's printed, and `stamps` are in the order that the switch wrote them.
+pub fn Problems.add_switch(edit self, name: Str, stamps: [Stamp]) {
+  @orders[name] = Order.of(stamps)
+}
+
 // Returns the places of the lines that the entry accepts.
 pub fn Problems.accepted_by(self, entry: Entry) -> List<Size> {
-  @near(entry).filter(problem => entry.loss.covers(problem.loss)).map(problem => problem.at)
+  order = @orders.get(entry.switch) else return []
+  var accepted = List<Size>()
+  for problem in @near(entry) {
+    if entry.loss.covers(problem.loss) and not order.sets_apart(entry.loss, problem.loss) {
+      accepted.push(problem.at)
+    }
+  }
+
+  accepted
 }
 
 // Returns the problems of the entry's switch that begin in its period, or else at its first time.

@@ -888,3 +888,35 @@ test "a reason can't forge a line, and needn't be UTF-8" with scenarios {
       == "accepted {lost_0042} # a\u{fffd}b\u{fffd}"
   })
 }
+
+test "an entry doesn't accept another run's loss, where a set-back clock gives it the same times"
+    with scenarios {
+  first_run = in_a_row(1, 10, "202701070000") + in_a_row(23, 6, "202701070530")
+  second_run = in_a_row(1, 11, "202701070152") + in_a_row(13, 14, "202701070452")
+  with_files(first_run + second_run, () => {
+    known =
+      "{between("LON", "0010", "07T02:15", "0023", "07T05:30")}: 0011-0022 (12 files) are missing"
+    other = "missing  {between("LON", "0011", "07T04:22", "0013", "07T04:52")}: 0012 is missing"
+    lines = accepting(["missing  {known}"], "08:30").stdout.lines().map(line => Text(line))
+    expect lines[1] == "accepted {known}"
+    expect lines.last_items(2) == [other, "1 switch, 1 problem, 1 accepted"]
+
+    for path in in_a_row(11, 12, "202701070230") { write_file(path, "fetched again") }
+    expect accepting(["missing  {known}"], "08:30").stdout.lines().last_items(3) == [
+      other,
+      "unused   LON: line 1 of --accept matches no problem",
+      "1 switch, 1 problem, 0 accepted",
+    ]
+  })
+}
+
+test "an entry doesn't accept a gap in the batch that it begins at" with scenarios {
+  batch = ["0001_202701070900", "0003_202701070900", "0005_202701070915", "0006_202701070915"]
+  files = batch.map(name => "old/LON_{name}")
+  with_files(files, () => {
+    [_, in_batch, known, ..] = audit_at("10:00").stdout.lines() else panic("there are two gaps")
+    expect known.ends_with("the switch restarted and 0001-0004 (4 files) are missing")
+    result = accepting([known], "10:00")
+    expect result.stdout.lines()[1..3] == [in_batch, known.replace("unclear ", "accepted")]
+  })
+}

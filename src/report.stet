@@ -40,7 +40,12 @@ fn Line.printed(self) -> Text {
   printf.replace_control_chars("{@kind.name.pad_end(8)} {@subject}: {@details}") + "\n"
 }
 
-pub type Report { pub readonly lines: List<Line> = [], counts_accepted: Bool = false }
+// `orders` has each switch's files in the order that it wrote them, to tell its losses apart by.
+pub type Report {
+  pub readonly lines: List<Line> = [],
+  orders: Map<Text, List<Stamp>> = Map(),
+  counts_accepted: Bool = false,
+}
 
 pub fn Report.new() -> Report { Report {} }
 
@@ -85,8 +90,9 @@ pub fn Report.finish(self, switches: Int) -> Text {
 
 // Marks the lines that the entries accept, and adds a line for each entry that accepts none.
 pub fn Report.accept(edit self, given: [Readings]) {
-  switches = Set.of(@lines.filter(line => line.kind is :switch).map(line => line.printed_subject()))
-  problems = Problems.new(acceptable(@lines))
+  var problems = Problems.new(acceptable(@lines))
+  for name, stamps in @orders { problems.add_switch(printed_name(name), stamps) }
+  switches = Set.of(@orders.map((name, _) => printed_name(name)))
   var unused = List<Line>()
   for readings in given {
     entry = entries.choose(readings, switches)
@@ -105,14 +111,14 @@ fn acceptable(lines: [Line]) -> List<Problem> {
   var problems = List<Problem>()
   for at, line in lines {
     if line.loss is some(loss) {
-      problems.push(Problem { at, switch: line.printed_subject(), loss })
+      problems.push(Problem { at, switch: printed_name(line.subject), loss })
     }
   }
 
   problems
 }
 
-fn Line.printed_subject(self) -> Text { printf.replace_control_chars(@subject) }
+fn printed_name(name: Str) -> Text { printf.replace_control_chars(name) }
 
 // A line that's accepted already keeps the first entry's reason.
 fn Line.accept(edit self, entry: Entry) {
@@ -160,6 +166,7 @@ pub fn Report.add_switch(edit self, name: Str, audit: SwitchAudit) {
 
   claim @has_problem() == ((old self).has_problem() or needs_action(audit))
 
+  @orders[name] = audit.sequence.stamps
   @add(:switch, name, summary(audit))
   range = audit.sequence.range
   spec before_links = self
