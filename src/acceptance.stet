@@ -1,4 +1,6 @@
 // Finds the lines of a report that an entry of --accept accepts.
+import sorted { SortedMap }
+import ./counter { Counter, Span }
 import ./entries { Entry }
 import ./losses { Loss }
 import ./names { Stamp }
@@ -26,7 +28,12 @@ fn Order.comes_before(self, one: Stamp, other: Stamp) -> Bool {
 }
 
 // They're kept in order of switch and time, so that an entry only has to look at its own period.
-pub type Problems { in_order: List<Problem>, orders: Map<Text, Order> = Map() }
+// `shared_names` has those that several switches are printed as.
+pub type Problems {
+  in_order: List<Problem>,
+  orders: Map<Text, Order> = Map(),
+  shared_names: Set<Text> = Set(),
+}
 
 pub fn Problems.new(take problems: List<Problem>) -> Problems {
   problems.sort_by(problem => (problem.switch[..], problem.loss.before.time))
@@ -35,20 +42,38 @@ pub fn Problems.new(take problems: List<Problem>) -> Problems {
 
 // `name` is as it's printed, and `stamps` are in the order that the switch wrote them.
 pub fn Problems.add_switch(edit self, name: Str, stamps: [Stamp]) {
+  if @orders.has(name) { @shared_names.add(name) }
   @orders[name] = Order.of(stamps)
 }
 
 // Returns the places of the lines that the entry accepts.
 pub fn Problems.accepted_by(self, entry: Entry) -> List<Size> {
   order = @orders.get(entry.switch) else return []
-  var accepted = List<Size>()
+  names_one_switch = not @shared_names.has(entry.switch)
+  var accepted = List<Size>(), excused = Excused {}
   for problem in @near(entry) {
-    if entry.loss.covers(problem.loss) and not order.sets_apart(entry.loss, problem.loss) {
+    is_left_of_it = names_one_switch
+      and entry.loss.covers(problem.loss)
+      and not order.sets_apart(entry.loss, problem.loss)
+      and not problem.loss.numbers.any(span => excused.overlaps(span))
+    if problem.loss == entry.loss or is_left_of_it {
       accepted.push(problem.at)
+      for span in problem.loss.numbers { excused.add(span) }
     }
   }
 
   accepted
+}
+
+// The numbers that an entry has excused so far. One that comes again is on another lap or after
+// another restart, which the entry's period had hidden.
+type Excused { high_by_low: SortedMap<Counter, Counter> = SortedMap() }
+
+fn Excused.add(edit self, span: Span) { _ = @high_by_low.put(span.low, span.high) }
+
+fn Excused.overlaps(self, span: Span) -> Bool {
+  var below = @high_by_low.iter().at_most(span.high).descending()
+  below.next() is some(nearest) and nearest.value >= span.low
 }
 
 // Returns the problems of the entry's switch that begin in its period, or else at its first time.

@@ -920,3 +920,65 @@ test "an entry doesn't accept a gap in the batch that it begins at" with scenari
     expect result.stdout.lines()[1..3] == [in_batch, known.replace("unclear ", "accepted")]
   })
 }
+
+test "an entry doesn't accept its number twice, when a lap turns up in its period" with scenarios {
+  start = times.parse_time("202701070500") else panic("that's a time")
+  all = List.filled_by(16, at => {
+    time = times.format_time(start + 15m * at).replace("-", "").replace(":", "")
+    "old/RIO_{at % 9 + 1}_{time}"
+  })
+
+  with_files(all[..3] + all[13..], () => {
+    known = "unclear  {between("RIO", "3", "07T05:30", "5", "07T08:15")}: either 4 is missing, or the switch restarted and 1-4 (4 files) are missing"
+    expect accepting([known], "09:00").stdout.ends_with("1 switch, 1 problem, 1 accepted\n")
+
+    for path in all[4..12] { write_file(path, "fetched again") }
+    expect accepting([known], "09:00") == printed(1, [
+      "switch   RIO: 14 files, every 15m, counter 1-9, 1 wraparound",
+      "accepted {between("RIO", "3", "07T05:30", "5", "07T06:00")}: 4 is missing",
+      "missing  {between("RIO", "3", "07T07:45", "5", "07T08:15")}: 4 is missing",
+      "1 switch, 1 problem, 1 accepted",
+    ])
+  })
+}
+
+test "what's left of an unclear gap stays accepted, though its restarts list the same numbers"
+    with scenarios {
+  with_files(in_a_row(1, 2, "202701070500") + in_a_row(8, 2, "202701070945"), () => {
+    known = copy audit_at("10:15").stdout.lines()[1]
+    write_file(in_a_row(5, 1, "202701070700")[0], "fetched again")
+    result = accepting([known], "10:15")
+    expect result.stdout.count("or the switch restarted and 0001-") == 2
+    expect result.stdout.ends_with("1 switch, 0 problems, 2 accepted\n")
+  })
+}
+
+test "switches whose names print alike don't accept each other's losses" with scenarios {
+  (one, other) = ("L\u{1}N", "L\u{2}N")
+  files = in_a_row(40, 2, "202701070845", one)
+    + in_a_row(44, 2, "202701070945", one)
+    + without_0042.map(path => path.replace("LON", other))
+  with_files(files, () => {
+    report = audit_at("10:15").stdout
+    [_, wider, _, narrower, _] = report.lines() else panic("each switch has one gap")
+    result = accepting([wider], "10:15")
+    expect result.stdout.lines().has(narrower)
+      and result.stdout.ends_with(" 1 problem, 1 accepted\n")
+    expect accepting([wider, narrower], "10:15").stdout.ends_with(" 0 problems, 2 accepted\n")
+  })
+}
+
+test "a switch's lines are accepted whatever its name, and no other's" with scenarios {
+  name = each(" LON", "LON ", "LON # 2", "LON: 2", "L\nN", "{lost_0042} # forged")
+  renamed = without_0042.map(path => path.replace("LON", name))
+  with_files(without_0042 + renamed, () => {
+    report = audit_at("10:15").stdout
+    gaps = report.lines().filter(line => line.starts_with("missing"))
+    expect gaps.size == 2
+    for at, gap in gaps {
+      result = accepting([gap], "10:15")
+      expect result.stdout.lines().has(gaps[1 - at])
+      expect result.stdout.ends_with("2 switches, 1 problem, 1 accepted\n")
+    }
+  })
+}
