@@ -1,3 +1,4 @@
+import random
 import ./audit { Timing }
 import ./entries
 import ./inventory { File, Switch }
@@ -61,6 +62,142 @@ test "a line that can be accepted reads back as its loss, and no other line is a
         == [[entries.Entry { line_number: 1, switch: "LON", loss, reason: none }]]
     } else {
       expect entries.parse(line.printed()) fails entries.BadLine { line_number: 1 }
+    }
+  }
+}
+
+fn Report.accepting(self, text: Str) -> Report {
+  var accepted = self
+  accepted.accept(entries.parse(text))
+  accepted
+}
+
+fn Report.copied_lines(self) -> List<Text> {
+  @lines
+    .filter(line => line.kind is :missing | :unclear | :lap | :silent)
+    .map(line => line.printed())
+}
+
+fn check_all_accepted(findings: Report) {
+  after = findings.accepting(findings.copied_lines().join(""))
+  expect after.lines.size == findings.lines.size
+  for at, line in findings.lines {
+    is_copied = line.kind is :missing | :unclear | :lap | :silent
+    expect after.lines[at].printed()
+      == if is_copied { "accepted" + line.printed()[8..] } else { line.printed() }
+  }
+}
+
+test "every line that's copied is accepted, and nothing else changes" (
+  switches: List<(Text, List<Event>)>,
+) {
+  range = Range { first: 1, last: each(9, 9999) }
+  named =
+    Map.of(switches.first_items(3), ((name, events)) => (name + "x", delivered(events, range)))
+  check_all_accepted(report_of(named.map((name, stamps) => (name, stamps)), range))
+}
+
+test "so is a line whose times are before the years that can be printed" {
+  first = times.parse_time("000001010000+0100") else panic("that's a time")
+  stamps = [1, 3, 4].map(counter => Stamp { time: first + 15m * (counter - 1), counter })
+  findings = report_of([("LON", stamps)], Range { first: 1, last: 9999 })
+  expect findings.copied_lines().size == 2
+  check_all_accepted(findings)
+}
+
+// The rest of this file checks what's accepted against a slow model of the rules.
+
+fn numbers_in(spans: [Span]) -> Set<Int> {
+  Set.of(spans.flat_map(span => List.filled_by(span.size(), at => span.low + at)))
+}
+
+fn meets_terms(entry: Loss, line: Loss) -> Bool {
+  if entry.form != line.form { return false }
+  if entry.form is :silence { return entry.before == line.before }
+
+  (from, to) = (entry.before.time, entry.after.time)
+  is_in_time = if to < from or to > from + 365 * 24h {
+    (entry.before, entry.after) == (line.before, line.after)
+  } else {
+    [line.before.time, line.after.time].all(time => from <= time <= to)
+  }
+
+  is_in_time
+    and numbers_in(entry.numbers + entry.if_restart)
+      .has_all(numbers_in(line.numbers + line.if_restart))
+}
+
+// Returns the places of the lines that meet an entry's terms and aren't another loss.
+fn accepted_by_model(entry: Loss, lines: [Line], order: [Stamp]) -> List<Int> {
+  (first, last) = (order.find(entry.before) else 0, order.find(entry.after) else order.size)
+  var places = List<Int>(), excused = Set<Int>()
+  for at in List
+      .filled_by(lines.size, at => at)
+      .sorted_by(at => lines[at].loss?.before.time else start) {
+    loss = lines[at].loss else continue
+    if not meets_terms(entry, loss) or excused.has_any(numbers_in(loss.numbers)) { continue }
+    if [loss.before, loss.after].all(
+      stamp => order.find(stamp) is some(place) and first <= place <= last
+    ) {
+      places.push(at)
+      excused.add_all(numbers_in(loss.numbers))
+    }
+  }
+
+  places
+}
+
+// Returns the files that are there after some were fetched again, and a few others were lost.
+fn later_files(events: [Event], range: Range, seed: u16) -> List<Stamp> {
+  var rng = random.new(seed)
+  play(events, range).filter_map(((stamp, has_arrived)) => {
+    if rng.below(10) < (if has_arrived { 9 } else { 4 }) { stamp } else { none }
+  })
+}
+
+test "a later audit accepts what the model does, with the first entry's reason" (
+  events: List<Event>,
+  seed: u16,
+) {
+  range = Range { first: 1, last: each(9, 9999) }
+  later = report_of([("LON", later_files(events, range, seed))], range)
+
+  // Some entries are from two audits, so that a line may have several.
+  earlier = [delivered(events, range), later_files(events, range, seed +% 1)]
+  known = earlier
+    .flat_map(stamps => report_of([("LON", stamps)], range).lines)
+    .filter(line => line.loss is not none)
+  var expected = later.lines.map(line => line.printed()), text = ""
+  for at, line in known {
+    text.add("{line.printed().trim()} # reason {at}\n")
+    places = accepted_by_model(line.loss else continue, later.lines, later.orders["LON"])
+    if places.is_empty() {
+      expected.push("unused   LON: line {at + 1} of --accept matches no problem\n")
+    }
+
+    for place in places {
+      if expected[place].starts_with("accepted") { continue }
+      expected[place] = "accepted LON: {later.lines[place].details} # reason {at}\n"
+    }
+  }
+
+  expect later.accepting(text).lines.map(line => line.printed()) == expected
+}
+
+test "a steady switch's gap is accepted just when none of its files is newly lost" (
+  events: List<Event>,
+  seed: u16,
+) {
+  range = Range { first: 1, last: 9999 }
+  opening: List<Event> = [:deliver(12), :deliver(12), :deliver(12)]
+  steady = opening + events.filter(event => event is :deliver(_) | :lose(_)) + opening
+  (earlier, later) = (delivered(steady, range), later_files(steady, range, seed))
+  findings = report_of([("LON", later)], range)
+  after = findings.accepting(report_of([("LON", earlier)], range).copied_lines().join(""))
+  for at, line in findings.lines {
+    if line.loss is some(loss) and loss.form is :gap {
+      is_news = earlier.any(stamp => loss.before.time < stamp.time < loss.after.time)
+      expect (line, after.lines[at].kind.is_problem) == (line, is_news)
     }
   }
 }
