@@ -105,6 +105,16 @@ test "so is a line whose times are before the years that can be printed" {
   check_all_accepted(findings)
 }
 
+test "so is a silence since a file that reuses a number" {
+  stamps = [(1, 0), (2, 15), (3, 30), (4, 45), (4, 50)].map(((counter, minute)) => {
+    Stamp { time: start + 1m * minute, counter }
+  })
+
+  findings = report_of([("LON", stamps)], Range { first: 1, last: 9999 })
+  expect findings.lines.map(line => line.kind) == [:switch, :conflict, :silent]
+  check_all_accepted(findings)
+}
+
 // The rest of this file checks what's accepted against a slow model of the rules.
 
 fn numbers_in(spans: [Span]) -> Set<Int> {
@@ -136,9 +146,10 @@ fn accepted_by_model(entry: Loss, lines: [Line], order: [Stamp]) -> List<Int> {
       .sorted_by(at => lines[at].loss?.before.time else start) {
     loss = lines[at].loss else continue
     if not meets_terms(entry, loss) or excused.has_any(numbers_in(loss.numbers)) { continue }
-    if [loss.before, loss.after].all(
-      stamp => order.find(stamp) is some(place) and first <= place <= last
-    ) {
+    if loss.form is :silence
+        or [loss.before, loss.after].all(
+          stamp => order.find(stamp) is some(place) and first <= place <= last
+        ) {
       places.push(at)
       excused.add_all(numbers_in(loss.numbers))
     }
