@@ -108,3 +108,4 @@
 - If two switches' names print alike, their entries only accept a line that hasn't changed at all.
 - If a switch's name has an entry's words in it, so that the entry can be read in several ways, it's
   for the longest name that has files, or else for the shortest.
+- The last line groups the thousands in each of its counts, as in `10,000 accepted`.

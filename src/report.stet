@@ -82,7 +82,7 @@ pub fn Report.finish(self, switches: Int) -> Text {
   problems = @problems().with_noun("problem", "problems")
   text.add("{switches.with_noun("switch", "switches")}, {problems}")
   if @counts_accepted {
-    text.add(", {@lines.count(line => line.kind is :accepted)} accepted")
+    text.add(", {@lines.count(line => line.kind is :accepted).with_commas()} accepted")
   }
 
   text + "\n"
