@@ -2,7 +2,7 @@
 import sorted { SortedMap }
 import ./counter { Counter, Span }
 import ./entries { Entry }
-import ./losses { Loss }
+import ./losses { Loss, meets_terms }
 import ./names { Stamp }
 
 // A line that can be accepted. `at` is its place in the report, and `switch` is as it's printed.
@@ -30,31 +30,48 @@ fn Order.comes_before(self, one: Stamp, other: Stamp) -> Bool {
 // They're kept in order of switch and time, so that an entry only has to look at its own period.
 // `shared_names` has those that several switches are printed as.
 pub type Problems {
-  in_order: List<Problem>,
+  pub readonly in_order: List<Problem>,
   orders: Map<Text, Order> = Map(),
   shared_names: Set<Text> = Set(),
 }
+  claim @in_order.is_sorted_by(problem => (problem.switch[..], problem.loss.before.time))
 
 pub fn Problems.new(take problems: List<Problem>) -> Problems {
+  claim every problem: Problem { result.in_order.has(problem) == (old problems).has(problem) }
+
   problems.sort_by(problem => (problem.switch[..], problem.loss.before.time))
   Problems { in_order: problems }
 }
 
 // `name` is as it's printed, and `stamps` are in the order that the switch wrote them.
 pub fn Problems.add_switch(edit self, name: Str, stamps: [Stamp]) {
+  claim @in_order == old @in_order
+
   if @orders.has(name) { @shared_names.add(name) }
   @orders[name] = Order.of(stamps)
 }
 
 // Returns the places of the lines that the entry accepts.
 pub fn Problems.accepted_by(self, entry: Entry) -> List<Size> {
-  order = @orders.get(entry.switch) else return []
+  // An entry accepts no other switch's line, and none that's outside its terms.
+  claim every at in result {
+    any problem in @in_order {
+      problem.at == at and problem.switch == entry.switch and meets_terms(entry.loss, problem.loss)
+    }
+  }
+
+  // It accepts the line that it was copied from.
+  claim every problem in @in_order {
+    if problem.switch == entry.switch and problem.loss == entry.loss { result.has(problem.at) }
+  }
+
+  order = @orders.get(entry.switch)
   names_one_switch = not @shared_names.has(entry.switch)
   var accepted = List<Size>(), excused = Excused {}
   for problem in @near(entry) {
     is_left_of_it = names_one_switch
       and entry.loss.covers(problem.loss)
-      and not order.sets_apart(entry.loss, problem.loss)
+      and order?.sets_apart(entry.loss, problem.loss) == false
       and not problem.loss.numbers.any(span => excused.overlaps(span))
     if problem.loss == entry.loss or is_left_of_it {
       accepted.push(problem.at)
@@ -78,6 +95,13 @@ fn Excused.overlaps(self, span: Span) -> Bool {
 
 // Returns the problems of the entry's switch that begin in its period, or else at its first time.
 fn Problems.near(self, entry: Entry) -> [Problem] {
+  claim every problem in result { @in_order.has(problem) and problem.switch == entry.switch }
+  claim every problem in @in_order {
+    if problem.switch == entry.switch and meets_terms(entry.loss, problem.loss) {
+      result.has(problem)
+    }
+  }
+
   from = entry.loss.before.time
   to = if entry.loss.has_period() { entry.loss.after.time } else { from }
   start = @in_order.partition_point(problem => {

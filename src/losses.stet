@@ -24,6 +24,8 @@ pub fn Loss.has_period(self) -> Bool {
 
 // Whether `other` is this loss, or what could be left of it once some files were fetched again.
 pub fn Loss.covers(self, other: Loss) -> Bool {
+  claim result == meets_terms(self, other)
+
   is_within = if @has_period() {
     @before.time <= other.before.time <= @after.time
       and @before.time <= other.after.time <= @after.time
@@ -37,9 +39,31 @@ pub fn Loss.covers(self, other: Loss) -> Bool {
     and other.if_restart.all(span => @lists_all(span))
 }
 
+// The terms on which an entry accepts a line of its own switch, as README.md gives them.
+pub spec fn meets_terms(entry: Loss, line: Loss) -> Bool {
+  (from, to) = (entry.before.time, entry.after.time)
+  is_in_time = if entry.form is :silence or to < from or to - from > 365 * 24h {
+    line.before == entry.before and line.after == entry.after
+  } else {
+    from <= line.before.time <= to and from <= line.after.time <= to
+  }
+
+  line.form == entry.form
+    and is_in_time
+    and every number: Int { not line.lists(number) or entry.lists(number) }
+}
+
+spec fn Loss.lists(self, number: Int) -> Bool {
+  covers(@numbers, number) or covers(@if_restart, number)
+}
+
 fn Loss.lists_all(self, wanted: Span) -> Bool {
+  claim result == every number in wanted.low..=wanted.high { @lists(number) }
+
   var next: Int = wanted.low
   while next <= wanted.high {
+    invariant wanted.low <= next and every number in wanted.low..next { @lists(number) }
+
     span = @numbers.first_where(span => span.low <= next <= span.high)
       else @if_restart.first_where(span => span.low <= next <= span.high)
       else return false

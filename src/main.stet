@@ -60,11 +60,24 @@ fn run(options: Options) -> u8 {
     last Inventory.of returned all and identical(all, audited)
   }
 
-  claim if succeeds {
+  claim if succeeds and options.accept is none {
     last report_on returned findings
-      and result == (if findings.has_problem() { 1 } else { 0 })
       and io.printed() is some(out)
-      and findings.is_printed_in(out)
+      and is_verdict(findings, out, result)
+  }
+
+  // With --accept, that goes for the same report once the file's entries have been applied.
+  claim before Report.accepting(judged, given) {
+    last report_on returned findings
+      and identical(findings, judged)
+      and last read_entries returned known
+      and known == given
+  }
+
+  claim if succeeds and options.accept is not none {
+    last Report.accepting returned findings
+      and io.printed() is some(out)
+      and is_verdict(findings, out, result)
   }
 
   started = options.now else Clock.now()
@@ -102,9 +115,13 @@ fn run(options: Options) -> u8 {
   }
 
   var findings = report_on(seen, folders, ranges, timing)
-  if known_losses is some(given) { findings.accept(given) }
+  if known_losses is some(given) { findings = findings.accepting(given) }
   io.write_stdout(findings.finish(seen.switches.size))
   if findings.problems() > 0 { 1 } else { 0 }
+}
+
+spec fn is_verdict(findings: Report, out: [u8], exit_code: u8) -> Bool {
+  findings.is_printed_in(out) and exit_code == (if findings.has_problem() { 1 } else { 0 })
 }
 
 fn read_entries(path: Path) -> List<Readings> {

@@ -89,27 +89,113 @@ pub fn Report.finish(self, switches: Int) -> Text {
 }
 
 // Marks the lines that the entries accept, and adds a line for each entry that accepts none.
-pub fn Report.accept(edit self, given: [Readings]) {
+pub fn Report.accepting(take self, given: [Readings]) -> Report {
+  spec was = old @lines
+  spec first_ignored = was.find_where(line => line.kind is :ignored) else was.size
+  spec added = result.lines.size - was.size
+
+  // Every line keeps its place, and is unchanged unless an entry accepts it. The only new ones are
+  // for unused entries.
+  claim added >= 0
+  claim every at, line in was {
+    now = result.lines[if at < first_ignored { at } else { at + added }]
+    now == line or any readings in given {
+      any entry in readings { is_accepted(line, entry, now) }
+    }
+  }
+
+  claim every at in first_ignored..first_ignored + added { result.lines[at].kind is :unused }
+
+  // A line is accepted if there's an entry that says just what it does.
+  claim every at, line in was {
+    if any readings in given {
+      every entry in readings { is_copy(entry, line) }
+    } {
+      result.lines[if at < first_ignored { at } else { at + added }].kind is :accepted
+    }
+  }
+
   var problems = Problems.new(acceptable(@lines))
   for name, stamps in @orders { problems.add_switch(printed_name(name), stamps) }
   switches = Set.of(@orders.map((name, _) => printed_name(name)))
-  var unused = List<Line>()
-  for readings in given {
-    entry = entries.choose(readings, switches)
-    accepted = problems.accepted_by(entry)
-    if accepted.is_empty() { unused.push(unused_line(entry)) }
-    for at in accepted { @lines[at].accept(entry) }
-  }
-
-  ignored = @lines.split_off(@lines.find_where(line => line.kind is :ignored) else @lines.size)
+  chosen = given.map(readings => entries.choose(readings, switches))
+  unused_at = @lines.find_where(line => line.kind is :ignored) else @lines.size
+  unused = mark_accepted(edit @lines, problems, chosen)
+  ignored = @lines.split_off(unused_at)
   @lines.append(unused)
   @lines.append(ignored)
   @counts_accepted = true
+  self
+}
+
+// Returns a line for each entry that accepts nothing.
+fn mark_accepted(edit lines: [Line], problems: Problems, chosen: [Entry]) -> List<Line> {
+  proved require are_problems_of(problems.in_order, lines)
+  spec was = old lines
+  claim every line in result { line.kind is :unused }
+  claim every at, line in was {
+    (lines[at] == line or any entry in chosen { is_accepted(line, entry, lines[at]) })
+      and if chosen.any(entry => is_copy(entry, line)) { lines[at].kind is :accepted }
+  }
+
+  var unused = List<Line>()
+  for done, entry in chosen {
+    invariant every line in unused { line.kind is :unused }
+    invariant every at, line in was {
+      (lines[at] == line or any other in chosen { is_accepted(line, other, lines[at]) })
+        and if chosen[..done].any(other => is_copy(other, line)) { lines[at].kind is :accepted }
+    }
+
+    accepted = problems.accepted_by(entry)
+    if accepted.is_empty() { unused.push(unused_line(entry)) }
+    accept_all(edit lines, accepted, entry)
+  }
+
+  unused
+}
+
+// Whether the entry may accept the line, and `now` is that line with the entry's reason.
+spec fn is_accepted(line: Line, entry: Entry, now: Line) -> Bool {
+  line.loss is some(loss)
+    and entry.switch == printed_name(line.subject)
+    and losses.meets_terms(entry.loss, loss)
+    and is_marked(line, entry, now)
+}
+
+spec fn is_marked(line: Line, entry: Entry, now: Line) -> Bool {
+  now.kind is :accepted
+    and now.subject == line.subject
+    and if entry.reason is some(reason) {
+      now.details.bytes == line.details.bytes + " # ".bytes + reason.bytes
+    } else {
+      now.details == line.details
+    }
+}
+
+spec fn is_copy(entry: Entry, line: Line) -> Bool {
+  line.loss is some(loss) and entry.loss == loss and entry.switch == printed_name(line.subject)
+}
+
+spec fn are_problems_of(problems: [Problem], lines: [Line]) -> Bool {
+  (every problem in problems {
+    problem.at < lines.size and is_for(problem, lines[problem.at])
+  })
+    and every at, line in lines {
+      line.loss is none or any problem in problems { problem.at == at }
+    }
+}
+
+spec fn is_for(problem: Problem, line: Line) -> Bool {
+  line.loss is some(loss) and problem.loss == loss and problem.switch == printed_name(line.subject)
 }
 
 fn acceptable(lines: [Line]) -> List<Problem> {
+  claim are_problems_of(result, lines)
+
   var problems = List<Problem>()
   for at, line in lines {
+    invariant are_problems_of(problems, lines[..at])
+
     if line.loss is some(loss) {
       problems.push(Problem { at, switch: printed_name(line.subject), loss })
     }
@@ -121,10 +207,33 @@ fn acceptable(lines: [Line]) -> List<Problem> {
 fn printed_name(name: Str) -> Text { printf.replace_control_chars(name) }
 
 // A line that's accepted already keeps the first entry's reason.
-fn Line.accept(edit self, entry: Entry) {
-  if @kind is :accepted { return }
+fn accept_all(edit lines: [Line], places: [Size], entry: Entry) {
+  claim every at, line in old lines {
+    if places.has(at) and line.kind is not :accepted {
+      is_marked(line, entry, lines[at])
+    } else {
+      lines[at] == line
+    }
+  }
+
+  for done, place in places {
+    invariant every at, line in old lines {
+      if places[..done].has(at) and line.kind is not :accepted {
+        is_marked(line, entry, lines[at])
+      } else {
+        lines[at] == line
+      }
+    }
+
+    if lines[place].kind is not :accepted { lines[place] = lines[place].accepted(entry) }
+  }
+}
+
+fn Line.accepted(self, entry: Entry) -> Line {
+  claim is_marked(self, entry, result)
+
   details = if entry.reason is some(reason) { "{@details} # {reason}" } else { @details }
-  self = Line { kind: :accepted, subject: @subject, details, loss: none }
+  Line { kind: :accepted, subject: @subject, details, loss: none }
 }
 
 fn unused_line(entry: Entry) -> Line {

@@ -66,11 +66,7 @@ test "a line that can be accepted reads back as its loss, and no other line is a
   }
 }
 
-fn Report.accepting(self, text: Str) -> Report {
-  var accepted = self
-  accepted.accept(entries.parse(text))
-  accepted
-}
+fn Report.with_entries(self, text: Str) -> Report { @accepting(entries.parse(text)) }
 
 fn Report.copied_lines(self) -> List<Text> {
   @lines
@@ -79,7 +75,7 @@ fn Report.copied_lines(self) -> List<Text> {
 }
 
 fn check_all_accepted(findings: Report) {
-  after = findings.accepting(findings.copied_lines().join(""))
+  after = findings.with_entries(findings.copied_lines().join(""))
   expect after.lines.size == findings.lines.size
   for at, line in findings.lines {
     is_copied = line.kind is :missing | :unclear | :lap | :silent
@@ -192,7 +188,7 @@ test "a later audit accepts what the model does, with the first entry's reason" 
     }
   }
 
-  expect later.accepting(text).lines.map(line => line.printed()) == expected
+  expect later.with_entries(text).lines.map(line => line.printed()) == expected
 }
 
 test "a steady switch's gap is accepted just when none of its files is newly lost" (
@@ -204,7 +200,7 @@ test "a steady switch's gap is accepted just when none of its files is newly los
   steady = opening + events.filter(event => event is :deliver(_) | :lose(_)) + opening
   (earlier, later) = (delivered(steady, range), later_files(steady, range, seed))
   findings = report_of([("LON", later)], range)
-  after = findings.accepting(report_of([("LON", earlier)], range).copied_lines().join(""))
+  after = findings.with_entries(report_of([("LON", earlier)], range).copied_lines().join(""))
   for at, line in findings.lines {
     if line.loss is some(loss) and loss.form is :gap {
       is_news = earlier.any(stamp => loss.before.time < stamp.time < loss.after.time)
