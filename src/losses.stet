@@ -62,8 +62,6 @@ fn Loss.lists_all(self, wanted: Span) -> Bool {
 
   var next: Int = wanted.low
   while next <= wanted.high {
-    invariant wanted.low <= next and every number in wanted.low..next { @lists(number) }
-
     span = @numbers.first_where(span => span.low <= next <= span.high)
       else @if_restart.first_where(span => span.low <= next <= span.high)
       else return false

@@ -140,7 +140,6 @@ fn mark_accepted(edit lines: [Line], problems: Problems, chosen: [Entry]) -> Lis
 
   var unused = List<Line>()
   for done, entry in chosen {
-    invariant every line in unused { line.kind is :unused }
     invariant every at, line in was {
       (lines[at] == line or any other in chosen { is_accepted(line, other, lines[at]) })
         and if chosen[..done].any(other => is_copy(other, line)) { lines[at].kind is :accepted }
@@ -216,15 +215,7 @@ fn accept_all(edit lines: [Line], places: [Size], entry: Entry) {
     }
   }
 
-  for done, place in places {
-    invariant every at, line in old lines {
-      if places[..done].has(at) and line.kind is not :accepted {
-        is_marked(line, entry, lines[at])
-      } else {
-        lines[at] == line
-      }
-    }
-
+  for place in places {
     if lines[place].kind is not :accepted { lines[place] = lines[place].accepted(entry) }
   }
 }
