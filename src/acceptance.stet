@@ -65,13 +65,13 @@ pub fn Problems.accepted_by(self, entry: Entry) -> List<Size> {
     if problem.switch == entry.switch and problem.loss == entry.loss { result.has(problem.at) }
   }
 
-  order = @orders.get(entry.switch)
   names_one_switch = not @shared_names.has(entry.switch)
   var accepted = List<Size>(), excused = Excused {}
   for problem in @near(entry) {
     is_left_of_it = names_one_switch
       and entry.loss.covers(problem.loss)
-      and order?.sets_apart(entry.loss, problem.loss) == false
+      and @orders.get(entry.switch) is some(order)
+      and not order.sets_apart(entry.loss, problem.loss)
       and not problem.loss.numbers.any(span => excused.overlaps(span))
     if problem.loss == entry.loss or is_left_of_it {
       accepted.push(problem.at)
