@@ -2,8 +2,9 @@
 
 ## Open questions
 - **May an entry of `--accept` be refused a line that its times and numbers cover?** That can be the
-  same number on another lap or after another restart, if a clock was set back or the entry's period
-  hid a lap. For now rule 11 comes first, and the line stays a problem until it's copied in too.
+  same number on another lap or after another restart, if a clock was set back, files came in a
+  batch or the entry's period hid a lap. For now rule 11 comes first, and the line stays a problem
+  until it's copied in too.
 - **Should the report tell apart switches whose names differ only in bytes that can't be printed?**
   If two of them have the very same line, rules 11 and 12 clash. For now one entry accepts both.
 
@@ -102,7 +103,8 @@
 - The file of entries is read before the survey. It may begin with a byte-order mark, and its
   comments and reasons needn't be UTF-8. A `#` with nothing after it gives no reason.
 - An entry accepts no line that comes before its first file or after its second, in the switch's
-  order, even where a wrong clock gives them the same times.
+  order, even where a batch or a wrong clock gives them the same times. Nor does it accept the loss
+  of that first file.
 - An entry excuses each number once. If files that were fetched again show it missing on two laps or
   runs, only the earlier line is accepted. Of an `unclear` gap, the first reading counts for this.
 - If two switches' names print alike, their entries only accept a line that hasn't changed at all.

@@ -20,7 +20,16 @@ fn Order.of(stamps: [Stamp]) -> Order {
 // A batch's files have the same time, and a wrong clock can give another run's the same times too.
 // Whether the order shows that `other` lies outside the two files of `known` all the same.
 fn Order.sets_apart(self, known: Loss, other: Loss) -> Bool {
-  @comes_before(other.before, known.before) or @comes_before(known.after, other.after)
+  @comes_before(other.before, known.before)
+    or @comes_before(known.after, other.after)
+    or @has_grown_in_batch(known, other)
+}
+
+// Whether the first file of `known` has been lost too. A restart's reading may list its number.
+fn Order.has_grown_in_batch(self, known: Loss, other: Loss) -> Bool {
+  not @places.has(known.before)
+    and other.before.time == known.before.time
+    and other.numbers.any(span => span.low <= known.before.counter <= span.high)
 }
 
 fn Order.comes_before(self, one: Stamp, other: Stamp) -> Bool {

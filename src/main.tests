@@ -982,3 +982,17 @@ test "a switch's lines are accepted whatever its name, and no other's" with scen
     }
   })
 }
+
+test "a gap that has grown within a batch is a problem" with scenarios {
+  batch = ["0002_202701070900", "0003_202701070900", "0005_202701070915", "0006_202701070915"]
+  files = batch.map(name => "old/LON_{name}") + ["old/LON_0001_202701070900"]
+  with_files(files, () => {
+    known = copy audit_at("09:35").stdout.lines()[1]
+    expect known.ends_with(
+      "0004 is missing, or the switch restarted and 0001-0004 (4 files) are missing"
+    )
+
+    io.remove("old/LON_0003_202701070900") catch e { panic("the removal failed: {e}") }
+    expect accepting([known], "09:35").stdout.ends_with("1 switch, 1 problem, 0 accepted\n")
+  })
+}

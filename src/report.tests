@@ -142,6 +142,10 @@ fn accepted_by_model(entry: Loss, lines: [Line], order: [Stamp]) -> List<Int> {
       .sorted_by(at => lines[at].loss?.before.time else start) {
     loss = lines[at].loss else continue
     if not meets_terms(entry, loss) or excused.has_any(numbers_in(loss.numbers)) { continue }
+
+    // The entry's first file may itself have been lost, beside another with the same time.
+    is_first_lost = not order.has(entry.before) and loss.before.time == entry.before.time
+    if is_first_lost and numbers_in(loss.numbers).has(entry.before.counter) { continue }
     if loss.form is :silence
         or [loss.before, loss.after].all(
           stamp => order.find(stamp) is some(place) and first <= place <= last
