@@ -26,7 +26,8 @@ unclear  PAR: between 9998 (2027-01-07T09:15:00Z) and 0001 (2027-01-07T09:45:00Z
 ```
 
 It exits with 0 if all is well and with 1 if there are problems. It exits with 2, and gives no
-verdict, if an option is wrong, a folder can't be read or no file's name matches.
+verdict, if an option is wrong, a folder can't be read, no file's name matches, or the file of
+`--accept` can't be read or has a bad line.
 
 ## Options
 | Option | Default | Meaning |
@@ -37,6 +38,7 @@ verdict, if an option is wrong, a folder can't be read or no file's name matches
 | `--transit DURATION` | `15m` | The longest that a finished file takes to arrive |
 | `--wait DURATION` | `2s` | The pause before the second look |
 | `--now TIME` | the present | Judge lateness as of this time, as for a copy of the folders |
+| `--accept FILE` | none | Known losses, as lines from earlier reports. They're then no problem |
 
 ## The report
 Each line begins with its kind.
@@ -57,9 +59,62 @@ Each line begins with its kind.
 | `restart` | no | The switch restarted, and no number after that is absent |
 | `clock` | no | The time goes back from one file to the next |
 | `copies` | no | Copies weren't compared, because they're compressed differently |
+| `accepted` | no | A `missing`, `unclear`, `lap` or `silent` line that an entry of `--accept` accepts |
+| `unused` | no | An entry of `--accept` accepts nothing, and can be pruned |
 | `ignored` | no | Something in the folders isn't a statistics file |
 
 [NOTES.md](NOTES.md) has the finer rules. Two million files on a RAM disk take 5 seconds and 800 MB.
+Half a million take about a second, with 10,000 entries in `--accept` or without.
+
+## Accepting known losses
+A file that's gone for good would fail every audit until the archive is purged. Keep such losses in
+a file, and only news fails the audit. The audit never writes that file. With the example above, and
+`switch-audit` on the PATH:
+
+1. **Audit.** The file may be empty at first.
+
+       cd /tmp/demo
+       touch accepted.txt
+       switch-audit in work old --now 2027-01-07T10:30:00Z --accept accepted.txt > report.txt
+
+2. **Accept.** Look into each problem. If it can't be mended, copy its line into the file, with a
+   reason after ` # ` if you like.
+
+       grep '^unclear  PAR:' report.txt | sed 's/$/ # disk failed/' >> accepted.txt
+
+   The next audit gives that line as `accepted`, with its reason, and ends with `2 switches, 1
+   problem, 1 accepted`.
+
+3. **Prune.** Once the files have been fetched again or the archive has been purged, the entry
+   accepts nothing, and the report gives its line's number. Delete those lines, the last one first.
+
+   ```text
+   unused   PAR: line 1 of --accept matches no problem
+   ```
+
+An *entry* is a `missing`, `unclear`, `lap` or `silent` line. Blank lines, lines that begin with `#`,
+and white space around a line or a reason are skipped. Any other line is an error, which gives its
+number. An entry only accepts lines of its own switch and form:
+
+| Form | It's accepted if |
+|-|-|
+| A gap that lists numbers, `missing` or `unclear` | Both of its times lie within the entry's, ends included, and the entry lists every number that it lists, in either reading |
+| A pause before a restart | Both of its times lie within the entry's |
+| A `lap` line | Both of its times lie within the entry's |
+| A `silent` line | It has the same "since" file, however long the silence has lasted. That's how to retire a switch |
+
+So what's left of a gap stays accepted when some files are fetched again. But one entry must cover a
+whole line, and a gap that has grown is a problem, all of it. If an entry's second time is before its
+first, or over 365 days after it, the line must have the very same two neighbors. If several entries
+accept a line, the first gives the reason, and they all count as used.
+
+A line that meets these terms is still a problem if it's plainly another loss: one that reaches
+beyond the entry's two files in the switch's order, or lacks a number that the entry has excused
+already. That takes a wrong clock, a batch, or a lap or restart that was hidden in the entry's
+period. Once the entry's own two files have been purged, the order can't show that any more.
+
+Names that differ only in bytes that can't be printed look the same in the report. For such switches
+an entry only accepts a line that hasn't changed, and if two have the very same line, it accepts both.
 
 ## A pause before a restart
 Before a restart, a switch may have been down, or have written files that were lost. Take the time
@@ -161,11 +216,18 @@ crash.
 - **Silence (6).** Given a switch's rhythm, it's judged silent just when all of its files, apart
   from any dated in the future, are older than that rhythm and the transit time allow. Learning
   the rhythm is only tested.
+- **Accepting (11, 12, 13).** Every line keeps its place and its words, and the only new ones are
+  `unused` lines. A line only becomes `accepted` if an entry has its switch's printed name and meets
+  the terms above, and it ends with such an entry's reason. It always does if an entry can only be
+  read as saying just what the line says. These are only tested: reading an entry, that a line is
+  compared by the times and numbers that it shows, that what's left of a loss stays accepted, that
+  another loss within an entry's terms is refused, that the first entry gives the reason, which
+  entries are unused, and the count on the last line.
 - **Lines and the exit code.** Each gap gets one line, of the kind that the table above gives, and
   so does each other finding on a switch or its copies, such as a pause before a restart. Every line
   is printed. A finished audit exits with 1 just when it found a gap that isn't awaited, or
-  something else that the table calls a problem, and otherwise with 0. Putting a line into words is
-  only tested.
+  something else that the table calls a problem, and otherwise with 0. With `--accept`, it exits
+  with 1 just when such a line is left unaccepted. Putting a line into words is only tested.
 
 ## What's only tested
 Besides what's named above: reading the options, working out how many files a pause leaves time for,
@@ -179,8 +241,9 @@ also has its clock set back without a restart, and steady ones restart with it s
 punctual one has to have its losses before a restart reported. Others write in bursts, or only by
 day. More tests move a file or purge the archive before each of the audit's file operations in turn,
 fail the disk during a survey, and run the built program among real collectors and on a large
-archive.
+archive. For `--accept`, made-up switches lose files and get some back, and what's accepted is
+compared with a slow model. A script goes through the routine with 10,000 entries.
 
 ## What's checked at run time
 The limits in package.stet also keep the program from changing any file, or reading outside the
-folders that it's given and the machine's time zone.
+folders and the file that it's given and the machine's time zone.
