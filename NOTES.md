@@ -1,21 +1,23 @@
 # Notes
 
 ## Open questions
-- **May an entry of `--accept` be refused a line that its times and numbers cover?** That can be the
-  same number on another lap or after another restart, if a clock was set back, files came in a
-  batch or the entry's period hid a lap. For now rule 11 comes first, and the line stays a problem
-  until it's copied in too.
-- **Should the report tell apart switches whose names differ only in bytes that can't be printed?**
-  If two of them have the very same line, rules 11 and 12 clash. For now one entry accepts both.
+- **With `--since`, is a gap history if it begins before the period and ends in it?** A lost file has
+  no name to go by, so rules 3 and 14 can clash. For now it's reported, unless the file after it is
+  dated at the period's very start, and the switch is known to write one file at a time.
+- **Is a file history if its name is old only because its switch's clock was set back or unset?** The
+  ticket goes by names, but that would hide last night's losses and conflicts. For now rules 3, 5 and
+  9 come first, wherever the switch's order shows that the file may be from the period.
 
 ## Rules that must always hold
 1. A file that's only moving between the folders is never called missing. Nothing is called missing
    until a second look, through incoming, working and archive in that order, has failed to find it.
 2. A normal wraparound is never a gap.
 3. No loss is hidden: each number that a switch skipped is in a gap, or is explained by a restart.
+   Only `--since` leaves any out, and only old ones.
 4. When a restart and a loss both fit, the report gives both readings. That includes a long pause
    before a restart, which is a problem unless it's awaited.
-5. Copies of a file that differ are reported, and copies that are the same aren't.
+5. Copies of a file that differ are reported, and copies that are the same aren't. Only `--since`
+   leaves any out, and only old ones.
 6. A switch is called silent when it's later than its own rhythm allows, and not before.
 7. The audit changes nothing in the folders, and gives no verdict if it couldn't read them all.
 8. A restart with a clock that's set back or unset gives no `missing`, `unclear`, `lap` or
@@ -26,11 +28,15 @@
 10. A clock that's set back or unset doesn't by itself make a pause before a restart, where the
     names show what happened.
 11. An entry of `--accept` never excuses a different loss: not another switch's, not a number that
-    it doesn't list, and not the same number on another lap or after another restart.
+    it doesn't list, and not the same number on another lap or after another restart. That holds
+    even for a loss that's within the entry's terms.
 12. Any `missing`, `unclear`, `lap` or `silent` line that the audit prints is accepted when it's
-    copied into that file unchanged.
+    copied into that file unchanged. Where switches' names print alike, this comes before rule 11.
 13. Accepting drops no line and changes no finding. The audit exits with 1 just when a problem is
     left unaccepted.
+14. A loss that's wholly history never fails an audit with `--since`.
+15. `--since` only chooses what's reported. Each switch is still judged from all of its files, and
+    without the option nothing is left out.
 
 ## Other rules
 - Files are named like `LON-01_0042_202701070900.dat`, in UTC, unless the operator gives another
@@ -39,7 +45,7 @@
   or 0 to 9999 if it has a file numbered 0. A counter that wraps sooner, as at 65535, looks like a
   restart until the operator gives `--counter`. Without that, the loss of a switch's only file 0
   also goes unnoticed.
-- Each name in `--counter` that has no `switch` line gets one `range` line, and isn't counted as a
+- Each name in `--counter` that has no files at all gets one `range` line, and isn't counted as a
   switch. These lines come in order of name, after all the switches' lines and before any `ignored`
   line. If no file's name matches at all, there's still no verdict.
 - After a restart, a counter begins at the number that it wraps around to.
@@ -111,3 +117,11 @@
 - If a switch's name has an entry's words in it, so that the entry can be read in several ways, it's
   for the longest name that has files, or else for the shortest.
 - The last line groups the thousands in each of its counts, as in `10,000 accepted`.
+- With `--since`, a silent switch is reported however long ago it stopped, under a `switch` line
+  that may count 0 files. If no switch has anything to show, the audit passes with `0 switches`.
+- A restart, a clock that goes back or a reused number is reported if either of its two files is the
+  period's. A restart is left out along with its loss, if that's wholly history.
+- The `undated` and `range` lines count only the period's files. Those dated in the future are the
+  period's.
+- An entry that has excused a number in history doesn't excuse it again in the period.
+- The period's start keeps any fraction of a second, which the last line leaves off.
