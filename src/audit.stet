@@ -3,6 +3,7 @@ import ./counter { Range }
 import ./inventory { Switch }
 import ./names { Stamp }
 import ./pauses
+import ./period { Period }
 import ./rhythm { Rhythm }
 import ./sequence { Sequence }
 import ./steps { Step }
@@ -10,8 +11,9 @@ import ./steps { Step }
 // The longest that a file takes to get here, counted from when its switch has finished it.
 pub type Transit = Duration where it >= 0s, "can't be negative"
 
-// `started` and `ended` are the times of the survey.
-pub data Timing { started: Moment, ended: Moment, transit: Transit }
+// `started` and `ended` are the times of the survey. `since` is the start of the period to report
+// on.
+pub data Timing { started: Moment, ended: Moment, transit: Transit, since: Moment? = none }
 
 // A time that's well in the future is wrong, and mustn't excuse a gap for ever.
 fn Timing.horizon(self) -> Moment { @ended + @transit }
@@ -49,6 +51,7 @@ pub data SwitchAudit {
   silence: Silence?,
   future_dated: List<Stamp>,
   out_of_range: List<Stamp>,
+  period: Period,
 }
 
 pub data Silence { latest: Stamp, lasted: Duration }
@@ -104,6 +107,7 @@ pub fn SwitchAudit.of(switch: Switch, given_range: Range?, timing: Timing) -> Sw
     silence: silence_of(stamps, sequence.rhythm, timing),
     future_dated: stamps.filter(stamp => timing.is_future(stamp.time)),
     out_of_range: stamps.filter(stamp => not range.has(stamp.counter)),
+    period: Period { start: timing.since },
   }
 }
 

@@ -4,6 +4,7 @@
 import cli
 import io
 import system
+import time
 import zone
 import ./audit { SwitchAudit, Timing, Transit }
 import ./copies
@@ -32,6 +33,7 @@ data Options {
   wait: Wait = 2s,  // the pause before the second look
   now: Moment?,  // judge lateness as of this time, as for a copy of the folders
   accept: cli.File?,  // known losses, as lines from earlier reports, which are then no problem
+  since: Text?,  // only report from this time on, or on the last while, such as 12h
 }
 
 Options is cli.Cli {
@@ -44,6 +46,7 @@ Options is cli.Cli {
   wait as "--wait DURATION"
   now as "--now TIME"
   accept as "--accept FILE"
+  since as "--since WHEN"
 }
 
 type Wait = Duration where it >= 0s, "can't be negative"
@@ -94,6 +97,7 @@ fn run(options: Options) -> u8 {
   ranges = options.counters.map(text => RangeRule.parse(text)
     else fail NoVerdict { reason: "--counter needs a range such as 1-9999 or SWITCH=0-65535" })
 
+  since = options.since.map(when => start_of_period(when, started))
   known_losses = options.accept.map(file => read_entries(file.path()))
 
   folders = Folders {
@@ -107,7 +111,7 @@ fn run(options: Options) -> u8 {
   }
 
   seen = Inventory.of(survey.run(folders, options.wait, options.transit), pattern)
-  timing = Timing { started, ended: options.now else Clock.now(), transit: options.transit }
+  timing = Timing { started, ended: options.now else Clock.now(), transit: options.transit, since }
 
   // A wrong pattern or a disk that isn't mounted mustn't pass for a clean audit.
   if seen.switches.is_empty() {
@@ -116,12 +120,26 @@ fn run(options: Options) -> u8 {
 
   var findings = report_on(seen, folders, ranges, timing)
   if known_losses is some(given) { findings = findings.accepting(given) }
-  io.write_stdout(findings.finish(seen.switches.size))
+  io.write_stdout(findings.finish())
   if findings.problems() > 0 { 1 } else { 0 }
 }
 
 spec fn is_verdict(findings: Report, out: [u8], exit_code: u8) -> Bool {
   findings.is_printed_in(out) and exit_code == (if findings.has_problem() { 1 } else { 0 })
+}
+
+fn start_of_period(when: Str, now: Moment) -> Moment {
+  start = time.parse(when)
+    else time.parse_duration(when).map(length => now - length)
+    else fail NoVerdict {
+      reason: "--since needs a time such as 2027-01-07T09:00:00Z, or a length such as 12h",
+    }
+
+  if start > now {
+    fail NoVerdict { reason: "--since can't be after the time of the audit" }
+  }
+
+  start
 }
 
 fn read_entries(path: Path) -> List<Readings> {
@@ -150,7 +168,7 @@ fn report_on(seen: Inventory, folders: Folders, ranges: [RangeRule], timing: Tim
       or names_unknown_switch(ranges, seen)
       or any copies.check(_, _, _) returned verdict { verdict is :conflict(_, _) | :unreadable(_) })
 
-  var findings = Report.new()
+  var findings = Report.new(timing.since)
   in_order = seen.switches.keys().sorted()
   for at, name in in_order {
     invariant every done in in_order[..at] {
@@ -166,8 +184,10 @@ fn report_on(seen: Inventory, folders: Folders, ranges: [RangeRule], timing: Tim
         })
 
     switch = seen.switches[name]
-    findings.add_switch(name, SwitchAudit.of(switch, counter.given_range(ranges, name), timing))
-    for _, file in switch.files {
+    audited = SwitchAudit.of(switch, counter.given_range(ranges, name), timing)
+    findings.add_switch(name, audited)
+    for stamp, file in switch.files {
+      if not audited.period.has(stamp) { continue }
       findings.add_copies(name, folders, copies.check(folders, file, timing.transit))
     }
   }

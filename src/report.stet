@@ -7,6 +7,8 @@ import ./counter { Counter, Range, Span }
 import ./entries { Entry, Readings }
 import ./losses { Form, Loss }
 import ./names { Stamp }
+import ./period { News }
+import ./sequence { Sequence }
 import ./survey { Folders }
 import ./times { as_printed, format_duration, format_time }
 
@@ -45,9 +47,10 @@ pub type Report {
   pub readonly lines: List<Line> = [],
   orders: Map<Text, List<Stamp>> = Map(),
   counts_accepted: Bool = false,
+  since: Moment?,
 }
 
-pub fn Report.new() -> Report { Report {} }
+pub fn Report.new(since: Moment? = none) -> Report { Report { since } }
 
 pub spec fn Report.kinds(self) -> [Kind] { @lines.map(line => line.kind) }
 
@@ -74,17 +77,19 @@ pub spec fn Report.is_printed_in(self, out: [u8]) -> Bool {
   @lines.flat_map(line => line.printed().bytes).is_prefix_of(out)
 }
 
-pub fn Report.finish(self, switches: Int) -> Text {
+pub fn Report.finish(self) -> Text {
   claim @is_printed_in(result)
 
   var text = ""
   for line in @lines { text.add(line.printed()) }
+  switches = @lines.count(line => line.kind is :switch)
   problems = @problems().with_noun("problem", "problems")
   text.add("{switches.with_noun("switch", "switches")}, {problems}")
   if @counts_accepted {
     text.add(", {@lines.count(line => line.kind is :accepted).with_commas()} accepted")
   }
 
+  if @since is some(moment) { text.add(", since {format_time(moment)}") }
   text + "\n"
 }
 
@@ -267,46 +272,48 @@ pub fn Report.add_switch(edit self, name: Str, audit: SwitchAudit) {
   claim @has_problem() == ((old self).has_problem() or needs_action(audit))
 
   @orders[name] = audit.sequence.stamps
-  @add(:switch, name, summary(audit))
+  news = News.of(audit)
+  if audit.period.start is not none and news.is_empty() { return }
+
+  @add(:switch, name, summary(audit.sequence, news))
   range = audit.sequence.range
   spec before_links = self
-  for at, link in audit.links {
-    invariant @kinds() == before_links.kinds() + audit.links[..at].flat_map(done => kinds_for(done))
+  for at, link in news.links {
+    invariant @kinds() == before_links.kinds() + news.links[..at].flat_map(done => kinds_for(done))
     invariant @has_problem()
       == (before_links.has_problem()
-        or audit.links[..at].any(done => is_declared_gap(done) or done.may_hide_lap))
+        or news.links[..at].any(done => is_declared_gap(done) or done.may_hide_lap))
 
     @add_link(name, range, link)
   }
 
   spec before_reuses = self
-  for at, reuse in audit.sequence.reused {
-    invariant @kinds()
-      == before_reuses.kinds() + audit.sequence.reused[..at].map(_ => Kind.conflict)
+  for at, reuse in news.reused {
+    invariant @kinds() == before_reuses.kinds() + news.reused[..at].map(_ => Kind.conflict)
     invariant @has_problem() == (before_reuses.has_problem() or at > 0)
 
     again = format_time(reuse.again.time)
     @add(:conflict, name, "the number of {stamp_text(range, reuse.original)} is reused at {again}")
   }
 
-  if audit.silence is some(silence) {
+  if news.silence is some(silence) {
     lasted = format_duration(silence.lasted)
     loss = loss_between(:silence, silence.latest, silence.latest)
     @add(:silent, name, "nothing for {lasted}, since {stamp_text(range, silence.latest)}", loss)
   }
 
-  if audit.sequence.unplaced.first() is some(first) {
-    count = audit.sequence.unplaced.size.with_noun("file is", "files are")
+  if news.unplaced.first() is some(first) {
+    count = news.unplaced.size.with_noun("file is", "files are")
     @add(:undated, name, "{count} too old to place, starting with {stamp_text(range, first)}")
   }
 
-  if audit.future_dated.first() is some(first) {
-    count = audit.future_dated.size.with_noun("file is", "files are")
+  if news.future_dated.first() is some(first) {
+    count = news.future_dated.size.with_noun("file is", "files are")
     @add(:future, name, "{count} dated in the future, starting with {stamp_text(range, first)}")
   }
 
-  if audit.out_of_range.first() is some(first) {
-    count = audit.out_of_range.size.with_noun("file is", "files are")
+  if news.out_of_range.first() is some(first) {
+    count = news.out_of_range.size.with_noun("file is", "files are")
     @add(:range, name, "{count} outside --counter, starting with {stamp_text(range, first)}")
   }
 }
@@ -402,10 +409,8 @@ pub fn Report.add_unknown_switches(edit self, names: [Text]) {
   }
 }
 
-fn summary(audit: SwitchAudit) -> Text {
-  sequence = audit.sequence
+fn summary(sequence: Sequence, news: News) -> Text {
   range = sequence.range
-  wraparounds = audit.links.count(link => link.step is :wraparound)
   pace = if sequence.rhythm is some(rhythm) {
     "every {format_duration(rhythm.usual)}"
   } else {
@@ -413,13 +418,10 @@ fn summary(audit: SwitchAudit) -> Text {
   }
 
   parts: List<Text> = [
-    (sequence.stamps.size + sequence.reused.size + sequence.unplaced.size).with_noun(
-      "file",
-      "files",
-    ),
+    news.files.with_noun("file", "files"),
     pace,
     "counter {number(range, range.first)}-{range.last}",
-    wraparounds.with_noun("wraparound", "wraparounds"),
+    news.wraparounds.with_noun("wraparound", "wraparounds"),
   ]
 
   parts.join(", ")
