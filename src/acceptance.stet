@@ -6,7 +6,8 @@ import ./losses { Loss, meets_terms }
 import ./names { Stamp }
 
 // A line that can be accepted. `at` is its place in the report, and `switch` is as it's printed.
-pub data Problem { at: Size, switch: Text, loss: Loss }
+// A gap that --since leaves out has no place, but still uses up the numbers of an entry.
+pub data Problem { at: Size?, switch: Text, loss: Loss }
 
 // Where each of a switch's files comes in its order.
 type Order { places: Map<Stamp, Int> }
@@ -71,7 +72,9 @@ pub fn Problems.accepted_by(self, entry: Entry) -> List<Size> {
 
   // It accepts the line that it was copied from.
   claim every problem in @in_order {
-    if problem.switch == entry.switch and problem.loss == entry.loss { result.has(problem.at) }
+    if problem.at is some(at) and problem.switch == entry.switch and problem.loss == entry.loss {
+      result.has(at)
+    }
   }
 
   names_one_switch = not @shared_names.has(entry.switch)
@@ -83,7 +86,7 @@ pub fn Problems.accepted_by(self, entry: Entry) -> List<Size> {
       and not order.sets_apart(entry.loss, problem.loss)
       and not problem.loss.numbers.any(span => excused.overlaps(span))
     if problem.loss == entry.loss or is_left_of_it {
-      accepted.push(problem.at)
+      if problem.at is some(at) { accepted.push(at) }
       for span in problem.loss.numbers { excused.add(span) }
     }
   }

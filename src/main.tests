@@ -1174,3 +1174,51 @@ test "files that are undated or out of range only count in the period" with scen
     expect audit_at("10:15", "--since 2000-01-01T00:00:00Z").stdout.contains("undated  LON: 1 file")
   })
 }
+
+test "--accept works on the period's lines, and lists no unused entry" with scenarios {
+  with_files(morning_without([42, 50]), () => {
+    entries: List<Text> = [
+      "missing  {between("LON", "0041", "07T07:15", "0043", "07T07:45")}: 0042 is missing # disk",
+      "missing  {lost_0050} # link down",
+      "missing  {between("PAR", "0007", "07T09:15", "0009", "07T09:45")}: 0008 is missing",
+    ]
+
+    expect accepting(entries, "10:15", from_nine) == printed(
+      0,
+      summary_of(4)
+        + ["accepted {lost_0050} # link down", since_nine("1 switch, 0 problems, 1 accepted")],
+    )
+  })
+}
+
+test "an entry that has excused a number in history doesn't on the period's lap" with scenarios {
+  start = times.parse_time("202701070700") else panic("that's a time")
+  all = List.filled_by(16, at => {
+    time = times.format_time(start + 15m * at).replace("-", "").replace(":", "")
+    "old/RIO_{at % 9 + 1}_{time}"
+  })
+
+  with_files(all[..3] + all[13..], () => {
+    known = copy audit_at("11:00").stdout.lines()[1]
+    for path in all[4..12] { write_file(path, "fetched again") }
+    expect accepting([known], "11:00", from_nine) == printed(1, [
+      "switch   RIO: 7 files, every 15m, counter 1-9, 1 wraparound",
+      "missing  {between("RIO", "3", "07T09:45", "5", "07T10:15")}: 4 is missing",
+      since_nine("1 switch, 1 problem, 0 accepted"),
+    ])
+  })
+}
+
+test "an entry isn't passed on from a switch with no lines to one that prints alike"
+    with scenarios {
+  renamed = morning_without([50]).map(path => path.replace("LON", "L\u{1}N"))
+  with_files(renamed, () => {
+    wider = between("L\u{fffd}N", "0048", "07T09:00", "0051", "07T09:45")
+    entries: List<Text> = ["missing  {wider}: 0049-0050 (2 files) are missing"]
+    expect accepting(entries, "10:15", from_nine).exit_code == 0
+
+    for path in daily { write_file(path.replace("OSL", "L\u{2}N"), "") }
+    expect accepting(entries, "10:15", from_nine).stdout
+      .ends_with(since_nine("1 switch, 1 problem, 0 accepted") + "\n")
+  })
+}

@@ -12,7 +12,7 @@ pub fn Period.has(self, stamp: Stamp) -> Bool {
   stamp.time >= start
 }
 
-fn Period.shows(self, link: Link) -> Bool { @has(link.before) or @has(link.after) }
+pub fn Period.shows(self, link: Link) -> Bool { @has(link.before) or @has(link.after) }
 
 // What one switch has to show for the period. `files` leaves out those that are out of range.
 pub data News {

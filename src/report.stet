@@ -43,9 +43,11 @@ fn Line.printed(self) -> Text {
 }
 
 // `orders` has each switch's files in the order that it wrote them, to tell its losses apart by.
+// `old_gaps` has those that get no line, because they're history.
 pub type Report {
   pub readonly lines: List<Line> = [],
   orders: Map<Text, List<Stamp>> = Map(),
+  old_gaps: List<(Text, Loss)> = [],
   counts_accepted: Bool = false,
   since: Moment?,
 }
@@ -93,7 +95,8 @@ pub fn Report.finish(self) -> Text {
   text + "\n"
 }
 
-// Marks the lines that the entries accept, and adds a line for each entry that accepts none.
+// Marks the lines that the entries accept, and adds a line for each entry that accepts none. With
+// --since it adds no line, since an entry may be for an older loss.
 pub fn Report.accepting(take self, given: [Readings]) -> Report {
   spec was = old @lines
   spec first_ignored = was.find_where(line => line.kind is :ignored) else was.size
@@ -101,7 +104,7 @@ pub fn Report.accepting(take self, given: [Readings]) -> Report {
 
   // Every line keeps its place, and is unchanged unless an entry accepts it. The only new ones are
   // for unused entries.
-  claim added >= 0
+  claim added >= 0 and if (old @since) is not none { added == 0 }
   claim every at, line in was {
     now = result.lines[if at < first_ignored { at } else { at + added }]
     now == line or any readings in given {
@@ -120,14 +123,14 @@ pub fn Report.accepting(take self, given: [Readings]) -> Report {
     }
   }
 
-  var problems = Problems.new(acceptable(@lines))
+  var problems = Problems.new(acceptable(@lines, @old_gaps))
   for name, stamps in @orders { problems.add_switch(printed_name(name), stamps) }
   switches = Set.of(@orders.map((name, _) => printed_name(name)))
   chosen = given.map(readings => entries.choose(readings, switches))
   unused_at = @lines.find_where(line => line.kind is :ignored) else @lines.size
   unused = mark_accepted(edit @lines, problems, chosen)
   ignored = @lines.split_off(unused_at)
-  @lines.append(unused)
+  if @since is none { @lines.append(unused) }
   @lines.append(ignored)
   @counts_accepted = true
   self
@@ -182,7 +185,7 @@ spec fn is_copy(entry: Entry, line: Line) -> Bool {
 
 spec fn are_problems_of(problems: [Problem], lines: [Line]) -> Bool {
   (every problem in problems {
-    problem.at < lines.size and is_for(problem, lines[problem.at])
+    if problem.at is some(at) { at < lines.size and is_for(problem, lines[at]) }
   })
     and every at, line in lines {
       line.loss is none or any problem in problems { problem.at == at }
@@ -193,10 +196,11 @@ spec fn is_for(problem: Problem, line: Line) -> Bool {
   line.loss is some(loss) and problem.loss == loss and problem.switch == printed_name(line.subject)
 }
 
-fn acceptable(lines: [Line]) -> List<Problem> {
+fn acceptable(lines: [Line], old_gaps: [(Text, Loss)]) -> List<Problem> {
   claim are_problems_of(result, lines)
 
-  var problems = List<Problem>()
+  var problems =
+    old_gaps.map(((name, loss)) => Problem { at: none, switch: printed_name(name), loss })
   for at, line in lines {
     invariant are_problems_of(problems, lines[..at])
 
@@ -272,6 +276,10 @@ pub fn Report.add_switch(edit self, name: Str, audit: SwitchAudit) {
   claim @has_problem() == ((old self).has_problem() or needs_action(audit))
 
   @orders[name] = audit.sequence.stamps
+  for link in audit.links {
+    if not link.is_awaited and not audit.period.shows(link) { @old_gaps.push((name, gap_of(link))) }
+  }
+
   news = News.of(audit)
   if audit.period.start is not none and news.is_empty() { return }
 
