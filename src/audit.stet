@@ -39,6 +39,11 @@ pub data Link {
 
 pub fn Link.goes_back_in_time(self) -> Bool { @after.time < @before.time }
 
+// Whether files may have been lost between the two, awaited or not.
+pub fn Link.has_loss(self) -> Bool {
+  @step is not :next | :wraparound | :restart([]) or @may_hide_loss or @may_hide_lap
+}
+
 // A purge that overtakes the first look leaves holes among the files that it saw.
 fn Link.is_notable(self) -> Bool {
   not @is_purged and (@step is not :next or @may_hide_lap or @goes_back_in_time())
@@ -107,7 +112,7 @@ pub fn SwitchAudit.of(switch: Switch, given_range: Range?, timing: Timing) -> Sw
     silence: silence_of(stamps, sequence.rhythm, timing),
     future_dated: stamps.filter(stamp => timing.is_future(stamp.time)),
     out_of_range: stamps.filter(stamp => not range.has(stamp.counter)),
-    period: Period { start: timing.since },
+    period: Period.of(timing.since, sequence),
   }
 }
 

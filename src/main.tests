@@ -1222,3 +1222,32 @@ test "an entry isn't passed on from a switch with no lines to one that prints al
       .ends_with(since_nine("1 switch, 1 problem, 0 accepted") + "\n")
   })
 }
+
+test "a gap that ends at the period's very start is history" with scenarios {
+  with_files(morning_without([47]), () => {
+    expect audit_period() == printed(0, summary_of(5) + [since_nine("1 switch, 0 problems")])
+    expect audit_at("10:15", "--since 2027-01-07T08:45:00Z").stdout.contains("0047 is missing")
+  })
+}
+
+test "so is a pause before a restart, but a restart alone is shown" with scenarios {
+  paris = in_a_row(500, 4, "202701070800", "PAR") + in_a_row(1, 5, "202701070900", "PAR")
+  with_files(in_a_row(500, 4, "202701070700") + in_a_row(1, 5, "202701070900") + paris, () => {
+    expect audit_period() == printed(
+      0,
+      summary_of(5) + summary_of(5, "PAR") + [
+        "restart  {between("PAR", "0503", "07T08:45", "0001", "07T09:00")}: the switch restarted",
+        since_nine("2 switches, 0 problems"),
+      ],
+    )
+  })
+}
+
+test "a batch at the period's start may have lost its first file" with scenarios {
+  batches = ["0041_202701070845", "0042_202701070845", "0044_202701070900", "0045_202701070915"]
+  files = batches.map(name => "old/LON_{name}")
+  with_files(files, () => {
+    result = audit_at("09:30", from_nine)
+    expect result.exit_code == 1 and result.stdout.contains("0043 is missing")
+  })
+}

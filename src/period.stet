@@ -2,17 +2,28 @@
 // since its history shows its rhythm and range, and where a gap began.
 import ./audit { Link, Silence, SwitchAudit }
 import ./names { Stamp }
-import ./sequence { Reuse }
+import ./sequence { Reuse, Sequence }
 
 // Files from before `start` are history. Without a start, none are.
-pub data Period { start: Moment? }
+pub data Period { start: Moment?, writes_singly: Bool }
+
+pub fn Period.of(start: Moment?, sequence: Sequence) -> Period {
+  Period { start, writes_singly: sequence.rhythm?.batch == 1 }
+}
 
 pub fn Period.has(self, stamp: Stamp) -> Bool {
   start = @start else return true
   stamp.time >= start
 }
 
-pub fn Period.shows(self, link: Link) -> Bool { @has(link.before) or @has(link.after) }
+// Whether the file that was written just before this one may be the period's.
+fn Period.reaches_before(self, stamp: Stamp) -> Bool {
+  @has(stamp) and not (@writes_singly and @start == stamp.time)
+}
+
+pub fn Period.shows(self, link: Link) -> Bool {
+  @has(link.before) or if link.has_loss() { @reaches_before(link.after) } else { @has(link.after) }
+}
 
 // What one switch has to show for the period. `files` leaves out those that are out of range.
 pub data News {
