@@ -112,7 +112,7 @@ pub fn SwitchAudit.of(switch: Switch, given_range: Range?, timing: Timing) -> Sw
     silence: silence_of(stamps, sequence.rhythm, timing),
     future_dated: stamps.filter(stamp => timing.is_future(stamp.time)),
     out_of_range: stamps.filter(stamp => not range.has(stamp.counter)),
-    period: Period.of(timing.since, sequence),
+    period: Period.of(timing.since, sequence, timing.horizon()),
   }
 }
 

@@ -187,7 +187,7 @@ fn report_on(seen: Inventory, folders: Folders, ranges: [RangeRule], timing: Tim
     audited = SwitchAudit.of(switch, counter.given_range(ranges, name), timing)
     findings.add_switch(name, audited)
     for stamp, file in switch.files {
-      if not audited.period.has(stamp) { continue }
+      if not audited.period.may_have(stamp) { continue }
       findings.add_copies(name, folders, copies.check(folders, file, timing.transit))
     }
   }

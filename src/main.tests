@@ -1251,3 +1251,46 @@ test "a batch at the period's start may have lost its first file" with scenarios
     expect result.exit_code == 1 and result.stdout.contains("0043 is missing")
   })
 }
+
+// Returns the kinds of line that an audit of the period prints, apart from the last.
+fn kinds_in_period(time: Str) -> List<Text> {
+  report = audit_at(time, from_nine).stdout
+  lines = report.lines()
+  lines[..lines.size - 1].map(line => Text(line.cut(' ').0))
+}
+
+test "a loss after a restart in the period is reported, though its clock is behind" with scenarios {
+  wrong = each("202701070500", "200001010000")
+  restarted = in_a_row(1, 4, wrong) + in_a_row(5, 3, "202701071115")
+  with_files(morning_without([42]) + restarted[..1] + restarted[2..], () => {
+    expect kinds_in_period("12:00") == ["switch", "restart", "clock", "unclear"]
+    report = audit_at("12:00", from_nine).stdout
+    expect report.starts_with("switch   LON: 8 files,") and report.contains("0002 is missing")
+
+    write_file(restarted[2].replace("old/", "work/"), "other")
+    expect kinds_in_period("12:00").last() == "conflict"
+  })
+}
+
+test "so is one on the way from history to the period, but not one that's surely older"
+    with scenarios {
+  undated = in_a_row(1, 1, "200001010000") + in_a_row(3, 2, "200001010030")
+  with_files(in_a_row(500, 8, "202701070600") + undated + in_a_row(5, 4, "202701071030"), () => {
+    expect kinds_in_period("11:30") == ["switch", "unclear"]
+    for start in ["10:30", "10:31"] {
+      expect audit_at("11:30", "--since 2027-01-07T{start}:00Z").exit_code == 0
+    }
+  })
+}
+
+test "an old file from a clock that was ahead doesn't bring back the losses after it"
+    with scenarios {
+  (ahead, kinds): (Text, List<Text>) =
+    each(("202701070905", ["switch", "clock"]), ("202701090000", ["switch", "clock", "future"]))
+
+  steady = in_a_row(100, 41, "202701070000")
+  with_files(steady[..5] + in_a_row(105, 1, ahead) + steady[6..20] + steady[21..], () => {
+    expect audit_at("10:15").stdout.contains("0120 is missing")
+    expect kinds_in_period("10:15") == kinds
+  })
+}

@@ -2,27 +2,65 @@
 // since its history shows its rhythm and range, and where a gap began.
 import ./audit { Link, Silence, SwitchAudit }
 import ./names { Stamp }
+import ./rhythm { Rhythm }
 import ./sequence { Reuse, Sequence }
 
-// Files from before `start` are history. Without a start, none are.
-pub data Period { start: Moment?, writes_singly: Bool }
+// The period, as it falls on one switch. Files from before `start` are history, and without a start
+// none are. `misdated` has those that may have been written after the start, whatever their names
+// say.
+pub data Period { start: Moment?, writes_singly: Bool, misdated: Set<Stamp> = Set() }
 
-pub fn Period.of(start: Moment?, sequence: Sequence) -> Period {
-  Period { start, writes_singly: sequence.rhythm?.batch == 1 }
+// Times after `horizon` are known to be wrong.
+pub fn Period.of(start: Moment?, sequence: Sequence, horizon: Moment) -> Period {
+  by_names = Period { start, writes_singly: sequence.rhythm?.batch == 1 }
+  if start is none { return by_names }
+
+  order = sequence.stamps.filter(stamp => stamp.time <= horizon)
+  Period { ..by_names, misdated: Set.of(by_names.misdated_in(order, sequence.rhythm, horizon)) }
 }
 
+// Returns the files with a clock that's behind, just before the period's first file or after it.
+fn Period.misdated_in(self, order: [Stamp], rhythm: Rhythm?, horizon: Moment) -> List<Stamp> {
+  var latest: Moment? = none
+  var behind = List<Stamp>()  // the files since the latest, which are dated before it
+  for at, stamp in order {
+    if latest is some(time) and stamp.time < time {
+      behind.push(stamp)
+      continue
+    }
+
+    // If there's been no time since for the files that follow, it's this one's clock that was
+    // ahead.
+    following = order[at + 1..]
+    if rhythm is some(pace) and following.size > pace.room(horizon - stamp.time) { continue }
+
+    if not @reaches_before(stamp) { behind.clear() }
+    if @has(stamp) {
+      return behind + following.filter(later => not @reaches_before(later))
+    }
+
+    latest = stamp.time
+  }
+
+  []
+}
+
+// Whether the file is the period's by its name.
 pub fn Period.has(self, stamp: Stamp) -> Bool {
   start = @start else return true
   stamp.time >= start
 }
 
-// Whether the file that was written just before this one may be the period's.
+pub fn Period.may_have(self, stamp: Stamp) -> Bool { @has(stamp) or @misdated.has(stamp) }
+
+// Whether the file that was written just before this one may be the period's, going by this name.
 fn Period.reaches_before(self, stamp: Stamp) -> Bool {
   @has(stamp) and not (@writes_singly and @start == stamp.time)
 }
 
 pub fn Period.shows(self, link: Link) -> Bool {
-  @has(link.before) or if link.has_loss() { @reaches_before(link.after) } else { @has(link.after) }
+  if not link.has_loss() { return @has(link.before) or @has(link.after) }
+  @has(link.before) or @reaches_before(link.after) or @misdated.has(link.after)
 }
 
 // What one switch has to show for the period. `files` leaves out those that are out of range.
@@ -48,7 +86,9 @@ pub fn News.of(audit: SwitchAudit) -> News {
       link => link.step is :wraparound and period.has(link.before) and period.has(link.after)
     ),
     links: audit.links.filter(link => period.shows(link)),
-    reused: sequence.reused.filter(reuse => period.has(reuse.original) or period.has(reuse.again)),
+    reused: sequence.reused.filter(
+      reuse => period.may_have(reuse.original) or period.has(reuse.again)
+    ),
     silence: audit.silence,  // It lasts into the period, whenever it began.
     unplaced,
     future_dated: audit.future_dated.filter(stamp => period.has(stamp)),
