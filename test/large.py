@@ -28,3 +28,15 @@ assert result.returncode == 1, result.stderr
 assert lines[-1] == f"{SWITCHES} switches, {SWITCHES} problems", lines[-1]
 assert sum(line.startswith("missing ") for line in lines) == SWITCHES
 assert len(lines) == 2 * SWITCHES + 1
+
+# Each switch's loss is in a period that begins with it, and is history from the next file on.
+for first, problems in [(LOST, SWITCHES), (LOST + 1, 0)]:
+    files = DAYS * 96 - LOST - 1
+    since = time.strftime("%Y-%m-%dT%H:%M:%SZ", time.gmtime(START + 900 * first))
+    length = f"{15 * (DAYS * 96 - first)}m"
+    result = subprocess.run(command + ["--since", length], capture_output=True, text=True)
+    lines = result.stdout.splitlines()
+    assert result.returncode == min(problems, 1), result.stderr
+    assert lines[-1] == f"{SWITCHES} switches, {problems} problems, since {since}", lines[-1]
+    assert sum(f": {files:,} files, every 15m" in line for line in lines) == SWITCHES
+    assert len(lines) == SWITCHES + problems + 1

@@ -56,3 +56,4 @@ expect_text err 'no such file or folder'
 
 expect_exit 0 --help
 expect_text out usage
+expect_text out '--since WHEN'
