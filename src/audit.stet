@@ -90,6 +90,13 @@ pub fn SwitchAudit.of(switch: Switch, given_range: Range?, timing: Timing) -> Sw
   claim (result.silence is not none)
     == is_overdue(switch.files.keys(), result.sequence.rhythm, timing)
 
+  // The period is the one that was asked for, and only has history's files if the time goes back.
+  claim result.period.start == timing.since
+  claim result.period.writes_singly == (result.sequence.rhythm is some(pace) and pace.batch == 1)
+  claim if order.is_sorted_by(stamp => stamp.time) {
+    every stamp in result.period.misdated { not period.is_history(stamp, timing.since) }
+  }
+
   stamps = switch.files.keys().sorted_by(stamp => stamp.time)
   range = given_range
     else counter.guess_range(switch.counter_digits, stamps.any(stamp => stamp.counter == 0))

@@ -12,6 +12,7 @@ import ./counter { Range, RangeRule }
 import ./entries { Readings }
 import ./inventory { Inventory, Switch }
 import ./names { Pattern }
+import ./period { News }
 import ./report { Report }
 import ./survey { Folders }
 import ./times { NameClock }
@@ -68,6 +69,9 @@ fn run(options: Options) -> u8 {
       and io.printed() is some(out)
       and is_verdict(findings, out, result)
   }
+
+  // There's only a period if the operator asked for one.
+  claim before report_on(_, _, _, at_time) { (at_time.since is none) == (options.since is none) }
 
   // With --accept, that goes for the same report once the file's entries have been applied.
   claim before Report.accepting(judged, given) {
@@ -151,9 +155,10 @@ fn read_entries(path: Path) -> List<Readings> {
 }
 
 fn report_on(seen: Inventory, folders: Folders, ranges: [RangeRule], timing: Timing) -> Report {
-  // Every switch is audited, and every file's copies are checked.
+  // Every switch is audited, and every file's copies are checked unless it's history.
   claim every name, switch in seen.switches {
-    was_audited(switch, counter.given_range(ranges, name), timing) and has_checked_copies(switch)
+    was_audited(switch, counter.given_range(ranges, name), timing)
+      and has_checked_copies(switch, timing.since)
   }
 
   // All that they find goes in the one report.
@@ -164,7 +169,7 @@ fn report_on(seen: Inventory, folders: Folders, ranges: [RangeRule], timing: Tim
   // There's a problem just when one of those found something that needs action, or the operator
   // named a switch that wasn't audited.
   claim result.has_problem()
-    == ((any SwitchAudit.of(_, _, _) returned audit { report.needs_action(audit) })
+    == ((any SwitchAudit.of(_, _, _) returned audit { report.needs_action(News.of(audit)) })
       or names_unknown_switch(ranges, seen)
       or any copies.check(_, _, _) returned verdict { verdict is :conflict(_, _) | :unreadable(_) })
 
@@ -174,11 +179,11 @@ fn report_on(seen: Inventory, folders: Folders, ranges: [RangeRule], timing: Tim
     invariant every done in in_order[..at] {
       seen.switches.get(done) is some(switch)
         and was_audited(switch, counter.given_range(ranges, done), timing)
-        and has_checked_copies(switch)
+        and has_checked_copies(switch, timing.since)
     }
 
     invariant findings.has_problem()
-      == ((any SwitchAudit.of(_, _, _) returned audit { report.needs_action(audit) })
+      == ((any SwitchAudit.of(_, _, _) returned audit { report.needs_action(News.of(audit)) })
         or any copies.check(_, _, _) returned verdict {
           verdict is :conflict(_, _) | :unreadable(_)
         })
@@ -187,9 +192,17 @@ fn report_on(seen: Inventory, folders: Folders, ranges: [RangeRule], timing: Tim
     audited = SwitchAudit.of(switch, counter.given_range(ranges, name), timing)
     findings.add_switch(name, audited)
     for stamp, file in switch.files {
+      invariant every done, checked in switch.files {
+        _rest.has(done)
+          or period.is_history(done, timing.since)
+          or copies.check(file: checked) returned _
+      }
+
       if not audited.period.may_have(stamp) { continue }
       findings.add_copies(name, folders, copies.check(folders, file, timing.transit))
     }
+
+    prove has_checked_copies(switch, timing.since)
   }
 
   findings.add_unknown_switches(unknown_switches(ranges, seen))
@@ -222,8 +235,10 @@ spec fn was_audited(switch: Switch, range: Range?, timing: Timing) -> Bool {
   }
 }
 
-spec fn has_checked_copies(switch: Switch) -> Bool {
-  every _, file in switch.files { copies.check(file: file) returned _ }
+spec fn has_checked_copies(switch: Switch, since: Moment?) -> Bool {
+  every stamp, file in switch.files {
+    period.is_history(stamp, since) or copies.check(file: file) returned _
+  }
 }
 
 fn main() -> u8 {

@@ -12,6 +12,15 @@ pub data Period { start: Moment?, writes_singly: Bool, misdated: Set<Stamp> = Se
 
 // Times after `horizon` are known to be wrong.
 pub fn Period.of(start: Moment?, sequence: Sequence, horizon: Moment) -> Period {
+  claim result.start == start
+  claim result.writes_singly == (sequence.rhythm is some(pace) and pace.batch == 1)
+
+  // Allowing for wrong clocks never brings back the history of a switch whose time hasn't gone
+  // back.
+  claim if sequence.stamps.is_sorted_by(stamp => stamp.time) {
+    every stamp in result.misdated { not is_history(stamp, start) }
+  }
+
   by_names = Period { start, writes_singly: sequence.rhythm?.batch == 1 }
   if start is none { return by_names }
 
@@ -21,9 +30,17 @@ pub fn Period.of(start: Moment?, sequence: Sequence, horizon: Moment) -> Period 
 
 // Returns the files with a clock that's behind, just before the period's first file or after it.
 fn Period.misdated_in(self, order: [Stamp], rhythm: Rhythm?, horizon: Moment) -> List<Stamp> {
+  claim if order.is_sorted_by(stamp => stamp.time) {
+    every stamp in result { not is_history(stamp, @start) }
+  }
+
   var latest: Moment? = none
   var behind = List<Stamp>()  // the files since the latest, which are dated before it
   for at, stamp in order {
+    invariant if order.is_sorted_by(file => file.time) {
+      behind.is_empty() and if latest is some(time) { at > 0 and time <= order[at - 1].time }
+    }
+
     if latest is some(time) and stamp.time < time {
       behind.push(stamp)
       continue
@@ -43,6 +60,10 @@ fn Period.misdated_in(self, order: [Stamp], rhythm: Rhythm?, horizon: Moment) ->
   }
 
   []
+}
+
+pub spec fn is_history(stamp: Stamp, since: Moment?) -> Bool {
+  since is some(start) and stamp.time < start
 }
 
 // Whether the file is the period's by its name.
@@ -76,6 +97,55 @@ pub data News {
 }
 
 pub fn News.of(audit: SwitchAudit) -> News {
+  spec since = audit.period.start
+  spec misdated = audit.period.misdated
+
+  // Without --since, nothing is left out.
+  claim if since is none {
+    result.links == audit.links
+      and result.reused == audit.sequence.reused
+      and result.unplaced == audit.sequence.unplaced
+      and result.future_dated == audit.future_dated
+      and result.out_of_range == audit.out_of_range
+  }
+
+  // Whatever touches a file of the period is kept, unless it's a loss that's wholly history.
+  claim every link in audit.links {
+    if not (is_history(link.before, since) and is_history(link.after, since))
+        and not is_old_loss(link, audit.period) {
+      result.links.has(link)
+    }
+  }
+
+  claim every reuse in audit.sequence.reused {
+    if not (is_history(reuse.original, since) and is_history(reuse.again, since)) {
+      result.reused.has(reuse)
+    }
+  }
+
+  claim result.silence == audit.silence
+
+  // Nothing is made up, and nothing is kept of history's files unless they're misdated.
+  claim every link in result.links {
+    audit.links.has(link)
+      and (misdated.has(link.after)
+        or not (is_old_loss(link, audit.period)
+          or (is_history(link.before, since) and is_history(link.after, since))))
+  }
+
+  claim every reuse in result.reused {
+    audit.sequence.reused.has(reuse)
+      and (misdated.has(reuse.original)
+        or not (is_history(reuse.original, since) and is_history(reuse.again, since)))
+  }
+
+  claim every stamp: Stamp {
+    is_new = not is_history(stamp, since)
+    result.unplaced.has(stamp) == (is_new and audit.sequence.unplaced.has(stamp))
+      and result.future_dated.has(stamp) == (is_new and audit.future_dated.has(stamp))
+      and result.out_of_range.has(stamp) == (is_new and audit.out_of_range.has(stamp))
+  }
+
   (period, sequence) = (audit.period, audit.sequence)
   unplaced = sequence.unplaced.filter(stamp => period.has(stamp))
   News {
@@ -94,6 +164,14 @@ pub fn News.of(audit: SwitchAudit) -> News {
     future_dated: audit.future_dated.filter(stamp => period.has(stamp)),
     out_of_range: audit.out_of_range.filter(stamp => period.has(stamp)),
   }
+}
+
+// Whether a gap, a pause or a lap ends at the period's very start, with no batch to reach into it.
+spec fn is_old_loss(link: Link, period: Period) -> Bool {
+  (link.may_hide_loss or link.may_hide_lap or link.step is not :next | :wraparound | :restart([]))
+    and is_history(link.before, period.start)
+    and period.start == link.after.time
+    and period.writes_singly
 }
 
 pub fn News.is_empty(self) -> Bool {

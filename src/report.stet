@@ -84,9 +84,13 @@ pub fn Report.finish(self) -> Text {
 
   var text = ""
   for line in @lines { text.add(line.printed()) }
+  text + @last_line()
+}
+
+fn Report.last_line(self) -> Text {
   switches = @lines.count(line => line.kind is :switch)
   problems = @problems().with_noun("problem", "problems")
-  text.add("{switches.with_noun("switch", "switches")}, {problems}")
+  var text = "{switches.with_noun("switch", "switches")}, {problems}"
   if @counts_accepted {
     text.add(", {@lines.count(line => line.kind is :accepted).with_commas()} accepted")
   }
@@ -262,18 +266,20 @@ spec fn only_if(is_due: Bool, kind: Kind) -> [Kind] {
 }
 
 pub fn Report.add_switch(edit self, name: Str, audit: SwitchAudit) {
-  // Each finding gets one line, of its own kind.
+  spec shown = News.of(audit)
+
+  // Each finding of the period gets one line, of its own kind.
   claim @kinds()
     == (old self).kinds()
-      + [:switch]
-      + audit.links.flat_map(link => kinds_for(link))
-      + audit.sequence.reused.map(_ => Kind.conflict)
-      + only_if(audit.silence is not none, :silent)
-      + only_if(audit.sequence.unplaced.size > 0, :undated)
-      + only_if(audit.future_dated.size > 0, :future)
-      + only_if(audit.out_of_range.size > 0, :range)
+      + only_if(audit.period.start is none or not shown.is_empty(), :switch)
+      + shown.links.flat_map(link => kinds_for(link))
+      + shown.reused.map(_ => Kind.conflict)
+      + only_if(shown.silence is not none, :silent)
+      + only_if(shown.unplaced.size > 0, :undated)
+      + only_if(shown.future_dated.size > 0, :future)
+      + only_if(shown.out_of_range.size > 0, :range)
 
-  claim @has_problem() == ((old self).has_problem() or needs_action(audit))
+  claim @has_problem() == ((old self).has_problem() or needs_action(shown))
 
   @orders[name] = audit.sequence.stamps
   for link in audit.links {
@@ -368,13 +374,13 @@ fn printed_stamp(stamp: Stamp) -> Stamp { Stamp { ..stamp, time: as_printed(stam
 pub spec fn Report.has_problem(self) -> Bool { @lines.any(line => line.kind.is_problem) }
 
 // What an operator has to hear of, whichever kinds of line are called problems.
-pub spec fn needs_action(audit: SwitchAudit) -> Bool {
-  audit.links.any(link => is_declared_gap(link) or link.may_hide_lap)
-    or audit.sequence.reused.size > 0
-    or audit.silence is not none
-    or audit.sequence.unplaced.size > 0
-    or audit.future_dated.size > 0
-    or audit.out_of_range.size > 0
+pub spec fn needs_action(news: News) -> Bool {
+  news.links.any(link => is_declared_gap(link) or link.may_hide_lap)
+    or news.reused.size > 0
+    or news.silence is not none
+    or news.unplaced.size > 0
+    or news.future_dated.size > 0
+    or news.out_of_range.size > 0
 }
 
 spec fn is_declared_gap(link: Link) -> Bool {
