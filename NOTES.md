@@ -6,7 +6,8 @@
   dated at the period's very start, and the switch is known to write one file at a time.
 - **Is a file history if its name is old only because its switch's clock was set back or unset?** The
   ticket goes by names, but that would hide last night's losses and conflicts. For now rules 3, 5 and
-  9 come first, wherever the switch's order shows that the file may be from the period.
+  9 come first, wherever the switch's order shows that the file may be from the period. Undated
+  files that have no place in that order stay history.
 
 ## Rules that must always hold
 1. A file that's only moving between the folders is never called missing. Nothing is called missing

@@ -39,6 +39,7 @@ verdict, if an option is wrong, a folder can't be read, no file's name matches, 
 | `--wait DURATION` | `2s` | The pause before the second look |
 | `--now TIME` | the present | Judge lateness as of this time, as for a copy of the folders |
 | `--accept FILE` | none | Known losses, as lines from earlier reports. They're then no problem |
+| `--since WHEN` | everything | Only report from this time on. It's a time as for `--now`, or a length such as `12h`, counted back from `--now` or the audit's start. It can't be later than that |
 
 ## The report
 Each line begins with its kind.
@@ -115,6 +116,41 @@ period. Once the entry's own two files have been purged, the order can't show th
 
 Names that differ only in bytes that can't be printed look the same in the report. For such switches
 an entry only accepts a line that hasn't changed, and if two have the very same line, it accepts both.
+
+## Reporting on last night only
+With `--since`, the *period* begins at that moment and includes it. Files whose names are dated
+before then are *history*. With the first example:
+
+    switch-audit in work old --now 2027-01-07T10:30:00Z --since 40m
+
+```text
+switch   LON: 0 files, every 15m, counter 0001-9999, 0 wraparounds
+silent   LON: nothing for 1h, since 0001 (2027-01-07T09:30:00Z)
+switch   PAR: 1 file, every 15m, counter 0001-9999, 0 wraparounds
+2 switches, 1 problem, since 2027-01-07T09:50:00Z
+```
+
+- Gaps, restarts, conflicts and the like among history's files get no line, and are no problem.
+  History still shows each switch's rhythm and range, so the audit takes about as long.
+- A `switch` line counts the period's files, and the wraparounds between them. A switch with nothing
+  to show gets no lines and isn't counted, but one that's silent is always shown.
+- A gap that begins in history and ends in the period is reported whole, since no name says when its
+  files were written. It's only history if it ends at the period's very start, and the switch's
+  rhythm shows that it writes one file at a time.
+- `ignored` lines stay, and a name in `--counter` is only a problem if it has no files at all.
+- `--accept` works on the lines that are left. There are no `unused` lines, so prune without
+  `--since`.
+
+**Let each period overlap the last,** as with `--since 26h` once a day. A gap that was still awaited
+at one audit would otherwise be history at the next.
+
+A restart can set a clock back or unset it, and give last night's files old names. Their losses and
+conflicts are still reported if they come after one of the period's files in the switch's order, or
+if all from there to the period's first file are dated before an earlier one. Otherwise the names
+are believed, so undated files that have no place are history. So are the files of a clock that's
+still behind, once they've passed the time at which it was set back. A file whose clock was ahead can
+bring back the losses after it, but only if the switch has had time since its date, at the quick
+pace, for all the files that follow it.
 
 ## A pause before a restart
 Before a restart, a switch may have been down, or have written files that were lost. Take the time
@@ -223,11 +259,19 @@ crash.
   compared by the times and numbers that it shows, that what's left of a loss stays accepted, that
   another loss within an entry's terms is refused, that the first entry gives the reason, which
   entries are unused, and the count on the last line.
-- **Lines and the exit code.** Each gap gets one line, of the kind that the table above gives, and
-  so does each other finding on a switch or its copies, such as a pause before a restart. Every line
-  is printed. A finished audit exits with 1 just when it found a gap that isn't awaited, or
-  something else that the table calls a problem, and otherwise with 0. With `--accept`, it exits
-  with 1 just when such a line is left unaccepted. Putting a line into words is only tested.
+- **The period (14, 15).** Without `--since`, no finding is left out. With it, a silence is kept, and
+  so is whatever was found about a file that's dated in the period, apart from a loss that ends at
+  its very start as said above. No finding is made up. If a switch's time never goes back, nothing
+  else is kept of its order. Copies are checked for every file that's dated in the period, and there
+  are no `unused` lines. These are only tested: reading WHEN, that history's copies are left out,
+  what's kept when a clock is wrong, that an entry doesn't excuse a number again in the period, and
+  the counts of files, wraparounds and switches.
+- **Lines and the exit code.** With `--since`, this is about what's kept. Each gap gets one line, of
+  the kind that the table above gives, and so does each other finding on a switch or its copies,
+  such as a pause before a restart. Every line is printed. A finished audit exits with 1 just when
+  it found a gap that isn't awaited, or something else that the table calls a problem, and otherwise
+  with 0. With `--accept`, it exits with 1 just when such a line is left unaccepted. Putting a line
+  into words is only tested.
 
 ## What's only tested
 Besides what's named above: reading the options, working out how many files a pause leaves time for,
@@ -242,7 +286,9 @@ punctual one has to have its losses before a restart reported. Others write in b
 day. More tests move a file or purge the archive before each of the audit's file operations in turn,
 fail the disk during a survey, and run the built program among real collectors and on a large
 archive. For `--accept`, made-up switches lose files and get some back, and what's accepted is
-compared with a slow model. A script goes through the routine with 10,000 entries.
+compared with a slow model. A script goes through the routine with 10,000 entries. For `--since`,
+made-up switches lose files on both sides of the start, some after a restart with a wrong clock, and
+the report is compared with what happened and with the whole audit's.
 
 ## What's checked at run time
 The limits in package.stet also keep the program from changing any file, or reading outside the
