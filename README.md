@@ -146,11 +146,11 @@ at one audit would otherwise be history at the next.
 
 A restart can set a clock back or unset it, and give last night's files old names. Their losses and
 conflicts are still reported if they come after one of the period's files in the switch's order, or
-if all from there to the period's first file are dated before an earlier one. Otherwise the names
-are believed, so undated files that have no place are history. So are the files of a clock that's
-still behind, once they've passed the time at which it was set back. A file whose clock was ahead can
-bring back the losses after it, but only if the switch has had time since its date, at the quick
-pace, for all the files that follow it.
+if they lead up to the period's first file while dated before the files that they follow. Otherwise
+the names are believed, so undated files that have no place are history. So are the files of a clock
+that's still behind, once they've passed the time at which it was set back. A file whose clock was
+ahead can bring back the losses after it, but only if the switch has had time since its date, at the
+quick pace, for all the files that follow it.
 
 ## A pause before a restart
 Before a restart, a switch may have been down, or have written files that were lost. Take the time
@@ -244,11 +244,11 @@ crash.
   no files. That each gets just one line, in order of name, is only tested.
 - **Awaited (1).** A gap is awaited just when the first look hadn't seen files on both sides of it,
   or the file after it is dated within the transit time.
-- **Copies (5).** If a file was seen in several places, each copy is looked for in all three
-  folders, until there's a conflict or a read fails. If the copies that are opened don't change
-  meanwhile, they pass just when those that are compressed alike have the same bytes. Two that
-  differ are a conflict, unless one is the start of the other. That such a short copy is awaited at
-  first, and a conflict later, is only tested.
+- **Copies (5).** If a file was seen in several places and isn't history, each copy is looked for in
+  all three folders, until there's a conflict or a read fails. If the copies that are opened don't
+  change meanwhile, they pass just when those that are compressed alike have the same bytes. Two
+  that differ are a conflict, unless one is the start of the other. That such a short copy is
+  awaited at first, and a conflict later, is only tested.
 - **Silence (6).** Given a switch's rhythm, it's judged silent just when all of its files, apart
   from any dated in the future, are older than that rhythm and the transit time allow. Learning
   the rhythm is only tested.
@@ -259,13 +259,13 @@ crash.
   compared by the times and numbers that it shows, that what's left of a loss stays accepted, that
   another loss within an entry's terms is refused, that the first entry gives the reason, which
   entries are unused, and the count on the last line.
-- **The period (14, 15).** Without `--since`, no finding is left out. With it, a silence is kept, and
-  so is whatever was found about a file that's dated in the period, apart from a loss that ends at
-  its very start as said above. No finding is made up. If a switch's time never goes back, nothing
-  else is kept of its order. Copies are checked for every file that's dated in the period, and there
-  are no `unused` lines. These are only tested: reading WHEN, that history's copies are left out,
-  what's kept when a clock is wrong, that an entry doesn't excuse a number again in the period, and
-  the counts of files, wraparounds and switches.
+- **The period (14, 15).** Without `--since`, no finding is left out. With it, a silence is kept,
+  and so is whatever was found about a file that's dated in the period, apart from a loss that ends
+  at its very start as said above. No finding is made up. If a switch's time never goes back,
+  nothing else is kept of its order. Copies are checked for every file that's dated in the period.
+  These are only tested: reading WHEN, that history's copies and `unused` lines are left out, what's
+  kept when a clock is wrong, that an entry doesn't excuse a number again in the period, and the
+  counts of files, wraparounds and switches.
 - **Lines and the exit code.** With `--since`, this is about what's kept. Each gap gets one line, of
   the kind that the table above gives, and so does each other finding on a switch or its copies,
   such as a pause before a restart. Every line is printed. A finished audit exits with 1 just when
