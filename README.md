@@ -212,36 +212,40 @@ Names can't show everything:
   `conflict`.
 
 ## What's proved
-The numbers are those of the rules in [NOTES.md](NOTES.md). Each proof is about a run that doesn't
-crash.
+The numbers are those of the rules in [NOTES.md](NOTES.md), and each item says which part of them is
+proved. Each proof is about a run that doesn't crash.
+
+**The proofs take a switch's order and rhythm as given.** Working those out is only tested. So it
+isn't proved that a file which is called missing is really absent, or that every loss is found. A
+wrong clock can put files in the wrong order, and [REVIEWS.md](REVIEWS.md) has cases of both.
 
 - **Two looks (1, 7).** No report is printed until incoming, working and archive have been listed
   twice in that order, with no listing failing. If the audit fails, it exits with 2. The program
-  only reads files, and runs no other program. That a listing finds every file is only tested.
-- **What's present (1).** A file counts as present just when a listing in either look saw it, under
-  its own name or as a transfer under way. Reading a name is only tested.
+  only reads files, and runs no other program. It's only tested that a listing finds every file,
+  that it fails if a subfolder can't be read, and that its files are credited to the right look.
+- **What's present (1).** A file counts as present just when either look saw it, under its own name
+  or as a transfer under way. Reading a name, and telling a transfer that's under way from one that
+  was abandoned, are only tested.
 - **No file is dropped (3, 9).** Every switch is audited. Each of its files is in its order, or set
   aside as a reuse, as too old to place or as out of range. Putting files in order neither drops,
-  repeats nor invents one, so one file fills one hole at most. That the dated files are in the right
-  order is only tested.
-- **Undated files (9).** One is only put between two dated neighbors if a reading of the step
-  between them leaves its number absent. It's only put before the oldest if there are undated files
-  for all the numbers in between. That it's placed whenever it could be, which file and hole are
-  chosen, and which files are undated, are only tested.
+  repeats nor invents one, so one file fills one hole at most.
+- **Undated files (9).** One is only put between two dated files if its number may be missing there.
+  It's only put before the oldest if there are undated files for all the numbers in between. It's
+  only tested which files are undated, that one is placed whenever it could be, and which file goes
+  in which hole.
 - **Wraparounds and gaps (2, 3).** Every pair of neighbors in the order is judged, starting at the
   oldest file that the second look saw. A step from the counter's last number to its first is always
-  a wraparound, and nothing else is. Each reading of any other skip lists exactly the numbers that
-  it leaves missing. A range from `--counter` is used once it's been read and picked. Guessing one
-  is only tested.
-- **Restart or loss (4).** Given how many files there was time for, both readings are kept when both
-  fit, unless they'd name the same files. After a dated file, a restart is only the sole reading if
-  the counter had no time to go around at the switch's quick pace. Learning the pace is only tested.
-- **A pause before a restart (4, 10).** Given a switch's rhythm and how far its clock leapt, a sole
-  restart gets the second reading just when its pause is as long as is said above. The jump from an
-  undated file never does. Nothing is put down to a leap if the switch's time never goes back. If it
-  does go back, working out the leap is only tested.
-- **Names in `--counter`.** Once the options are read, it's a problem if one names a switch that has
-  no files. That each gets just one line, in order of name, is only tested.
+  a wraparound, and nothing else is. For any other skip, each reading lists exactly the numbers that
+  were skipped. Finding a switch's range, from `--counter` or by guessing, is only tested.
+- **Restart or loss (4).** If there was time for both, both readings are kept, unless they'd name
+  the same files. After a dated file, a restart is only the sole reading if the counter had no time
+  to go around at the switch's quick pace.
+- **A pause before a restart (4, 10).** A restart that's the sole reading gets a second one just when
+  its pause is as long as is said above. The jump from an undated file never does. If the switch's
+  time goes back somewhere, part of a pause may be put down to its clock being put right, and how
+  much is only tested. Otherwise the whole pause counts.
+- **Names in `--counter`.** It's a problem if one names a switch that has no files. That each gets
+  just one line, in order of name, is only tested.
 - **Awaited (1).** A gap is awaited just when the first look hadn't seen files on both sides of it,
   or the file after it is dated within the transit time.
 - **Copies (5).** If a file was seen in several places and isn't history, each copy is looked for in
@@ -249,29 +253,30 @@ crash.
   change meanwhile, they pass just when those that are compressed alike have the same bytes. Two
   that differ are a conflict, unless one is the start of the other. That such a short copy is
   awaited at first, and a conflict later, is only tested.
-- **Silence (6).** Given a switch's rhythm, it's judged silent just when all of its files, apart
-  from any dated in the future, are older than that rhythm and the transit time allow. Learning
-  the rhythm is only tested.
-- **Accepting (11, 12, 13).** Every line keeps its place and its words, and the only new ones are
+- **Silence (6).** A switch with a known rhythm is judged silent just when its latest file is older
+  than that rhythm and the transit time allow. Files dated in the future don't count.
+- **Accepting (11, 12, 13).** Every line keeps its order and its words, and the only new ones are
   `unused` lines. A line only becomes `accepted` if an entry has its switch's printed name and meets
-  the terms above, and it ends with such an entry's reason. It always does if an entry can only be
-  read as saying just what the line says. These are only tested: reading an entry, that a line is
-  compared by the times and numbers that it shows, that what's left of a loss stays accepted, that
-  another loss within an entry's terms is refused, that the first entry gives the reason, which
-  entries are unused, and the count on the last line.
-- **The period (14, 15).** Without `--since`, no finding is left out. With it, a silence is kept,
-  and so is whatever was found about a file that's dated in the period, apart from a loss that ends
-  at its very start as said above. No finding is made up. If a switch's time never goes back,
-  nothing else is kept of its order. Copies are checked for every file that's dated in the period.
-  These are only tested: reading WHEN, that history's copies and `unused` lines are left out, what's
-  kept when a clock is wrong, that an entry doesn't excuse a number again in the period, and the
-  counts of files, wraparounds and switches.
-- **Lines and the exit code.** With `--since`, this is about what's kept. Each gap gets one line, of
-  the kind that the table above gives, and so does each other finding on a switch or its copies,
-  such as a pause before a restart. Every line is printed. A finished audit exits with 1 just when
-  it found a gap that isn't awaited, or something else that the table calls a problem, and otherwise
-  with 0. With `--accept`, it exits with 1 just when such a line is left unaccepted. Putting a line
-  into words is only tested.
+  the terms in the table above, and it ends with such an entry's reason. An entry that says just
+  what a line says always accepts it, unless that entry can also be read in another way.
+
+  It's only tested that a different loss within an entry's terms is refused, and that what's left of
+  a loss stays accepted. So are reading an entry, comparing a line by the times and numbers that it
+  shows, which entry gives the reason, which entries are unused, and the count on the last line.
+- **The period (14, 15).** Without `--since`, no finding is left out, and with it none is made up.
+  It keeps a silence, and whatever was found about a file that's dated in the period, apart from a
+  loss that ends at the period's very start, as said above. Every such file has its copies checked.
+  A gap between two of history's files is left out if the switch's time never goes back.
+
+  So it isn't proved that an old loss never fails the audit. What's kept when the time does go back
+  is only tested. So are reading WHEN, leaving out history's copies and the `unused` lines, that an
+  entry doesn't excuse a number again in the period, and the counts of files, wraparounds and
+  switches.
+- **Lines and the exit code.** Each gap that's kept gets one line, of the kind that the table above
+  gives, and so does each other finding on a switch or its copies. Every line is printed. A finished
+  audit exits with 1 just when it has a line that the table calls a problem and that isn't accepted,
+  and otherwise with 0. A line's words, including the switch and the numbers that it names, are only
+  tested.
 
 ## What's only tested
 Besides what's named above: reading the options, working out how many files a pause leaves time for,
