@@ -1294,3 +1294,19 @@ test "an old file from a clock that was ahead doesn't bring back the losses afte
     expect kinds_in_period("10:15") == kinds
   })
 }
+
+// These switches send files again, under other times.
+
+const usual_run: List<Text> = in_a_row(1, 24, "202701070000")
+
+fn reuse_of(number: Str, earlier: Str, later: Str) -> Text {
+  (first, again) = ("2027-01-07T{earlier}:00Z", "2027-01-07T{later}:00Z")
+  "conflict LON: the number of {number} ({first}) is reused at {again}"
+}
+
+test "a reused number is a conflict, though the extra file is the earlier one" with scenarios {
+  with_files(usual_run + in_a_row(20, 1, "202701070440"), () => {
+    expect audit_at("06:00")
+      == printed(1, summary_of(25) + [reuse_of("0020", "04:40", "04:45"), "1 switch, 1 problem"])
+  })
+}
