@@ -1310,3 +1310,24 @@ test "a reused number is a conflict, though the extra file is the earlier one" w
       == printed(1, summary_of(25) + [reuse_of("0020", "04:40", "04:45"), "1 switch, 1 problem"])
   })
 }
+
+test "files that are sent again are conflicts, and make no gap" with scenarios {
+  again = in_a_row(5, 1, "202701070401") + in_a_row(10, 1, "202701070402")
+  with_files(usual_run + again, () => {
+    conflicts = [reuse_of("0005", "01:00", "04:01"), reuse_of("0010", "02:15", "04:02")]
+    expect audit_at("06:00") == printed(1, summary_of(26) + conflicts + ["1 switch, 2 problems"])
+  })
+}
+
+test "a file that's sent again doesn't change the gap after it" with scenarios {
+  with_files(usual_run[..17] + usual_run[18..] + in_a_row(5, 1, "202701070401"), () => {
+    expect audit_at("06:00") == printed(
+      1,
+      summary_of(24) + [
+        "missing  {between("LON", "0017", "07T04:00", "0019", "07T04:30")}: 0018 is missing",
+        reuse_of("0005", "01:00", "04:01"),
+        "1 switch, 2 problems",
+      ],
+    )
+  })
+}
