@@ -104,7 +104,8 @@ fn oldest(range: Range, rhythm: Rhythm, mixed: [Run]) -> Int {
     run => run.first().time - rhythm.usual * (run.first().counter - range.first)
   ) else panic("an overlap has runs")
 
-  // If it comes close to counting on from the earliest, or fills a hole there, it's no restart.
+  // The earliest is no restart if the other comes close to counting on from it, fills a hole there,
+  // or only repeats its numbers while it goes on.
   (earliest, other) = (mixed[0], mixed[at])
   number = other.first().counter
   skipped = range.count_between(earliest.last().counter, number)
@@ -112,7 +113,7 @@ fn oldest(range: Range, rhythm: Rhythm, mixed: [Run]) -> Int {
     skipped >= min(earliest.stamps.size, other.stamps.size)
       or other.first().time == earliest.first().time
   } else {
-    earliest.has(number)
+    earliest.has(number) and (other.end > earliest.end or not earliest.has(other.last().counter))
   }
 
   if is_apart and skipped >= earliest.first().counter - range.first { at } else { 0 }
