@@ -23,7 +23,8 @@
 7. The audit changes nothing in the folders, and gives no verdict if it couldn't read them all.
 8. A restart with a clock that's set back or unset gives no `missing`, `unclear`, `lap` or
    `conflict` line when every file is there under its own name, and would have given none with a
-   right clock. Where the names can't tell that from a loss, rules 3 and 4 come first.
+   right clock. Where the names can't tell that from a loss, rules 3 and 4 come first, and where
+   they can't tell it from a reuse, rule 16 does.
 9. One file fills one hole at most, and a file that was really lost after such a restart is still
    reported.
 10. A clock that's set back or unset doesn't by itself make a pause before a restart, where the
@@ -38,6 +39,9 @@
 14. A loss that's wholly history never fails an audit with `--since`.
 15. `--since` only chooses what's reported. Each switch is still judged from all of its files, and
     without the option nothing is left out.
+16. Files that repeat a run's numbers while it goes on are conflicts, however many there are, and
+    neither make a gap nor hide one. The exceptions are those that begin at the counter's first
+    number or outlast that run, and a restart whose losses there was time for.
 
 ## Other rules
 - Files are named like `LON-01_0042_202701070900.dat`, in UTC, unless the operator gives another
@@ -80,8 +84,9 @@
   another stay together, and the run that began first comes first. The oldest run's start may have
   been purged, so its counter and the rhythm say when it began.
 - The clock is believed unless that would need lost files that there was no time for.
-- Files that repeat a run's numbers while it goes on are reuses, and not a restart, unless they
-  begin at the counter's first number or outlast that run.
+- A reused number's line gives the earlier time first. That file takes the number's place in the
+  order, and may get a `clock` line, unless its time could change a gap or a pause. Otherwise the
+  run's own file does. Files that are sent again are no part of the rhythm.
 - After a restart has set the clock back, a leap ahead by up to as much gives no `lap` line.
 - Where the time goes back, with a restart or without, the clock is behind by as much as the file is
   early. The next long pauses put it right, and that much of them is no pause before a restart. If

@@ -257,6 +257,12 @@ test "many restarts don't make a batch-writing switch look as if its clock was s
   check_history(Range { first: 0, last: 9 }, 8, runs.flat_map(events => events), :batches(4))
 }
 
+test "restarts that lose files under a right clock aren't reuses" {
+  twice: List<Event> = [:deliver(4), :lose(3), :restart, :deliver(2), :restart, :lose(1)]
+  check_history(four_digits, 9987, twice, :uneven(List.filled(28, 15m)))
+  check_history(Range { first: 0, last: 9 }, 8, [:lose(4), :lose(3), :deliver(2), :lose(1)])
+}
+
 test "a second restart doesn't make up for the file that the first one lost" {
   slow_switch: List<Event> = [:idle(4), :deliver(1), :idle(4), :deliver(1)]
   check_history(

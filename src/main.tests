@@ -1331,3 +1331,29 @@ test "a file that's sent again doesn't change the gap after it" with scenarios {
     )
   })
 }
+
+test "an extra file that's far too early shows that the time goes back" with scenarios {
+  with_files(usual_run + in_a_row(20, 1, "202701070340"), () => {
+    expect audit_at("06:00") == printed(
+      1,
+      summary_of(25) + [
+        "clock    {between("LON", "0019", "07T04:30", "0020", "07T03:40")}: the time goes back",
+        reuse_of("0020", "03:40", "04:45"),
+        "1 switch, 1 problem",
+      ],
+    )
+  })
+}
+
+test "next to a gap it doesn't, since its time would leave room for a restart" with scenarios {
+  with_files(usual_run[..6] + usual_run[7..] + in_a_row(6, 1, "202701070001"), () => {
+    expect audit_at("06:00") == printed(
+      1,
+      summary_of(24) + [
+        "missing  {between("LON", "0006", "07T01:15", "0008", "07T01:45")}: 0007 is missing",
+        reuse_of("0006", "00:01", "01:15"),
+        "1 switch, 2 problems",
+      ],
+    )
+  })
+}

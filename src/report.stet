@@ -306,8 +306,8 @@ pub fn Report.add_switch(edit self, name: Str, audit: SwitchAudit) {
     invariant @kinds() == before_reuses.kinds() + news.reused[..at].map(_ => Kind.conflict)
     invariant @has_problem() == (before_reuses.has_problem() or at > 0)
 
-    again = format_time(reuse.again.time)
-    @add(:conflict, name, "the number of {stamp_text(range, reuse.original)} is reused at {again}")
+    (earlier, later) = (stamp_text(range, reuse.earlier()), format_time(reuse.later().time))
+    @add(:conflict, name, "the number of {earlier} is reused at {later}")
   }
 
   if news.silence is some(silence) {

@@ -15,7 +15,7 @@ pub fn Run.has(self, number: Counter) -> Bool { @stamps.any(stamp => stamp.count
 
 // Returns the runs in the order that they start.
 pub fn deal(range: Range, rhythm: Rhythm, by_time: [Stamp]) -> List<Run> {
-  var dealer = Dealer.new(range, by_time[0])
+  var dealer = Dealer.new(range, by_time.first() else return [])
   for at in 1..by_time.size {
     stamp = by_time[at]
     chosen = dealer.choose(rhythm, stamp, twin_of(by_time, at))
@@ -27,6 +27,20 @@ pub fn deal(range: Range, rhythm: Rhythm, by_time: [Stamp]) -> List<Run> {
   }
 
   dealer.runs
+}
+
+// A clock that's set back can mix all the files, so that only their numbers show the rhythm.
+pub fn rhythm_of(range: Range, by_time: [Stamp]) -> Rhythm? {
+  has_two_in_a_row = any at in 1..by_time.size {
+    range.ticks(by_time[at - 1].counter, by_time[at].counter) == 1
+      and by_time[at - 1].time < by_time[at].time
+  }
+
+  if has_two_in_a_row or by_time.is_empty() {
+    Rhythm.learn(range, by_time)
+  } else {
+    learn_rhythm(range, by_time)
+  }
 }
 
 // Mixed files don't show the rhythm, so it's learned from runs that go by the numbers alone. Where

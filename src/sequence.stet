@@ -2,6 +2,7 @@
 import ./counter { Counter, Range }
 import ./names { Stamp }
 import ./overlaps
+import ./reuses
 import ./rhythm { Rhythm }
 import ./runs
 import ./steps { Step }
@@ -18,7 +19,16 @@ pub data Sequence {
   dating: Dating = Dating {},
 }
 
+// `original` is the one that has the number's place, and may be dated after the other.
 pub data Reuse { original: Stamp, again: Stamp }
+
+pub fn Reuse.earlier(self) -> Stamp {
+  if @again.time < @original.time { @again } else { @original }
+}
+
+pub fn Reuse.later(self) -> Stamp {
+  if @again.time < @original.time { @original } else { @again }
+}
 
 pub spec fn Sequence.has(self, stamp: Stamp) -> Bool {
   @stamps.has(stamp) or @reused.any(reuse => reuse.again == stamp) or @unplaced.has(stamp)
@@ -141,8 +151,72 @@ fn Sequence.of_dated(range: Range, take by_time: List<Stamp>, horizon: Moment) -
   }
 
   order_ties(range, edit by_time)
+  originals = reuses.find(range, by_time)
+  if originals.is_empty() { return Sequence.in_order(range, by_time, horizon) }
+
+  // The others are put in order as if the repeats had never come.
+  repeats = by_time.filter(stamp => originals.has(stamp))
+  var others = by_time.filter(stamp => not originals.has(stamp))
+  others.sort_by(stamp => (stamp.time, stamp.counter))
+  order_ties(range, edit others)
+  var sequence = Sequence.in_order(range, others, horizon)
+  sequence.add_repeats(repeats, originals)
+  sequence
+}
+
+// `repeats` are in order of time. One that's the earliest with its number may take its place.
+fn Sequence.add_repeats(edit self, repeats: [Stamp], originals: Map<Stamp, Stamp>) {
+  claim @range == old @range and @unplaced == old @unplaced
+  claim every wanted: Stamp {
+    @stamps.count(stamp => stamp == wanted) + @reused.count(reuse => reuse.again == wanted)
+      == (old @stamps).count(stamp => stamp == wanted)
+        + (old @reused).count(reuse => reuse.again == wanted)
+        + repeats.count(stamp => stamp == wanted)
+  }
+
+  reused = Set.of(originals.values())
+  var places = Map<Stamp, Int>()
+  for at, stamp in @stamps {
+    if reused.has(stamp) { places[stamp] = at }
+  }
+
+  for again in repeats {
+    place = places.get(originals[again])
+    if place is some(at) and @may_stand_in(again, at) {
+      @reused.push(Reuse { original: again, again: replace(edit @stamps[at], again) })
+    } else {
+      @reused.push(Reuse { original: place.map(at => @stamps[at]) else originals[again], again })
+    }
+  }
+
+  @reused.sort_by(reuse => reuse.later().time)
+}
+
+// Whether a file is dated before the one at `at`, and wouldn't make or hide a loss in its place.
+// It's either on the same beat, or has no gap next to it and is seen to be put right by the next
+// file.
+fn Sequence.may_stand_in(self, again: Stamp, at: Int) -> Bool {
+  rhythm = @rhythm else return false
+  early_by = @stamps[at].time - again.time
+  around = @stamps[max(at - 1, 0)..].first_items(3)
+  is_in_a_row = at > 0 and every next in 1..around.size {
+    @range.ticks(around[next - 1].counter, around[next].counter) == 1
+  }
+
+  0s < early_by < rhythm.quick / 2 or (is_in_a_row and early_by >= rhythm.slow)
+}
+
+// `by_time` has its ties in order.
+fn Sequence.in_order(range: Range, take by_time: List<Stamp>, horizon: Moment) -> Sequence {
+  claim result.range == range and result.unplaced.is_empty()
+  claim every wanted: Stamp {
+    result.stamps.count(stamp => stamp == wanted)
+        + result.reused.count(reuse => reuse.again == wanted)
+      == (old by_time).count(stamp => stamp == wanted)
+  }
+
   overlaps.separate(range, edit by_time)
-  var sequence = Sequence { range, rhythm: rhythm_of(range, by_time) }
+  var sequence = Sequence { range, rhythm: runs.rhythm_of(range, by_time) }
   var run_start: Size = 0
   for at, stamp in by_time {
     invariant every wanted: Stamp {
@@ -161,20 +235,6 @@ fn Sequence.of_dated(range: Range, take by_time: List<Stamp>, horizon: Moment) -
   }
 
   sequence
-}
-
-// A clock that's set back can mix all the files, so that only their numbers show the rhythm.
-fn rhythm_of(range: Range, by_time: [Stamp]) -> Rhythm? {
-  has_two_in_a_row = any at in 1..by_time.size {
-    range.ticks(by_time[at - 1].counter, by_time[at].counter) == 1
-      and by_time[at - 1].time < by_time[at].time
-  }
-
-  if has_two_in_a_row or by_time.is_empty() {
-    Rhythm.learn(range, by_time)
-  } else {
-    runs.learn_rhythm(range, by_time)
-  }
 }
 
 type Place = end | hole_before(Int) | taken_by(Stamp)

@@ -175,3 +175,27 @@ test "wild names don't stop the audit" {
   widest = Range { first: 1, last: 999_999_999_999_999_999 }
   expect Sequence.rebuild(widest, stamps, horizon: now).stamps == stamps
 }
+
+test "files that begin at the first number, outlast the run or had time for losses are a restart" {
+  (before, after) = (in_a_row(1, 17, 0), in_a_row(18, 7, 255))
+  others = each(in_a_row(1, 3, 241), in_a_row(3, 12, 241), [(2, 254)])
+  expect rebuilt(before + others + after).reused.is_empty()
+}
+
+test "a file that's sent again is matched on its own lap, however far back that is" {
+  (files, again) = each((in_a_row(1, 12_000, 0), 1990), (in_a_row(1, 9000, 0), 5))
+  sent_at = 15 * (files.size - 5) + 1
+  stamps = (files + [(again, sent_at), (again + 2, sent_at)]).map(((counter, minute)) => {
+    Stamp { time: Moment.epoch() + 1m * minute, counter }
+  })
+
+  sequence = Sequence.rebuild(range, stamps, horizon: Moment.epoch() + 1m * 200_000)
+  own = files.find_last_where(file => file.0 == again) else panic("the run has it")
+  expect sequence.reused.map(reuse => reuse.original) == [stamps[own], stamps[own + 2]]
+}
+
+test "a file with a wrong time isn't a reuse of the lap before" {
+  var files = in_a_row(1, 10_100, -150_000)
+  files[10_050].1 += each(-100, 100)
+  expect order(files) == files.map(file => file.0)
+}

@@ -1,0 +1,241 @@
+// Finds the files that repeat a run's numbers while it goes on. Left among the others, they would
+// pass for restarts and gaps, and many at once would pass for the switch's pace.
+import ./counter { Counter, Range }
+import ./names { Stamp }
+import ./rhythm { Rhythm }
+import ./runs { Run }
+
+// Returns each such file, with the run's own file of that number.
+pub fn find(range: Range, by_time: [Stamp]) -> Map<Stamp, Stamp> {
+  var originals = Map<Stamp, Stamp>()
+  if not falls_back(range, by_time) { return originals }
+  rhythm = runs.rhythm_of(range, without_repeats(range, by_time)) else return originals
+  var coming = by_time
+  while coming.first() is some(first) {
+    // Follow one run to its end.
+    var host = Host { range, rhythm, stamps: [first], ticks: [0] }
+    coming = coming[1..]
+    while host.next_in(coming) is some(next) {
+      host.pass_over(coming[..next])
+      host.add(coming[next])
+      coming = coming[next + 1..]
+    }
+
+    // A burst just after its end outlasts it, and begins no other.
+    next = coming.find_where(stamp => host.are_apart(host.last(), stamp)) else coming.size
+    for stamp in host.strays(coming.first_items(next + look_ahead)) {
+      if host.own_file(stamp) is some(original) { originals[stamp] = original }
+    }
+
+    coming = coming[next..]
+  }
+
+  if not originals.is_empty() { spare_restarts(range, by_time, edit originals) }
+  originals
+}
+
+// This many files are enough to show how a run goes on.
+const look_ahead = 10
+
+// Whether the counter ever goes back or stands still, other than by starting over.
+fn falls_back(range: Range, by_time: [Stamp]) -> Bool {
+  any at in 1..by_time.size {
+    (before, after) = (by_time[at - 1].counter, by_time[at].counter)
+    after != range.first and (after <= before or range.ticks(after, before) < range.size() / 2)
+  }
+}
+
+// Returns files to learn the pace from. A number is left out if it comes twice within about a lap,
+// with no restart between. If that leaves too few, the first file with each has to serve.
+fn without_repeats(range: Range, by_time: [Stamp]) -> List<Stamp> {
+  var firsts = List<Stamp>(), first_at = Map<Counter, Int>(), repeated = Set<Stamp>(), restart = 0
+  lap = range.size() - range.size() / 10 - 1
+  for at, stamp in by_time {
+    if stamp.counter == range.first and at > 0 and by_time[at - 1].counter != range.last {
+      restart = at
+    }
+
+    if first_at.get(stamp.counter) is some(first) and first >= max(restart, at - lap) {
+      repeated.add(by_time[first])
+    } else {
+      first_at[stamp.counter] = at
+      firsts.push(stamp)
+    }
+  }
+
+  lone = firsts.filter(stamp => not repeated.has(stamp))
+  times = lone.chunks_by(stamp => stamp.time).size
+
+  // A counter of one digit repeats most of its numbers at any restart.
+  if min(times, lap) > look_ahead and times >= repeated.size { lone } else { firsts }
+}
+
+// A run that begins at the first number is a restart, and reuses none of an earlier run's numbers.
+fn spare_restarts(range: Range, by_time: [Stamp], edit originals: Map<Stamp, Stamp>) {
+  rhythm = runs.learn_rhythm(range, by_time) else return
+  all = runs.deal(range, rhythm, by_time).filter(run => is_solid(range, run))
+  var run_of = Map<Stamp, Int>()
+  for at, run in all {
+    for stamp in run.stamps { run_of[stamp] = at }
+  }
+
+  originals.retain((again, original) => {
+    (some(one), some(other)) = (run_of.get(again), run_of.get(original)) else return true
+    one == other or all[max(one, other)].first().counter != range.first
+  })
+}
+
+// Scattered repeats can be dealt into a run by chance, but then it lacks most of its numbers.
+fn is_solid(range: Range, run: Run) -> Bool {
+  range.ticks(run.first().counter, run.last().counter) < 2 * run.stamps.size
+}
+
+// The run that's being followed. It has the first pick of the files, so no repeat can break it up.
+type Host {
+  range: Range,
+  rhythm: Rhythm,
+  stamps: List<Stamp>,
+  ticks: List<i128>,  // from the first file to each
+  passed_over: List<Stamp> = [],
+  timely: Set<Stamp> = Set(),  // those that left time for a restart and its losses
+}
+
+fn Host.last(self) -> Stamp { @stamps[@stamps.size - 1] }
+
+fn Host.length(self) -> i128 { @ticks[@ticks.size - 1] }
+
+fn Host.ticks_to(self, stamp: Stamp) -> Int { @range.ticks(@last().counter, stamp.counter) }
+
+// Whether the host's counter has been past this file's number.
+fn Host.spans(self, stamp: Stamp) -> Bool {
+  @range.ticks(stamp.counter, @last().counter) <= @length()
+}
+
+fn Host.add(edit self, stamp: Stamp) {
+  @ticks.push(@length() + @ticks_to(stamp))
+  @stamps.push(stamp)
+}
+
+fn Host.pass_over(edit self, files: [Stamp]) {
+  first = files.first() else return
+  if @spans(first) and @had_time_for(files) { @timely.add(first) }
+  @passed_over.extend(files)
+}
+
+// Returns the position of the host's next file, or none if it has ended.
+fn Host.next_in(self, coming: [Stamp]) -> Int? {
+  var waited = 0, latest = @last()
+  for at, stamp in coming {
+    if @counts_on(@last(), stamp) and not @is_premature(coming[at..]) {
+      return if at > 0 and @is_overtaken(coming[..=at]) { none } else { at }
+    }
+
+    // Waiting no longer than the host has lasted keeps the whole search linear.
+    if @are_apart(latest, stamp) {
+      waited += 1
+      latest = stamp
+      if waited > @stamps.size + look_ahead { break }
+    }
+  }
+
+  none
+}
+
+// Whether two files are too far apart to be one burst of repeats.
+fn Host.are_apart(self, before: Stamp, after: Stamp) -> Bool {
+  after.time - before.time >= @rhythm.quick / 2
+}
+
+// Whether a counter had time to go on from one file to the other.
+fn Host.counts_on(self, before: Stamp, after: Stamp) -> Bool {
+  lost = @range.count_between(before.counter, after.counter)
+  lost == 0 or lost < min(@rhythm.room(after.time - before.time), @range.size() / 2)
+}
+
+fn Host.lateness(self, before: Stamp, after: Stamp) -> Duration {
+  after.time - before.time - @rhythm.usual * @range.ticks(before.counter, after.counter)
+}
+
+fn Host.is_due(self, stamp: Stamp) -> Bool {
+  leeway = min(max(@rhythm.slow - @rhythm.usual, @rhythm.usual / 10), @rhythm.usual / 2)
+  @lateness(@last(), stamp).abs() <= leeway
+}
+
+// Whether the first of these files skips numbers that are about to come, or is early and has a twin
+// that's more on time.
+fn Host.is_premature(self, coming: [Stamp]) -> Bool {
+  (stamp, ticks) = (coming[0], @ticks_to(coming[0]))
+  skips = ticks > 1 and coming.first_items(look_ahead).any(later => 0 < @ticks_to(later) < ticks)
+  if skips and not @is_due(stamp) { return true }
+
+  early_by = @rhythm.quick * ticks - (stamp.time - @last().time)
+  if @rhythm.batch > 1 or early_by <= 0s { return false }
+  nearer = coming.partition_point(later => later.time - stamp.time < early_by * 2)
+  coming[1..nearer].any(later => later.counter == stamp.counter)
+}
+
+// Whether the last of these files, which could be the host's next, is a later run's.
+fn Host.is_overtaken(self, coming: [Stamp]) -> Bool {
+  (between, next) = (coming[..coming.size - 1], coming[coming.size - 1])
+  if @had_time_for(coming) { return true }
+  if @is_due(next) or @lateness(@last(), next) < 0s { return false }
+
+  // Files that keep up the switch's pace while the host is late are a run of their own, if they
+  // lead up to the next or may follow a restart.
+  others = @passed_over.last_items(look_ahead) + between
+  var strides = 0
+  for at in others.size - between.size..others.size {
+    if others[..at].last_items(3).any(before => @is_stride(before, others[at])) { strides += 1 }
+  }
+
+  strides > 0 and between.any(other => {
+    @range.fewest_lost(other.counter, next.counter) < strides
+      or other.counter - @range.first <= @rhythm.room(other.time - @last().time)
+  })
+}
+
+fn Host.is_stride(self, before: Stamp, after: Stamp) -> Bool {
+  @counts_on(before, after)
+    and @are_apart(before, after)
+    and @lateness(before, after) < @rhythm.slow - @rhythm.usual / 2
+}
+
+// Whether the switch could have gone on to write these files in turn, and any that it lost.
+fn Host.had_time_for(self, coming: [Stamp]) -> Bool {
+  var before = @last(), written: i128 = 0
+  for stamp in coming {
+    lost = @range.fewest_lost(before.counter, stamp.counter)
+    if lost > @rhythm.room(stamp.time - before.time) { return false }
+    written += lost + 1
+    before = stamp
+  }
+
+  written - 1 <= @rhythm.room(before.time - @last().time)
+}
+
+// Returns the files that were passed over, apart from runs that may be the switch's own. The files
+// that follow the host's end show which of those outlast it.
+fn Host.strays(self, following: [Stamp]) -> List<Stamp> {
+  if @passed_over.is_empty() { return [] }
+  others = runs.deal(@range, @rhythm, @passed_over + following).filter(run => {
+    is_solid(@range, run)
+      and (run.end > @passed_over.size
+        or @timely.has(run.first())
+        or not (@spans(run.first()) and @spans(run.last())))
+  })
+
+  spared = Set.of(others.flat_map(run => run.stamps))
+  @passed_over.filter(stamp => not spared.has(stamp))
+}
+
+// Returns the host's file with this one's number, on the lap that's nearest to it in time. A lap
+// that the host came nowhere near doesn't count.
+fn Host.own_file(self, stamp: Stamp) -> Stamp? {
+  near = max(@stamps.partition_point(own => own.time <= stamp.time) - 1, 0)
+  behind = @range.ticks(stamp.counter, @stamps[near].counter)
+  (earlier, later) = (@ticks[near] - behind, @ticks[near] - behind + @range.size())
+  is_later = behind > @range.size() / 2 and later <= @length() + @passed_over.size
+  wanted = if is_later { later } else { earlier }
+  at = @ticks.partition_point(ticks => ticks < wanted)
+  if @ticks.get(at) == wanted { @stamps[at] } else { none }
+}
