@@ -1357,3 +1357,66 @@ test "next to a gap it doesn't, since its time would leave room for a restart" w
     )
   })
 }
+
+// These switches have a run's first files dated ahead.
+
+test "a restart's first file isn't missing when it's dated ahead" with scenarios {
+  after = in_a_row(1, 1, "202701070100") + in_a_row(2, 23, "202701070015")
+  with_files(in_a_row(5000, 8, "202701062200") + after, () => {
+    restart = between("LON", "5007", "06T23:45", "0001", "07T01:00")
+    expect audit_at("06:00") == printed(
+      1,
+      summary_of(32) + [
+        "restart  {restart}: the switch restarted",
+        down_or_lost(restart, "5008"),
+        "clock    {between("LON", "0001", "07T01:00", "0002", "07T00:15")}: the time goes back",
+        "1 switch, 1 problem",
+      ],
+    )
+  })
+}
+
+test "nor does it stand in for one that a later restart lost" with scenarios {
+  first = in_a_row(1, 1, "202701061900") + in_a_row(2, 23, "202701061815")
+  with_files(in_a_row(5000, 8, "202701061600") + first + in_a_row(2, 23, "202701070015"), () => {
+    restart = between("LON", "0024", "06T23:45", "0002", "07T00:15")
+    expect audit_at("06:00", "--since 8h") == printed(
+      1,
+      summary_of(31) + [
+        "missing  {restart}: the switch restarted and 0001 is missing",
+        "1 switch, 1 problem, since 2027-01-06T22:00:00Z",
+      ],
+    )
+  })
+}
+
+test "nor does it bring an old restart's loss into the period" with scenarios {
+  after = in_a_row(2, 2, "202701060115") + in_a_row(4, 117, "202701060045")
+  with_files(in_a_row(5000, 8, "202701052200") + after, () => {
+    expect audit_at("06:00", "--since 12h")
+      == printed(0, summary_of(48) + ["1 switch, 0 problems, since 2027-01-06T18:00:00Z"])
+  })
+}
+
+test "the hour may repeat just after a wraparound, or a switch's oldest files" with scenarios {
+  lon_files = in_a_row(9990, 9, "202701070000")
+    + in_a_row(1, 1, "202701070230")
+    + in_a_row(2, 17, "202701070145")
+  par_files = in_a_row(3, 2, "202701070300", "PAR") + in_a_row(5, 14, "202701070230", "PAR")
+  with_files(lon_files + par_files, () => {
+    wrap = between("LON", "9998", "07T02:00", "0001", "07T02:30")
+    expect audit_at("06:00") == printed(
+      1,
+      summary_of(27)
+        + [
+          "unclear  {wrap}: either 9999 is missing, or the switch restarted",
+          "clock    {between("LON", "0001", "07T02:30", "0002", "07T01:45")}: the time goes back",
+        ]
+        + summary_of(16, "PAR")
+        + [
+          "clock    {between("PAR", "0004", "07T03:15", "0005", "07T02:30")}: the time goes back",
+          "2 switches, 1 problem",
+        ],
+    )
+  })
+}
