@@ -14,7 +14,7 @@
    until a second look, through incoming, working and archive in that order, has failed to find it.
 2. A normal wraparound is never a gap.
 3. No loss is hidden: each number that a switch skipped is in a gap, or is explained by a restart.
-   Only `--since` leaves any out, and only old ones.
+   Only `--since` leaves any out, and only old ones. Rule 17 comes first.
 4. When a restart and a loss both fit, the report gives both readings. That includes a long pause
    before a restart, which is a problem unless it's awaited.
 5. Copies of a file that differ are reported, and copies that are the same aren't. Only `--since`
@@ -26,7 +26,7 @@
    right clock. Where the names can't tell that from a loss, rules 3 and 4 come first, and where
    they can't tell it from a reuse, rule 16 does.
 9. One file fills one hole at most, and a file that was really lost after such a restart is still
-   reported.
+   reported. Rule 17 comes first.
 10. A clock that's set back or unset doesn't by itself make a pause before a restart, where the
     names show what happened.
 11. An entry of `--accept` never excuses a different loss: not another switch's, not a number that
@@ -42,6 +42,8 @@
 16. Files that repeat a run's numbers while it goes on are conflicts, however many there are, and
     neither make a gap nor hide one. The exceptions are those that begin at the counter's first
     number or outlast that run, and a restart whose losses there was time for.
+17. A run that ends on the number just before another's first, and is dated wholly within that other
+    run, goes in front of it.
 
 ## Other rules
 - Files are named like `LON-01_0042_202701070900.dat`, in UTC, unless the operator gives another
@@ -83,6 +85,9 @@
 - Where the files from before and after a restart overlap in time, those whose numbers follow one
   another stay together, and the run that began first comes first. The oldest run's start may have
   been purged, so its counter and the rhythm say when it began.
+- For rule 17, the other run has to go on meanwhile. If it makes an unusual pause there, and there
+  was time for a restart and its losses, those are reported. A front is at most twice as long as
+  that run, and is dated within its first half lap.
 - The clock is believed unless that would need lost files that there was no time for.
 - A reused number's line gives the earlier time first. That file takes the number's place in the
   order, and may get a `clock` line, unless its time could change a gap or a pause. Otherwise the

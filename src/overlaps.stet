@@ -1,6 +1,6 @@
 // Tells apart the files from before and after a restart that set the clock back, which are mixed by
 // time, as in 518, 1, 519, 2, 520, 3.
-import ./counter { Range }
+import ./counter { Counter, Range }
 import ./names { Stamp }
 import ./rhythm { Rhythm }
 import ./runs { Run }
@@ -12,14 +12,63 @@ pub fn separate(range: Range, edit stamps: [Stamp]) {
 
   if fewest_lost(range, stamps) == 0 { return }
   rhythm = runs.learn_rhythm(range, stamps) else return
-  for overlap in overlaps_of(runs.deal(range, rhythm, stamps)) {
+  for overlap in overlaps_of(join_fronts(range, runs.deal(range, rhythm, stamps))) {
     (start, end) = (overlap.start, overlap.end)
     turns = turns_of(range, rhythm, overlap.runs, is_oldest: start == 0)
     separated = stamps[start..end].sorted_by(stamp => turns[stamp])
-    if is_set_back(range, rhythm, stamps[start..end], separated) {
+    is_one_run = overlap.runs is [run] and goes_on_past_front(range, run)
+    if is_one_run or is_set_back(range, rhythm, stamps[start..end], separated) {
       stamps[start..end].sort_by(stamp => turns[stamp])
     }
   }
+}
+
+// Joins each front to its run. The runs are in the order that they start, and stay so.
+fn join_fronts(range: Range, take all: List<Run>) -> List<Run> {
+  var ending_on = Map<Counter, List<Int>>(), fronts = Set<Int>()
+  for at, run in all { ending_on.get_or_insert(run.last().counter, []).push(at) }
+  for at in 0..all.size {
+    if fronts.has(at) { continue }
+    began = all[at].first().time
+    while edit ending_on.get(range.previous(all[at].first().counter)) is some(others) {
+      found = others.partition_point(other => all[other].rest()[0].time < began)
+      front = others.get(found) else break
+      if front == at or not all[front].is_front_of(range, all[at]) { break }
+      _ = others.remove(found)
+      fronts.add(front)
+      all[at] = joined(all[front], all[at])
+    }
+  }
+
+  var kept = List<Run>()
+  for at, run in take all {
+    if not fronts.has(at) { kept.push(run) }
+  }
+
+  kept.sort_by(run => run.start)
+  kept
+}
+
+fn joined(front: Run, run: Run) -> Run {
+  Run {
+    stamps: front.stamps + run.stamps,
+    start: min(front.start, run.start),
+    end: max(front.end, run.end),
+    ahead: front.stamps.size + run.ahead,
+  }
+}
+
+// Whether a run counts straight on past its front, which is dated in one of its usual waits. A
+// night may leave time for a restart and a loss there, but the front comes first.
+fn goes_on_past_front(range: Range, run: Run) -> Bool {
+  front = run.stamps[..run.ahead].last() else return false
+  rest = run.rest()
+  at = rest.find_where(stamp => stamp.time > front.time) else return false
+  rhythm = Rhythm.learn(range, rest) else return false
+  rest.size > 2  // or the wait would be its own measure
+    and range.ticks(rest[0].counter, rest[at].counter) == at
+    and rest[at - 1].time < front.time
+    and rest[at].time - rest[at - 1].time < rhythm.slow + rhythm.usual / 2
 }
 
 // The clock is believed, unless it leaves no time for a loss that the other order does without.
@@ -62,23 +111,37 @@ fn overlaps_of(take all: List<Run>) -> List<Overlap> {
     }
   }
 
-  overlaps.retain(overlap => overlap.runs.size > 1)
+  overlaps.retain(overlap => overlap.runs.size > 1 or overlap.runs[0].ahead > 0)
   overlaps
 }
 
-// Numbers each file by its run's turn. A run that's no restart shares the turn of its host, which
-// is the earlier run that reaches furthest.
-fn turns_of(range: Range, rhythm: Rhythm, mixed: [Run], is_oldest: Bool) -> Map<Stamp, Int> {
+// A run's turn, and how far in front of that run's other files one goes, as a negative.
+type Turn = (Int, Int)
+
+// Gives each file its run's turn. A run that's no restart shares the turn of its host, which is the
+// earlier run that reaches furthest, unless it has a front and goes on after its host.
+fn turns_of(range: Range, rhythm: Rhythm, mixed: [Run], is_oldest: Bool) -> Map<Stamp, Turn> {
   leader = if is_oldest { oldest(range, rhythm, mixed) } else { 0 }
-  var turns = Map.of(mixed[leader].stamps, stamp => (stamp, -1)), host = leader
+  var turns = Map<Stamp, Turn>(), host = leader
+  give_turn(edit turns, mixed[leader], -1)
   for at, run in mixed {
     if at == leader { continue }
-    turn = if is_restart(range, run, mixed[host]) { at } else { turns[mixed[host].first()] }
-    for stamp in run.stamps { turns[stamp] = turn }
-    if run.end > mixed[host].end { host = at }
+    outlasts = run.end > mixed[host].end
+    if is_restart(range, run, mixed[host]) or (run.ahead > 0 and outlasts) {
+      give_turn(edit turns, run, at)
+    } else {
+      (shared, _) = turns[mixed[host].first()]
+      for stamp in run.stamps { turns[stamp] = (shared, 0) }
+    }
+
+    if outlasts { host = at }
   }
 
   turns
+}
+
+fn give_turn(edit turns: Map<Stamp, Turn>, run: Run, turn: Int) {
+  for at, stamp in run.stamps { turns[stamp] = (turn, min(at - run.ahead, 0)) }
 }
 
 // If a run isn't the switch starting over, it's files that were sent again, or some of its host's

@@ -4,14 +4,30 @@ import ./counter { Counter, Range }
 import ./names { Stamp }
 import ./rhythm { Rhythm }
 
-// Its files are among those from `start` up to `end`, in order of time.
-pub data Run { stamps: List<Stamp>, start: Size, end: Size }
+// Its files are among those from `start` up to `end`. They're in order of time, apart from the
+// first `ahead` of them. Those are its front, and are dated among the rest.
+pub data Run { stamps: List<Stamp>, start: Size, end: Size, ahead: Size = 0 }
 
 pub fn Run.first(self) -> Stamp { @stamps[0] }
 
 pub fn Run.last(self) -> Stamp { @stamps[@stamps.size - 1] }
 
 pub fn Run.has(self, number: Counter) -> Bool { @stamps.any(stamp => stamp.counter == number) }
+
+// Returns the files that come after the run's front.
+pub fn Run.rest(self) -> [Stamp] { @stamps[@ahead..] }
+
+// Whether this run ends on the number just before the other's first, and is dated wholly within it.
+// It's then that run's front, written while the clock was ahead.
+pub fn Run.is_front_of(self, range: Range, other: Run) -> Bool {
+  // Half a lap on, the other run is about to come to these numbers itself. And it takes files of
+  // its own to show that it went on all the while.
+  within = other.rest().first_items(range.size() / 2)
+  @last().counter == range.previous(other.first().counter)
+    and @stamps.size <= 2 * within.size
+    and within[0].time <= @first().time
+    and @last().time <= within[within.size - 1].time
+}
 
 // Returns the runs in the order that they start.
 pub fn deal(range: Range, rhythm: Rhythm, by_time: [Stamp]) -> List<Run> {
@@ -94,13 +110,15 @@ data Dealer {
   current: Int = 0,                            // has the latest file
   previous: Int = 0,                           // was current before that
   set_aside: Map<Counter, List<Int>> = Map(),  // the others by their last number, the latest last
+  counting_from: Map<Counter, Int> = Map(),    // the latest run to begin just after each number
 
   // This run and those after it may have a clock that's behind, and go on when it's put right.
   first_open: Int = 0,
 }
 
 fn Dealer.new(range: Range, first: Stamp) -> Dealer {
-  Dealer { range, runs: [Run { stamps: [first], start: 0, end: 1 }] }
+  counting_from = Map.of_pairs([(range.previous(first.counter), 0)])
+  Dealer { range, runs: [Run { stamps: [first], start: 0, end: 1 }], counting_from }
 }
 
 fn Dealer.latest(self) -> Stamp { @runs[@current].last() }
@@ -111,6 +129,7 @@ fn Dealer.add(edit self, stamp: Stamp, chosen: Int?) {
   run = chosen else @runs.size
   if chosen is none {
     @runs.push(Run { stamps: [], start: at, end: at })
+    @counting_from[@range.previous(stamp.counter)] = run
   } else if run != @current {
     edit others = @set_aside[@runs[run].last().counter]
     _ = others.remove(others.find_last_where(other => other == run) else panic("it's set aside"))
@@ -149,7 +168,8 @@ fn Dealer.choose(self, rhythm: Rhythm, stamp: Stamp, twin: Stamp?) -> Int? {
 
   if straight.has(@current) { return @best_of(straight, rhythm, stamp, twin) }
 
-  nearby = [@current, @previous, @runs.size - 1]
+  // The run that began last may be a front of the one before.
+  nearby = [@current, @previous, @runs.size - 1, max(@runs.size - 2, 0)]
   after_loss =
     nearby.filter(run => @could_lose_up_to(rhythm, run, stamp) and @may_take(rhythm, run, stamp))
   @best_of(straight + after_loss, rhythm, stamp, twin)
@@ -188,9 +208,17 @@ fn Dealer.could_lose_up_to(self, rhythm: Rhythm, run: Int, stamp: Stamp) -> Bool
   0 < @lost_up_to(run, stamp) < min(room, stamp.counter - @range.first)
 }
 
+fn Dealer.is_front(self, run: Int) -> Bool {
+  @counting_from.get(@runs[run].last().counter) is some(other)
+    and other != run
+    and @runs[run].is_front_of(@range, @runs[other])
+}
+
 // With a right clock, a run is over once another has begun. So it takes evidence to go back to one,
 // or it could stand in for a file that a later run lost.
 fn Dealer.may_take(self, rhythm: Rhythm, run: Int, stamp: Stamp) -> Bool {
+  // A front that has missed its beat is over, even on a switch that often pauses.
+  if @lateness(rhythm, run, stamp) > rhythm.usual / 2 and @is_front(run) { return false }
   if run >= @current or @is_on_time(rhythm, run, stamp) { return true }
 
   is_straight = @lost_up_to(run, stamp) == 0

@@ -199,3 +199,14 @@ test "a file with a wrong time isn't a reuse of the lap before" {
   files[10_050].1 += each(-100, 100)
   expect order(files) == files.map(file => file.0)
 }
+
+test "a file isn't a front if it's dated in a pause that left time for a restart and its losses" {
+  files = in_a_row(9995, 5, 0) + [(2, 120), (1, 135), (3, 180)]
+  expect placed(files) == files
+}
+
+test "nor is one that's dated after the run, or ends on another number" {
+  run = in_a_row(5000, 8, 0) + in_a_row(3, 8, 150)
+  other = each(in_a_row(1, 2, 250), in_a_row(1, 1, 200))
+  expect placed(run + other) == run + other
+}
