@@ -1420,3 +1420,31 @@ test "the hour may repeat just after a wraparound, or a switch's oldest files" w
     )
   })
 }
+
+// This switch writes four files each morning, from 0001 on, and has for a week.
+
+const mornings: List<Text> = [
+  "20261231", "20270101", "20270102", "20270103", "20270104", "20270105", "20270106",
+]
+
+test "a counter that starts over each morning keeps its night, but not a longer one"
+    with scenarios {
+  files = mornings.flat_map(day => in_a_row(1, if day == "20270103" { 3 } else { 4 }, "{day}0800"))
+  with_files(files, () => {
+    first = "LON: between 0004 (2026-12-31T08:45:00Z) and 0001 (2027-01-01T08:00:00Z)"
+    longer = between("LON", "0003", "03T08:30", "0001", "04T08:00")
+    restarts = [1, 2, 4, 5].map(day => {
+      "restart  {between("LON", "0004", "0{day}T08:45", "0001", "0{day + 1}T08:00")}: the switch restarted"
+    })
+
+    expect audit_at("06:00") == printed(
+      1,
+      summary_of(27)
+        + ["restart  {first}: the switch restarted"]
+        + restarts[..2]
+        + ["restart  {longer}: the switch restarted", down_or_lost(longer, "0004")]
+        + restarts[2..]
+        + ["1 switch, 1 problem"],
+    )
+  })
+}
