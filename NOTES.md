@@ -16,7 +16,7 @@
 3. No loss is hidden: each number that a switch skipped is in a gap, or is explained by a restart.
    Only `--since` leaves any out, and only old ones. Rule 17 comes first.
 4. When a restart and a loss both fit, the report gives both readings. That includes a long pause
-   before a restart, which is a problem unless it's awaited.
+   before a restart, which is a problem unless it's awaited. Rule 18 comes first.
 5. Copies of a file that differ are reported, and copies that are the same aren't. Only `--since`
    leaves any out, and only old ones.
 6. A switch is called silent when it's later than its own rhythm allows, and not before.
@@ -44,6 +44,8 @@
     number or outlast that run, and a restart whose losses there was time for.
 17. A run that ends on the number just before another's first, and is dated wholly within that other
     run, goes in front of it.
+18. A switch isn't silent during its usual night, whether its counter runs on or starts over. A wait
+    that ends in a restart joins the rhythm once it has come five times in ten days, and no sooner.
 
 ## Other rules
 - Files are named like `LON-01_0042_202701070900.dat`, in UTC, unless the operator gives another
@@ -76,6 +78,9 @@
   transit time together. Those are the 99th percentile and the median of its last 1,000 intervals.
   The slow one is at least the fifth longest of its last ten days, which is a busy switch's night.
   A switch whose rhythm is unknown, as with a single file, is never called silent.
+- For rule 18, a wait counts if it ended less than ten days before the switch's latest file. Waits
+  without a restart count toward the five, and one usual interval comes off for each number that's
+  absent after a restart. If a switch starts over each time that it writes, that wait is its rhythm.
 - A file is dated in the future if it's ahead by more than the transit time. It's no sign of life,
   and doesn't make a gap awaited.
 - Files go in order of time, but one whose time can't be right goes in the hole that its number

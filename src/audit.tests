@@ -211,8 +211,14 @@ test "a punctual switch has a problem wherever it lost files, even before a rest
   lines = result.lines()
 
   // A loss at a restart that no names show passes for a slow interval, and a short pause for one
-  // too.
-  looks_slow = truths.any(truth => truth.has_lost and truth.hides_restart(four_digits))
+  // too. So does a loss that has come before five restarts.
+  pauses = truths.count(truth => {
+    truth.after.counter <= truth.before.counter
+      and truth.after.time - truth.before.time > 15m * truth.after.counter
+  })
+
+  looks_slow =
+    pauses >= 5 or truths.any(truth => truth.has_lost and truth.hides_restart(four_digits))
   for truth in truths.filter(truth => not truth.hides_restart(four_digits)) {
     if not truth.has_lost {
       expect not lines.any(line => line.is_for_pause() and line.is_about(truth))

@@ -76,6 +76,29 @@ fn longest_recurring(intervals: [Interval]) -> Interval? {
   lately.get(lately.size - recurrences)
 }
 
+// A wait that ends in a restart may hide a loss, so `learn` leaves it out. This lets it into the
+// rhythm once it has kept coming back, as the night does if a counter starts over each morning.
+pub fn with_restarts(learned: Rhythm?, range: Range, stamps: [Stamp]) -> Rhythm? {
+  latest = stamps.max_by(stamp => stamp.time) else return learned
+  var longer = List<Interval>()
+  for at in 1..stamps.size {
+    (from, to) = (stamps[at - 1], stamps[at])
+    if latest.time - to.time >= recurring_within { continue }
+    is_restart = to.counter <= from.counter < range.last
+    if not is_restart and range.ticks(from.counter, to.counter) != 1 { continue }
+    absent = range.fewest_lost(from.counter, to.counter)
+    wait = to.time - from.time - (learned?.usual else 0s) * absent
+    if wait > (learned?.slow else 0s) { longer.push(wait) }
+  }
+
+  slow = longer.sorted().get(longer.size - recurrences) else return learned
+  if learned is some(rhythm) { return Rhythm { ..rhythm, slow } }
+
+  // The switch starts over each time that it writes.
+  batch = stamps.chunks_by(stamp => stamp.time).map(tie => tie.size).max() else 1
+  Rhythm { quick: slow, usual: slow, slow, batch }
+}
+
 // Returns the most files that the switch could have written between two that are this far apart.
 // It errs toward more, by an interval and a ninth, since that only adds a reading to the report.
 pub fn Rhythm.room(self, elapsed: Duration) -> Int {

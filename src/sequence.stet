@@ -53,7 +53,7 @@ pub fn Sequence.rebuild(range: Range, take by_time: List<Stamp>, horizon: Moment
   dating = Dating.of(by_time, horizon)
   var sequence =
     Sequence.of_dated(range, by_time.filter(stamp => not dating.is_undated(stamp)), horizon)
-  sequence.add_undated(dating, by_time.filter(stamp => dating.is_undated(stamp)))
+  sequence.add_undated(dating, by_time.filter(stamp => dating.is_undated(stamp)), horizon)
   prove every wanted: Stamp {
     sequence.stamps.count(stamp => stamp == wanted)
         + sequence.reused.count(reuse => reuse.again == wanted)
@@ -76,7 +76,7 @@ proof fn counted_once(sequence: Sequence, files: [Stamp], wanted: Stamp) {
   claim sequence.has(wanted) == files.has(wanted)
 }
 
-fn Sequence.add_undated(edit self, dating: Dating, files: [Stamp]) {
+fn Sequence.add_undated(edit self, dating: Dating, files: [Stamp], horizon: Moment) {
   claim @range == old @range
   claim every wanted: Stamp {
     @stamps.count(stamp => stamp == wanted) + @unplaced.count(stamp => stamp == wanted)
@@ -90,6 +90,12 @@ fn Sequence.add_undated(edit self, dating: Dating, files: [Stamp]) {
   @rhythm = @rhythm else Rhythm.learn(@range, files, dating)
   @place_undated(files)
   @rhythm = Rhythm.learn(@range, @stamps, dating) else @rhythm
+  @learn_from_restarts(horizon)
+}
+
+fn Sequence.learn_from_restarts(edit self, horizon: Moment) {
+  believable = @stamps.filter(stamp => not @dating.is_undated(stamp) and stamp.time <= horizon)
+  @rhythm = rhythm.with_restarts(@rhythm, @range, believable)
 }
 
 fn Sequence.place_undated(edit self, files: [Stamp]) {
@@ -234,6 +240,7 @@ fn Sequence.in_order(range: Range, take by_time: List<Stamp>, horizon: Moment) -
     }
   }
 
+  sequence.learn_from_restarts(horizon)
   sequence
 }
 
