@@ -1448,3 +1448,23 @@ test "a counter that starts over each morning keeps its night, but not a longer 
     )
   })
 }
+
+test "a file from the future only hides a lap if one fits before the audit" with scenarios {
+  lon_files = in_a_row(4, 6, "202701070430") + in_a_row(10, 1, "202901070600")
+  par_files = in_a_row(4, 6, "202607010430", "PAR") + in_a_row(10, 1, "202701070800", "PAR")
+  with_files(lon_files + par_files, () => {
+    pause = "between 0009 (2026-07-01T05:45:00Z) and 0010 (2027-01-07T08:00:00Z)"
+    expect audit_at("06:00") == printed(
+      1,
+      summary_of(7)
+        + ["future   LON: 1 file is dated in the future, starting with 0010 (2029-01-07T06:00:00Z)"]
+        + summary_of(7, "PAR")
+        + [
+          "lap      PAR: {pause}: there was time to lose a whole lap of the counter unseen",
+          "silent   PAR: nothing for 4560h15m, since 0009 (2026-07-01T05:45:00Z)",
+          "future   PAR: 1 file is dated in the future, starting with 0010 (2027-01-07T08:00:00Z)",
+          "2 switches, 4 problems",
+        ],
+    )
+  })
+}
