@@ -86,6 +86,11 @@ pub fn SwitchAudit.of(switch: Switch, given_range: Range?, timing: Timing) -> Sw
       and any at in 1..order.size { is_link_at(link, at, result.sequence, switch, timing) }
   }
 
+  // Time that hasn't come yet hides no lap: the switch had time for one before the audit ended.
+  claim every link in result.links {
+    if link.may_hide_lap { has_had_a_lap(result.sequence, link.before, timing.ended) }
+  }
+
   // The silence is judged from all the files, by the rhythm of their sequence.
   claim (result.silence is not none)
     == is_overdue(switch.files.keys(), result.sequence.rhythm, timing)
@@ -121,6 +126,10 @@ pub fn SwitchAudit.of(switch: Switch, given_range: Range?, timing: Timing) -> Sw
     out_of_range: stamps.filter(stamp => not range.has(stamp.counter)),
     period: Period.of(timing.since, sequence, timing.horizon()),
   }
+}
+
+spec fn has_had_a_lap(sequence: Sequence, since: Stamp, now: Moment) -> Bool {
+  sequence.rhythm is some(pace) and pace.room(now - since.time) >= sequence.range.size()
 }
 
 spec fn is_uneventful(sequence: Sequence, at: Int) -> Bool {

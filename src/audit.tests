@@ -957,3 +957,37 @@ test "a switch that writes just 0001 each morning has a rhythm after five nights
   expect audit_of(written).is_clean()
   expect not is_silent_after(written, 48h) and is_silent_after(written, 49h)
 }
+
+// These switches have files that are dated in the future.
+
+// Returns the file before each pause that could hide a lap of a counter with two digits.
+fn laps_in(written: [Stamp], now: Moment) -> List<Stamp> {
+  var switch = Switch { counter_digits: 2 }
+  for stamp in written { switch.files[stamp] = settled }
+  SwitchAudit.of(switch, none, Timing { started: now, ended: now, transit: 15m }).links
+    .filter(link => link.may_hide_lap)
+    .map(link => link.before)
+}
+
+test "a file from the future has a lap before it just when one dated at the audit would" (
+  quiet_for: Minutes,
+  ahead: u16,
+  more: Few,
+) {
+  written = written_by(40, 40, [])
+  now = written[39].time + 20h + 1m * quiet_for
+  future = List.filled_by(more, at => Stamp { time: now + 1h * ahead * (at + 1), counter: 41 + at })
+  expect laps_in(written + future, now)
+    == laps_in(written + [Stamp { time: now, counter: 41 }], now)
+}
+
+test "one in the middle of a run makes no lap, and hides none" (ahead: u16, more: Few) {
+  has_lost_lap = each(false, true)
+  var written =
+    written_by(if has_lost_lap { 239 } else { 140 }, 400, [], Range { first: 1, last: 99 })
+  if has_lost_lap { written.remove_range(120, 219) }
+  now = written[written.size - 1].time
+  first = each(112, 120, 123)
+  for at in 0..more { written[first + at].time = now + 1h * (1 + ahead) * (at + 1) }
+  expect laps_in(written, now) == if has_lost_lap { [written[119]] } else { [] }
+}
