@@ -71,7 +71,8 @@
   is the 10th percentile of its intervals, over all of them or the last 100, whichever is less.
 - A pause gets a `lap` line if a lap fits in it, unless the files around it took longer than the
   pause, as when a switch writes in bursts. Those are up to a twentieth of a lap on each side, less
-  their longest wait.
+  their longest wait. A pause that ends in the future only counts up to the audit's time, or up to
+  the next file in the order that isn't dated in the future.
 - If neither reading fits, the smaller is given, along with the other if it's at most twice as
   large. A switch whose rhythm is unknown gets both, unless its time goes back there.
 - A switch is silent once its latest name is older than its slow interval, its usual one and the

@@ -76,7 +76,7 @@ pub fn SwitchAudit.of(switch: Switch, given_range: Range?, timing: Timing) -> Sw
   // Neighbors have a link unless there's nothing to say of them, or they come before the oldest
   // file that the second look saw. No other link is made up.
   claim every at in 1..order.size {
-    is_uneventful(result.sequence, at)
+    is_uneventful(result.sequence, at, timing)
       or is_purged_before(at, order, switch)
       or any link in result.links { is_link_at(link, at, result.sequence, switch, timing) }
   }
@@ -132,15 +132,15 @@ spec fn has_had_a_lap(sequence: Sequence, since: Stamp, now: Moment) -> Bool {
   sequence.rhythm is some(pace) and pace.room(now - since.time) >= sequence.range.size()
 }
 
-spec fn is_uneventful(sequence: Sequence, at: Int) -> Bool {
+spec fn is_uneventful(sequence: Sequence, at: Int, timing: Timing) -> Bool {
   (before, after) = (sequence.stamps[at - 1], sequence.stamps[at])
   after.counter == before.counter + 1
     and before.time <= after.time
-    and not has_room_for_lap(sequence, at)
+    and not has_room_for_lap(sequence, at, timing)
 }
 
-spec fn has_room_for_lap(sequence: Sequence, at: Int) -> Bool {
-  sequence.may_hide_lap(at, sequence.catch_ups().get(sequence.stamps[at]) else 0s)
+spec fn has_room_for_lap(sequence: Sequence, at: Int, timing: Timing) -> Bool {
+  sequence.may_hide_lap(at, timing.ended, sequence.catch_ups().get(sequence.stamps[at]) else 0s)
 }
 
 spec fn has_room_for_loss(sequence: Sequence, before: Stamp, after: Stamp) -> Bool {
@@ -161,7 +161,7 @@ spec fn is_link_at(
     and link.before == order[at - 1]
     and link.after == order[at]
     and link.step == sequence.step(link.before, link.after)
-    and link.may_hide_lap == has_room_for_lap(sequence, at)
+    and link.may_hide_lap == has_room_for_lap(sequence, at, timing)
     and link.may_hide_loss == has_room_for_loss(sequence, link.before, link.after)
     and link.is_purged == is_purged_before(at, order, switch)
     and link.is_awaited
@@ -221,7 +221,7 @@ fn links_of(sequence: Sequence, switch: Switch, timing: Timing) -> List<Link> {
     after = sequence.stamps[at + 1]
     had_two_looks = first_seen <= at < last_seen
     is_awaited = not had_two_looks or timing.is_recent(after.time)
-    may_hide_lap = sequence.may_hide_lap(at + 1, catch_ups.get(after) else 0s)
+    may_hide_lap = sequence.may_hide_lap(at + 1, timing.ended, catch_ups.get(after) else 0s)
     may_hide_loss = pauses.may_hide_loss(sequence, before, after, leaps.get(after) else 0s)
     step = sequence.step(before, after)
     Link {

@@ -976,7 +976,11 @@ test "a file from the future has a lap before it just when one dated at the audi
 ) {
   written = written_by(40, 40, [])
   now = written[39].time + 20h + 1m * quiet_for
-  future = List.filled_by(more, at => Stamp { time: now + 1h * ahead * (at + 1), counter: 41 + at })
+  future = List.filled_by(more, at => Stamp {
+    time: now + 1h * (1 + Int(ahead)) * (at + 1),
+    counter: 41 + at,
+  })
+
   expect laps_in(written + future, now)
     == laps_in(written + [Stamp { time: now, counter: 41 }], now)
 }
@@ -988,6 +992,9 @@ test "one in the middle of a run makes no lap, and hides none" (ahead: u16, more
   if has_lost_lap { written.remove_range(120, 219) }
   now = written[written.size - 1].time
   first = each(112, 120, 123)
-  for at in 0..more { written[first + at].time = now + 1h * (1 + ahead) * (at + 1) }
+  for at in 0..more {
+    written[first + at].time = now + 1h * (1 + Int(ahead)) * (at + 1)
+  }
+
   expect laps_in(written, now) == if has_lost_lap { [written[119]] } else { [] }
 }

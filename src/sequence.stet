@@ -405,24 +405,34 @@ pub fn Sequence.step(self, before: Stamp, after: Stamp) -> Step {
 // Returns true if there was time for the counter to go all the way around just before the file at
 // `at`, which would leave no trace in the numbers. `caught_up` is time that only passed on the
 // clock.
-pub fn Sequence.may_hide_lap(self, at: Int, caught_up: Duration = 0s) -> Bool {
+pub fn Sequence.may_hide_lap(self, at: Int, now: Moment, caught_up: Duration = 0s) -> Bool {
   rhythm = @rhythm else return false
   (before, after) = (@stamps[at - 1], @stamps[at])
-  elapsed = @dating.elapsed(before, after) else return false
-  pause = elapsed - caught_up
+  if before.time > now or @dating.elapsed(before, after) is none { return false }
+
+  // A file that's dated in the future was written by now, and before the next one that isn't.
+  written_by = if after.time <= now {
+    after.time
+  } else {
+    @stamps[at..].first_where(stamp => stamp.time <= now and not @dating.is_undated(stamp))?.time
+      else now
+  }
+
+  pause = written_by - before.time - caught_up
   rhythm.room(pause) >= @range.fewest_lost(before.counter, after.counter) + @range.size()
-    and pause >= @time_around(at)
+    and pause >= @time_around(at, now)
 }
 
 // A switch may only keep up its quick pace for a burst. Returns how long it really took for the
 // files around the pause before `at`, up to a twentieth of a lap on each side. The longest wait
 // among those is left out, since it may be another lost lap.
-fn Sequence.time_around(self, at: Int) -> Duration {
+fn Sequence.time_around(self, at: Int, now: Moment) -> Duration {
   reach = @range.size() / 20
   var total = 0s, longest = 0s
   for other in max(at - reach, 1)..min(at + reach + 1, @stamps.size) {
-    if other == at { continue }
-    wait = @dating.elapsed(@stamps[other - 1], @stamps[other]) else continue
+    (before, after) = (@stamps[other - 1], @stamps[other])
+    if other == at or before.time > now or after.time > now { continue }
+    wait = @dating.elapsed(before, after) else continue
     total += wait
     longest = max(longest, wait)
   }

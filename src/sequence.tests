@@ -1,9 +1,10 @@
 const range = Range { first: 1, last: 9999 }
+const now = Moment.epoch() + 1m * 20_000
 
 // Each file is a counter and a time in minutes.
 fn rebuilt(files: [(Int, Int)]) -> Sequence {
   stamps = files.map(((counter, minute)) => Stamp { time: Moment.epoch() + 1m * minute, counter })
-  Sequence.rebuild(range, stamps, horizon: Moment.epoch() + 1m * 20_000)
+  Sequence.rebuild(range, stamps, horizon: now)
 }
 
 fn order(files: [(Int, Int)]) -> List<Int> {
@@ -34,8 +35,8 @@ test "without a rhythm, a fall has both readings" {
 
 test "a long enough pause may hide a whole lap" {
   sequence = rebuilt([(1, 0), (2, 1), (3, 2), (4, 1000), (5, 11_000)])
-  expect not sequence.may_hide_lap(3)
-  expect sequence.may_hide_lap(4)
+  expect not sequence.may_hide_lap(3, now)
+  expect sequence.may_hide_lap(4, now)
 }
 
 // Returns files in a row, 15 minutes apart.
@@ -142,7 +143,7 @@ test "undated files that count up to the oldest dated one go before it, over any
 test "the jump to a dated file is no pause" {
   sequence = rebuilt(in_a_row(1, 3, long_ago) + [(4, 0)])
   (undated, dated) = (sequence.stamps[2], sequence.stamps[3])
-  expect not sequence.may_hide_lap(3)
+  expect not sequence.may_hide_lap(3, now)
   expect sequence.step(undated, Stamp { ..dated, counter: 5 }) is :loss(_)
   expect rebuilt([(1, long_ago), (2, 0)]).rhythm is none
 }
@@ -166,14 +167,14 @@ test "a counter that leaps ahead under a right clock stays in order of time" {
 }
 
 test "wild names don't stop the audit" {
-  now = Moment.epoch() + 57 * 365 * 24h
-  stamps = List.filled_by(50, at => Stamp { time: now, counter: 10 + at }) + [
-    Stamp { time: now + 1m, counter: 50_000_059 },
-    Stamp { time: now + 7900 * 365 * 24h, counter: 1 },
+  today = Moment.epoch() + 57 * 365 * 24h
+  stamps = List.filled_by(50, at => Stamp { time: today, counter: 10 + at }) + [
+    Stamp { time: today + 1m, counter: 50_000_059 },
+    Stamp { time: today + 7900 * 365 * 24h, counter: 1 },
   ]
 
   widest = Range { first: 1, last: 999_999_999_999_999_999 }
-  expect Sequence.rebuild(widest, stamps, horizon: now).stamps == stamps
+  expect Sequence.rebuild(widest, stamps, horizon: today).stamps == stamps
 }
 
 test "files that begin at the first number, outlast the run or had time for losses are a restart" {
