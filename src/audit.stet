@@ -208,10 +208,9 @@ fn links_of(sequence: Sequence, switch: Switch, timing: Timing) -> List<Link> {
   claim result.size == max(sequence.stamps.size - 1, 0)
   claim every at, link in result { is_link_at(link, at + 1, sequence, switch, timing) }
 
-  in_first_look = sequence.stamps.map(stamp => switch.files[stamp].was_in_first_look)
-  prove every at, stamp in sequence.stamps { in_first_look[at] == was_seen_first(switch, stamp) }
-  first_seen = in_first_look.find_where(seen => seen) else in_first_look.size
-  last_seen = in_first_look.find_last_where(seen => seen) else 0
+  first_seen = sequence.stamps.find_where(stamp => switch.files[stamp].was_in_first_look)
+    else sequence.stamps.size
+  last_seen = sequence.stamps.find_last_where(stamp => switch.files[stamp].was_in_first_look) else 0
   oldest_kept = sequence.stamps.find_where(stamp => switch.files[stamp].was_in_second_look)
     else sequence.stamps.size
   catch_ups = sequence.catch_ups()

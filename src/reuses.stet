@@ -8,7 +8,7 @@ import ./runs { Run }
 // Returns each such file, with the run's own file of that number.
 pub fn find(range: Range, by_time: [Stamp]) -> Map<Stamp, Stamp> {
   var originals = Map<Stamp, Stamp>()
-  if not falls_back(range, by_time) { return originals }
+  if not falls_back(range, by_time) or not repeats_any(by_time) { return originals }
   rhythm = runs.rhythm_of(range, without_repeats(range, by_time)) else return originals
   var coming = by_time
   while coming.first() is some(first) {
@@ -43,6 +43,11 @@ fn falls_back(range: Range, by_time: [Stamp]) -> Bool {
     (before, after) = (by_time[at - 1].counter, by_time[at].counter)
     after != range.first and (after <= before or range.ticks(after, before) < range.size() / 2)
   }
+}
+
+fn repeats_any(by_time: [Stamp]) -> Bool {
+  numbers = by_time.map(stamp => stamp.counter).sorted()
+  any at in 1..numbers.size { numbers[at] == numbers[at - 1] }
 }
 
 // Returns files to learn the pace from. A number is left out if it comes twice within about a lap,

@@ -76,6 +76,11 @@ fn rhythm_by_numbers(range: Range, by_time: [Stamp], guess: Rhythm?) -> Rhythm? 
   var dealer = Dealer.new(range, by_time[0])
   for at in 1..by_time.size {
     (stamp, twin) = (by_time[at], twin_of(by_time, at))
+    if dealer.is_plainly_next(stamp, twin) {
+      dealer.add(stamp, dealer.current)
+      continue
+    }
+
     found = dealer.leading_to(stamp, (_, count) => count < 3)
     chosen = if guess is some(rhythm) {
       dealer.best_of(found, rhythm, stamp, twin)
@@ -131,8 +136,10 @@ fn Dealer.add(edit self, stamp: Stamp, chosen: Int?) {
     @runs.push(Run { stamps: [], start: at, end: at })
     @counting_from[@range.previous(stamp.counter)] = run
   } else if run != @current {
-    edit others = @set_aside[@runs[run].last().counter]
+    number = @runs[run].last().counter
+    edit others = @set_aside[number]
     _ = others.remove(others.find_last_where(other => other == run) else panic("it's set aside"))
+    if others.is_empty() { _ = @set_aside.swap_remove(number) }
     @first_open = min(@first_open, run + 1)
   }
 
@@ -160,7 +167,15 @@ fn Dealer.leading_to(self, stamp: Stamp, passes: fn(Int, Int) -> Bool) -> List<I
   found
 }
 
+// Whether only the current run can take a file, as with nearly all. That needs no search.
+fn Dealer.is_plainly_next(self, stamp: Stamp, twin: Stamp?) -> Bool {
+  number = @latest().counter
+  twin is none and number == @range.previous(stamp.counter) and not @set_aside.has(number)
+}
+
 fn Dealer.choose(self, rhythm: Rhythm, stamp: Stamp, twin: Stamp?) -> Int? {
+  if @is_plainly_next(stamp, twin) { return @current }
+
   // A run that's late can only be the best if it's the latest, so the search stops short of others.
   straight = @leading_to(stamp, (run, count) => {
     if count == 0 { @may_take(rhythm, run, stamp) } else { @is_on_time(rhythm, run, stamp) }
