@@ -88,7 +88,7 @@ pub fn SwitchAudit.of(switch: Switch, given_range: Range?, timing: Timing) -> Sw
 
   // Time that hasn't come yet hides no lap: the switch had time for one before the audit ended.
   claim every link in result.links {
-    if link.may_hide_lap { has_had_a_lap(result.sequence, link.before, timing.ended) }
+    if link.may_hide_lap { result.sequence.has_had_a_lap(link.before, timing.ended) }
   }
 
   // The silence is judged from all the files, by the rhythm of their sequence.
@@ -126,10 +126,6 @@ pub fn SwitchAudit.of(switch: Switch, given_range: Range?, timing: Timing) -> Sw
     out_of_range: stamps.filter(stamp => not range.has(stamp.counter)),
     period: Period.of(timing.since, sequence, timing.horizon()),
   }
-}
-
-spec fn has_had_a_lap(sequence: Sequence, since: Stamp, now: Moment) -> Bool {
-  sequence.rhythm is some(pace) and pace.room(now - since.time) >= sequence.range.size()
 }
 
 spec fn is_uneventful(sequence: Sequence, at: Int, timing: Timing) -> Bool {
@@ -207,12 +203,30 @@ fn links_of(sequence: Sequence, switch: Switch, timing: Timing) -> List<Link> {
   // Every pair of neighbors is judged.
   claim result.size == max(sequence.stamps.size - 1, 0)
   claim every at, link in result { is_link_at(link, at + 1, sequence, switch, timing) }
+  claim every link in result {
+    if link.may_hide_lap { sequence.has_had_a_lap(link.before, timing.ended) }
+  }
 
   first_seen = sequence.stamps.find_where(stamp => switch.files[stamp].was_in_first_look)
     else sequence.stamps.size
   last_seen = sequence.stamps.find_last_where(stamp => switch.files[stamp].was_in_first_look) else 0
   oldest_kept = sequence.stamps.find_where(stamp => switch.files[stamp].was_in_second_look)
     else sequence.stamps.size
+  prove every at in 0..sequence.stamps.size {
+    (at < oldest_kept) == is_purged_before(at + 1, sequence.stamps, switch)
+  }
+
+  prove every at in 0..sequence.stamps.size {
+    (at < first_seen)
+      == every earlier in 0..at + 1 { not was_seen_first(switch, sequence.stamps[earlier]) }
+  }
+
+  prove every at in 0..sequence.stamps.size {
+    (at >= last_seen) == every later in at + 1..sequence.stamps.size {
+      not was_seen_first(switch, sequence.stamps[later])
+    }
+  }
+
   catch_ups = sequence.catch_ups()
   leaps = pauses.leaps_of(sequence)
   List.filled_by(max(sequence.stamps.size - 1, 0), at => {

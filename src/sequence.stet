@@ -165,6 +165,11 @@ fn Sequence.of_dated(range: Range, take by_time: List<Stamp>, horizon: Moment) -
   var others = by_time.filter(stamp => not originals.has(stamp))
   others.sort_by(stamp => (stamp.time, stamp.counter))
   order_ties(range, edit others)
+  prove every wanted: Stamp {
+    others.count(stamp => stamp == wanted) + repeats.count(stamp => stamp == wanted)
+      == (old by_time).count(stamp => stamp == wanted)
+  }
+
   var sequence = Sequence.in_order(range, others, horizon)
   sequence.add_repeats(repeats, originals)
   sequence
@@ -406,6 +411,8 @@ pub fn Sequence.step(self, before: Stamp, after: Stamp) -> Step {
 // `at`, which would leave no trace in the numbers. `caught_up` is time that only passed on the
 // clock.
 pub fn Sequence.may_hide_lap(self, at: Int, now: Moment, caught_up: Duration = 0s) -> Bool {
+  claim if result and caught_up >= 0s { @has_had_a_lap(@stamps[at - 1], now) }
+
   rhythm = @rhythm else return false
   (before, after) = (@stamps[at - 1], @stamps[at])
   if before.time > now or @dating.elapsed(before, after) is none { return false }
@@ -421,6 +428,10 @@ pub fn Sequence.may_hide_lap(self, at: Int, now: Moment, caught_up: Duration = 0
   pause = written_by - before.time - caught_up
   rhythm.room(pause) >= @range.fewest_lost(before.counter, after.counter) + @range.size()
     and pause >= @time_around(at, now)
+}
+
+pub spec fn Sequence.has_had_a_lap(self, since: Stamp, now: Moment) -> Bool {
+  @rhythm is some(pace) and pace.room(now - since.time) >= @range.size()
 }
 
 // A switch may only keep up its quick pace for a burst. Returns how long it really took for the
@@ -443,6 +454,8 @@ fn Sequence.time_around(self, at: Int, now: Moment) -> Duration {
 // A clock that a restart set back leaps ahead when it's put right, and that's no pause. Returns how
 // much of the wait for each file may be such a leap.
 pub fn Sequence.catch_ups(self) -> Map<Stamp, Duration> {
+  claim every _, leap in result { leap >= 0s }
+
   var catch_ups = Map<Stamp, Duration>(), behind = 0s
   rhythm = @rhythm else return catch_ups
   for at in 1..@stamps.size {
