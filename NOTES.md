@@ -1,13 +1,14 @@
 # Notes
 
 ## Open questions
-- **With `--since`, is a gap history if it begins before the period and ends in it?** A lost file has
-  no name to go by, so rules 3 and 14 can clash. For now it's reported, unless the file after it is
-  dated at the period's very start, and the switch is known to write one file at a time.
-- **Is a file history if its name is old only because its switch's clock was set back or unset?** The
-  ticket goes by names, but that would hide last night's losses and conflicts. For now rules 3, 5 and
-  9 come first, wherever the switch's order shows that the file may be from the period. Undated
-  files that have no place in that order stay history.
+- **Is a low number that comes again a restart, if the run then goes on too soon for that?** Take
+  0002 again at 04:14, between 0017 at 04:00 and 0018 at 04:15. There was time to lose 0001, but not
+  0003-0017 as well. For now it's rule 16's exception, so those files are called missing.
+- **Should rule 8 or rule 16 come first, where they have the same names?** A restart may be dated
+  around all that a purge has left of the run before, and have its numbers too. For now those are
+  conflicts, since they look just like extra files that are dated before the regular ones.
+- **Does rule 17 hold if the other run makes an unusual pause just there?** The names then also fit
+  a right clock, a second restart and a loss. For now that loss is reported.
 
 ## Rules that must always hold
 1. A file that's only moving between the folders is never called missing. Nothing is called missing
@@ -36,7 +37,11 @@
     copied into that file unchanged. Where switches' names print alike, this comes before rule 11.
 13. Accepting drops no line and changes no finding. The audit exits with 1 just when a problem is
     left unaccepted.
-14. A loss that's wholly history never fails an audit with `--since`.
+14. A loss that's wholly history never fails an audit with `--since`. The exceptions are a gap that
+    ends in the period, and a loss that a wrong clock may have dated too early. That's one which
+    comes after a file that's dated in the period, even by a clock that was ahead, or one among
+    files that lead up to the period's first while dated before those that they follow, however
+    many.
 15. `--since` only chooses what's reported. Each switch is still judged from all of its files, and
     without the option nothing is left out.
 16. Files that repeat a run's numbers while it goes on are conflicts, however many there are, and
@@ -91,9 +96,8 @@
 - Where the files from before and after a restart overlap in time, those whose numbers follow one
   another stay together, and the run that began first comes first. The oldest run's start may have
   been purged, so its counter and the rhythm say when it began.
-- For rule 17, the other run has to go on meanwhile. If it makes an unusual pause there, and there
-  was time for a restart and its losses, those are reported. A front is at most twice as long as
-  that run, and is dated within its first half lap.
+- Under rule 17, the run that goes in front is at most twice as long as the other, and is dated
+  within its first half lap.
 - The clock is believed unless that would need lost files that there was no time for.
 - A reused number's line gives the earlier time first. That file takes the number's place in the
   order, and may get a `clock` line, unless its time could change a gap or a pause. Otherwise the
@@ -136,6 +140,10 @@
 - The last line groups the thousands in each of its counts, as in `10,000 accepted`.
 - With `--since`, a silent switch is reported however long ago it stopped, under a `switch` line
   that may count 0 files. If no switch has anything to show, the audit passes with `0 switches`.
+- A gap that begins before the period is only history if the file after it is too, or is dated at
+  the period's very start by a switch that's known to write one file at a time.
+- A file with an old name isn't history if the switch's order shows that it may be from the period.
+  Undated files that have no place in that order are.
 - A restart, a clock that goes back or a reused number is reported if either of its two files is the
   period's. A restart is left out along with its loss, if that's wholly history.
 - The `undated` and `range` lines count only the period's files. Those dated in the future are the

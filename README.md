@@ -48,7 +48,7 @@ Each line begins with its kind.
 |-|-|-|
 | `missing` | yes | A true gap, which may follow a restart |
 | `unclear` | yes | A restart and a loss both fit, and the line gives both |
-| `lap` | yes | A pause so long that a whole lap of the counter could have been lost in it |
+| `lap` | yes | A pause so long that a whole lap of the counter could have been lost in it by now |
 | `conflict` | yes | Copies of a file differ, or a number was reused with another time |
 | `unread` | yes | Copies couldn't be read to compare them |
 | `silent` | yes | The switch is later than its rhythm allows |
@@ -152,6 +152,12 @@ that's still behind, once they've passed the time at which it was set back. A fi
 ahead can bring back the losses after it, but only if the switch has had time since its date, at the
 quick pace, for all the files that follow it.
 
+So a period has these limits:
+- **A loss just before it fails the audit,** if the file after the gap is dated after its start.
+- **An old loss can fail it** if a clock was ahead, or if one that was behind for days was put right
+  in the period.
+- **A clock that's set back at its very start hides the losses** until it has passed that time.
+
 ## A pause before a restart
 Before a restart, a switch may have been down, or have written files that were lost. Take the time
 between the two files, less one usual interval for each number that's absent after the restart. If
@@ -166,9 +172,29 @@ That's a problem, even if the switch really was down. **A shorter pause can stil
 a switch that writes every 15 minutes, that's one under 30 minutes. For one that's quiet at night,
 it's as long as the night.
 
+A wait that ends in a restart joins the rhythm once it has come five times in ten days. So a switch
+that starts at 0001 each morning isn't silent at night, and only gets its `restart` lines, unless a
+night is longer by a usual interval. **A loss that comes as often passes for a night.**
+
+## Files that are sent again
+Files that repeat a run's numbers under other times while it goes on get a `conflict` line each,
+with the earlier time first. They neither make a gap nor hide one. But these can pass for a restart,
+with the gaps that it would leave:
+- Files that begin at the counter's first number. **So a reuse of 0001 is no problem,** and only
+  gets `restart` and `clock` lines.
+- Files that outlast the run.
+- A number so low that there was time for a restart to lose those before it, such as 0002 after a
+  usual interval, or many more in a night.
+- Files that could be an earlier run's own, because they count on from it, or are dated before the
+  wraparound that they follow. So can files dated before their regular ones that are most of a run.
+
 ## Wrong clocks
 A restart with a clock that's set back or unset gets a `restart` line and a `clock` line, and is no
 problem. The leap ahead when a set-back clock is put right is no pause before a restart.
+
+A run's first files may be dated ahead, as when a switch boots on local time. A run that ends on the
+number just before another's first, and is dated wholly within that other run, goes in front of it
+and gets a `clock` line.
 
 A file is *undated* if a pause of over a year (365 days) lies between it and the switch's later
 files, leaving aside those dated in the future. It goes in a hole that its number fills, wholly or
@@ -183,6 +209,11 @@ Names can't show everything:
   restart's files are dated before the switch's oldest, or within one of its pauses. It can also
   happen when runs that overlap have nearly the same numbers at the same times, or when a clock is
   set back at a low counter. Both are commoner on a switch that writes in batches.
+- **A second restart with its clock set back can leave the same names as first files that are dated
+  ahead.** If it writes just the numbers that the first one lost, that loss goes unseen. So it can
+  with a right clock, if it falls in one of the switch's usual waits, such as its night.
+- If a restart is dated around all that's left of the run before, and has its numbers too, those
+  files are conflicts.
 - Files that were lost just before a restart go unseen if that restart sets the clock back or unsets
   it, or if their pause passes for a set-back clock being put right.
 - A set-back of one interval or less doesn't make the time go back, and one that's been purged has
@@ -210,6 +241,26 @@ Names can't show everything:
   `unclear`.
 - **Compressed copies aren't unpacked.** The same data, compressed twice by gzip, can be a
   `conflict`.
+- **A night that leaves time to reach the counter's last number** makes each morning's 0001
+  `unclear`, since the files up to there may be missing.
+- **A restart just after the last number hides its pause.** It's a plain wraparound. With unpadded
+  counters and no `--counter`, so is one after 999.
+- **A switch that has sped up keeps its old allowance** for a while, and isn't called silent within
+  it.
+- **An empty file counts as present,** if it's the only copy.
+- **A checksum file stands in for its lost data,** unless the pattern ends with the data's
+  extension.
+- **A purge has to remove the oldest files first, and leave none behind.** One in the folder's own
+  order, as by `find -delete`, fails an audit that it overlaps. One old file that's left in any
+  folder makes a gap that grows with each purge, so yesterday's entry doesn't accept it.
+- **`--now` doesn't say how long a file has been unchanged.** In a fresh copy of the folders, an
+  abandoned transfer stands in for its lost file. And a short copy that would have been awaited then
+  is a `conflict` hours later.
+- **Some hidden names make up a switch,** until they've been unchanged for the transit time.
+  ProFTPD's `.in.NAME.` and macOS's `._NAME` do, and the first doesn't count for its file.
+- **The default pattern can misread a counter of 12 digits** as a time, if the switch's name ends in
+  a number, as `MSC_7` does.
+- **Two busy counters under one name are slow.** Half a million such files can take minutes.
 
 ## What's proved
 The numbers are those of the rules in [NOTES.md](NOTES.md), and each item says which part of them is
@@ -217,7 +268,7 @@ proved. Each proof is about a run that doesn't crash.
 
 **The proofs take a switch's order and rhythm as given.** Working those out is only tested. So it
 isn't proved that a file which is called missing is really absent, or that every loss is found. A
-wrong clock can put files in the wrong order, and [REVIEWS.md](REVIEWS.md) has cases of both.
+wrong clock can put files in the wrong order, as the limits above say.
 
 - **Two looks (1, 7).** No report is printed until incoming, working and archive have been listed
   twice in that order, with no listing failing. If the audit fails, it exits with 2. The program
@@ -244,6 +295,9 @@ wrong clock can put files in the wrong order, and [REVIEWS.md](REVIEWS.md) has c
   its pause is as long as is said above. The jump from an undated file never does. If the switch's
   time goes back somewhere, part of a pause may be put down to its clock being put right, and how
   much is only tested. Otherwise the whole pause counts.
+- **Laps.** A pause only gets a `lap` line if, between the file before it and the audit's time, the
+  switch had time for a whole lap at its quick pace. That it gets one whenever it should is only
+  tested.
 - **Names in `--counter`.** It's a problem if one names a switch that has no files. That each gets
   just one line, in order of name, is only tested.
 - **Awaited (1).** A gap is awaited just when the first look hadn't seen files on both sides of it,
@@ -280,20 +334,22 @@ wrong clock can put files in the wrong order, and [REVIEWS.md](REVIEWS.md) has c
 
 ## What's only tested
 Besides what's named above: reading the options, working out how many files a pause leaves time for,
-seeing through a wrong clock (rule 8), and noticing a reused number, a file from the future or a
-pause that could hide a lap.
+seeing through a wrong clock (rules 8 and 17), learning a night that ends in a restart (rule 18),
+and noticing a reused number (rule 16) or a file from the future.
 
 The tests play switches that are steady, jittery, irregular or write in batches, and check the audit
-against what really happened. With a right clock, their files have to stay in order of time. (An
-uneven one that both loses files and starts over is first made to show its quick pace.) Each kind
-also has its clock set back without a restart, and steady ones restart with it set back or unset. A
-punctual one has to have its losses before a restart reported. Others write in bursts, or only by
-day. More tests move a file or purge the archive before each of the audit's file operations in turn,
-fail the disk during a survey, and run the built program among real collectors and on a large
-archive. For `--accept`, made-up switches lose files and get some back, and what's accepted is
-compared with a slow model. A script goes through the routine with 10,000 entries. For `--since`,
-made-up switches lose files on both sides of the start, some after a restart with a wrong clock, and
-the report is compared with what happened and with the whole audit's.
+against what really happened. With a right clock, their files have to stay in order of time, unless
+rule 17 applies. (An uneven one that both loses files and starts over is first made to show its
+quick pace.) Each kind also has its clock set back without a restart, and steady ones restart with
+it set back or unset. A punctual one has to have its losses before a restart reported. Others write
+in bursts, or only by day, with a counter that runs on or starts over. Steady ones also send files
+again, and date a run's first files ahead or others in the future. More tests move a file or purge
+the archive before each of the audit's file operations in turn, fail the disk during a survey, and
+run the built program among real collectors and on a large archive. For `--accept`, made-up switches
+lose files and get some back, and what's accepted is compared with a slow model. A script goes
+through the routine with 10,000 entries. For `--since`, made-up switches lose files on both sides of
+the start, some after a restart with a wrong clock, and the report is compared with what happened
+and with the whole audit's.
 
 ## What's checked at run time
 The limits in package.stet also keep the program from changing any file, or reading outside the

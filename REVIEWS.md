@@ -1,4 +1,6 @@
 # Reviews
+Bugs 1-3 and 5-7 have been fixed since. The owner has decided that the rest stays as it is, and
+README.md gives each item as a limit.
 
 ## 2027-01-07, at 8457259
 I ran the built program on:
