@@ -1,56 +1,45 @@
 # Notes
 
-## Open questions
-- **Is a low number that comes again a restart, if the run then goes on too soon for that?** Take
-  0002 again at 04:14, between 0017 at 04:00 and 0018 at 04:15. There was time to lose 0001, but not
-  0003-0017 as well. For now it's rule 16's exception, so those files are called missing.
-- **Should rule 8 or rule 16 come first, where they have the same names?** A restart may be dated
-  around all that a purge has left of the run before, and have its numbers too. For now those are
-  conflicts, since they look just like extra files that are dated before the regular ones.
-- **Does rule 17 hold if the other run makes an unusual pause just there?** The names then also fit
-  a right clock, a second restart and a loss. For now that loss is reported.
-
 ## Rules that must always hold
 1. A file that's only moving between the folders is never called missing. Nothing is called missing
    until a second look, through incoming, working and archive in that order, has failed to find it.
 2. A normal wraparound is never a gap.
 3. No loss is hidden: each number that a switch skipped is in a gap, or is explained by a restart.
-   Only `--since` leaves any out, and only old ones. Rule 17 comes first.
+   That holds after a restart with a wrong clock too, and one file fills one hole at most. Rules 12
+   and 14 come first.
 4. When a restart and a loss both fit, the report gives both readings. That includes a long pause
-   before a restart, which is a problem unless it's awaited. Rule 18 comes first.
-5. Copies of a file that differ are reported, and copies that are the same aren't. Only `--since`
-   leaves any out, and only old ones.
-6. A switch is called silent when it's later than its own rhythm allows, and not before.
+   before a restart, which is a problem unless it's awaited, or has joined the rhythm under rule 6.
+5. Copies of a file that differ are reported, and copies that are the same aren't. Rule 12 comes
+   first.
+6. A switch is called silent when it's later than its own rhythm allows, and not before. Its usual
+   night is part of that rhythm, whether its counter runs on or starts over. A wait that ends in a
+   restart joins the rhythm once it has come five times in ten days, and no sooner.
 7. The audit changes nothing in the folders, and gives no verdict if it couldn't read them all.
-8. A restart with a clock that's set back or unset gives no `missing`, `unclear`, `lap` or
-   `conflict` line when every file is there under its own name, and would have given none with a
-   right clock. Where the names can't tell that from a loss, rules 3 and 4 come first, and where
-   they can't tell it from a reuse, rule 16 does.
-9. One file fills one hole at most, and a file that was really lost after such a restart is still
-   reported. Rule 17 comes first.
-10. A clock that's set back or unset doesn't by itself make a pause before a restart, where the
-    names show what happened.
-11. An entry of `--accept` never excuses a different loss: not another switch's, not a number that
-    it doesn't list, and not the same number on another lap or after another restart. That holds
-    even for a loss that's within the entry's terms.
-12. Any `missing`, `unclear`, `lap` or `silent` line that the audit prints is accepted when it's
-    copied into that file unchanged. Where switches' names print alike, this comes before rule 11.
-13. Accepting drops no line and changes no finding. The audit exits with 1 just when a problem is
+8. A clock that's set back or unset makes no problem by itself. It makes no pause before a restart.
+   A restart with such a clock gives no `missing`, `unclear`, `lap` or `conflict` line when every
+   file is there under its own name, and would have given none with a right clock. Where the names
+   can't tell that from a loss, rules 3 and 4 come first, and where they can't tell it from a reuse,
+   rule 13 does.
+9. An entry of `--accept` never excuses a different loss: not another switch's, not a number that it
+   doesn't list, and not the same number on another lap or after another restart. That holds even
+   for a loss that's within the entry's terms.
+10. Any `missing`, `unclear`, `lap` or `silent` line that the audit prints is accepted when it's
+    copied into that file unchanged. Where switches' names print alike, this comes before rule 9.
+11. Accepting drops no line and changes no finding. The audit exits with 1 just when a problem is
     left unaccepted.
-14. A loss that's wholly history never fails an audit with `--since`. The exceptions are a gap that
+12. Only `--since` leaves findings out, and only old ones. Each switch is judged from all of its
+    files, but a loss that's wholly history never fails such an audit. The exceptions are a gap that
     ends in the period, and a loss that a wrong clock may have dated too early. That's one which
     comes after a file that's dated in the period, even by a clock that was ahead, or one among
     files that lead up to the period's first while dated before those that they follow, however
     many.
-15. `--since` only chooses what's reported. Each switch is still judged from all of its files, and
-    without the option nothing is left out.
-16. Files that repeat a run's numbers while it goes on are conflicts, however many there are, and
+13. Files that repeat a run's numbers while it goes on are conflicts, however many there are, and
     neither make a gap nor hide one. The exceptions are those that begin at the counter's first
-    number or outlast that run, and a restart whose losses there was time for.
-17. A run that ends on the number just before another's first, and is dated wholly within that other
-    run, goes in front of it.
-18. A switch isn't silent during its usual night, whether its counter runs on or starts over. A wait
-    that ends in a restart joins the rhythm once it has come five times in ten days, and no sooner.
+    number or outlast that run, and a restart whose losses there was time for, however soon the run
+    goes on after it.
+14. A run that ends on the number just before another's first, and is dated wholly within that other
+    run, goes in front of it. The exception is one that's dated in an unusual pause of the other
+    run, where the names also fit a right clock, a second restart and a loss. That loss is reported.
 
 ## Other rules
 - Files are named like `LON-01_0042_202701070900.dat`, in UTC, unless the operator gives another
@@ -61,7 +50,7 @@
   also goes unnoticed.
 - Each name in `--counter` that has no files at all gets one `range` line, and isn't counted as a
   switch. These lines come in order of name, after all the switches' lines and before any `ignored`
-  line. If no file's name matches at all, there's still no verdict.
+  line.
 - After a restart, a counter begins at the number that it wraps around to.
 - Subfolders are surveyed too, except for hidden ones and lost+found. Links inside the folders
   aren't followed. One of the three folders may be inside another, but no two may be the same.
@@ -84,7 +73,7 @@
   transit time together. Those are the 99th percentile and the median of its last 1,000 intervals.
   The slow one is at least the fifth longest of its last ten days, which is a busy switch's night.
   A switch whose rhythm is unknown, as with a single file, is never called silent.
-- For rule 18, a wait counts if it ended less than ten days before the switch's latest file. Waits
+- For rule 6, a wait counts if it ended less than ten days before the switch's latest file. Waits
   without a restart count toward the five, and one usual interval comes off for each number that's
   absent after a restart. If a switch starts over each time that it writes, that wait is its rhythm.
 - A file is dated in the future if it's ahead by more than the transit time. It's no sign of life,
@@ -96,7 +85,7 @@
 - Where the files from before and after a restart overlap in time, those whose numbers follow one
   another stay together, and the run that began first comes first. The oldest run's start may have
   been purged, so its counter and the rhythm say when it began.
-- Under rule 17, the run that goes in front is at most twice as long as the other, and is dated
+- Under rule 14, the run that goes in front is at most twice as long as the other, and is dated
   within its first half lap.
 - The clock is believed unless that would need lost files that there was no time for.
 - A reused number's line gives the earlier time first. That file takes the number's place in the

@@ -184,7 +184,8 @@ with the gaps that it would leave:
   gets `restart` and `clock` lines.
 - Files that outlast the run.
 - A number so low that there was time for a restart to lose those before it, such as 0002 after a
-  usual interval, or many more in a night.
+  usual interval, or many more in a night. That holds even if the run then goes on too soon for a
+  restart to have lost the numbers in between.
 - Files that could be an earlier run's own, because they count on from it, or are dated before the
   wraparound that they follow. So can files dated before their regular ones that are most of a run.
 
@@ -212,6 +213,8 @@ Names can't show everything:
 - **A second restart with its clock set back can leave the same names as first files that are dated
   ahead.** If it writes just the numbers that the first one lost, that loss goes unseen. So it can
   with a right clock, if it falls in one of the switch's usual waits, such as its night.
+- First files that are dated ahead into an unusual pause of their run also fit a right clock, a
+  second restart and a loss. That loss is reported.
 - If a restart is dated around all that's left of the run before, and has its numbers too, those
   files are conflicts.
 - Files that were lost just before a restart go unseen if that restart sets the clock back or unsets
@@ -277,10 +280,10 @@ wrong clock can put files in the wrong order, as the limits above say.
 - **What's present (1).** A file counts as present just when either look saw it, under its own name
   or as a transfer under way. Reading a name, and telling a transfer that's under way from one that
   was abandoned, are only tested.
-- **No file is dropped (3, 9).** Every switch is audited. Each of its files is in its order, or set
+- **No file is dropped (3).** Every switch is audited. Each of its files is in its order, or set
   aside as a reuse, as too old to place or as out of range. Putting files in order neither drops,
   repeats nor invents one, so one file fills one hole at most.
-- **Undated files (9).** One is only put between two dated files if its number may be missing there.
+- **Undated files (3).** One is only put between two dated files if its number may be missing there.
   It's only put before the oldest if there are undated files for all the numbers in between. It's
   only tested which files are undated, that one is placed whenever it could be, and which file goes
   in which hole.
@@ -291,7 +294,7 @@ wrong clock can put files in the wrong order, as the limits above say.
 - **Restart or loss (4).** If there was time for both, both readings are kept, unless they'd name
   the same files. After a dated file, a restart is only the sole reading if the counter had no time
   to go around at the switch's quick pace.
-- **A pause before a restart (4, 10).** A restart that's the sole reading gets a second one just when
+- **A pause before a restart (4, 8).** A restart that's the sole reading gets a second one just when
   its pause is as long as is said above. The jump from an undated file never does. If the switch's
   time goes back somewhere, part of a pause may be put down to its clock being put right, and how
   much is only tested. Otherwise the whole pause counts.
@@ -309,7 +312,7 @@ wrong clock can put files in the wrong order, as the limits above say.
   awaited at first, and a conflict later, is only tested.
 - **Silence (6).** A switch with a known rhythm is judged silent just when its latest file is older
   than that rhythm and the transit time allow. Files dated in the future don't count.
-- **Accepting (11, 12, 13).** Every line keeps its order and its words, and the only new ones are
+- **Accepting (9, 10, 11).** Every line keeps its order and its words, and the only new ones are
   `unused` lines. A line only becomes `accepted` if an entry has its switch's printed name and meets
   the terms in the table above, and it ends with such an entry's reason. An entry that says just
   what a line says always accepts it, unless that entry can also be read in another way.
@@ -317,7 +320,7 @@ wrong clock can put files in the wrong order, as the limits above say.
   It's only tested that a different loss within an entry's terms is refused, and that what's left of
   a loss stays accepted. So are reading an entry, comparing a line by the times and numbers that it
   shows, which entry gives the reason, which entries are unused, and the count on the last line.
-- **The period (14, 15).** Without `--since`, no finding is left out, and with it none is made up.
+- **The period (12).** Without `--since`, no finding is left out, and with it none is made up.
   It keeps a silence, and whatever was found about a file that's dated in the period, apart from a
   loss that ends at the period's very start, as said above. Every such file has its copies checked.
   A gap between two of history's files is left out if the switch's time never goes back.
@@ -334,12 +337,12 @@ wrong clock can put files in the wrong order, as the limits above say.
 
 ## What's only tested
 Besides what's named above: reading the options, working out how many files a pause leaves time for,
-seeing through a wrong clock (rules 8 and 17), learning a night that ends in a restart (rule 18),
-and noticing a reused number (rule 16) or a file from the future.
+seeing through a wrong clock (rules 8 and 14), learning a night that ends in a restart (rule 6),
+and noticing a reused number (rule 13) or a file from the future.
 
 The tests play switches that are steady, jittery, irregular or write in batches, and check the audit
 against what really happened. With a right clock, their files have to stay in order of time, unless
-rule 17 applies. (An uneven one that both loses files and starts over is first made to show its
+rule 14 applies. (An uneven one that both loses files and starts over is first made to show its
 quick pace.) Each kind also has its clock set back without a restart, and steady ones restart with
 it set back or unset. A punctual one has to have its losses before a restart reported. Others write
 in bursts, or only by day, with a counter that runs on or starts over. Steady ones also send files
