@@ -26,7 +26,7 @@ fn Timing.is_recent(self, time: Moment) -> Bool {
 
 // Two neighbors in a sequence. Files that are missing between them may yet come if `is_awaited`.
 // If `is_purged`, all the files up to `before` had gone by the second look. If
-// `may_hide_loss`, the step is a restart, and files may have been lost in the pause before it.
+// `has_pause_before_restart`, the step is a restart, and there was time to lose files before it.
 pub data Link {
   before: Stamp,
   after: Stamp,
@@ -34,14 +34,14 @@ pub data Link {
   is_awaited: Bool,
   is_purged: Bool,
   may_hide_lap: Bool,
-  may_hide_loss: Bool,
+  has_pause_before_restart: Bool,
 }
 
 pub fn Link.goes_back_in_time(self) -> Bool { @after.time < @before.time }
 
 // Whether files may have been lost between the two, awaited or not.
 pub fn Link.has_loss(self) -> Bool {
-  @step is not :next | :wraparound | :restart([]) or @may_hide_loss or @may_hide_lap
+  @step is not :next | :wraparound | :restart([]) or @has_pause_before_restart or @may_hide_lap
 }
 
 // A purge that overtakes the first look leaves holes among the files that it saw.
@@ -88,7 +88,9 @@ pub fn SwitchAudit.of(switch: Switch, given_range: Range?, timing: Timing) -> Sw
 
   // Time that hasn't come yet hides no lap: the switch had time for one before the audit ended.
   claim every link in result.links {
-    if link.may_hide_lap { result.sequence.has_had_a_lap(link.before, timing.ended) }
+    if link.may_hide_lap {
+      pauses.has_had_a_lap(result.sequence, link.before, timing.ended)
+    }
   }
 
   // The silence is judged from all the files, by the rhythm of their sequence.
@@ -136,11 +138,13 @@ spec fn is_uneventful(sequence: Sequence, at: Int, timing: Timing) -> Bool {
 }
 
 spec fn has_room_for_lap(sequence: Sequence, at: Int, timing: Timing) -> Bool {
-  sequence.may_hide_lap(at, timing.ended, sequence.catch_ups().get(sequence.stamps[at]) else 0s)
+  catch_up = pauses.catch_ups_after_restart(sequence).get(sequence.stamps[at]) else 0s
+  pauses.may_hide_lap(sequence, at, timing.ended, catch_up)
 }
 
-spec fn has_room_for_loss(sequence: Sequence, before: Stamp, after: Stamp) -> Bool {
-  pauses.may_hide_loss(sequence, before, after, pauses.leaps_of(sequence).get(after) else 0s)
+spec fn has_room_before_restart(sequence: Sequence, before: Stamp, after: Stamp) -> Bool {
+  catch_up = pauses.catch_ups_after_any_set_back(sequence).get(after) else 0s
+  pauses.has_pause_before_restart(sequence, before, after, catch_up)
 }
 
 // Whether a link has the judgment of the step up to the file at `at`. It's awaited just when the
@@ -158,7 +162,7 @@ spec fn is_link_at(
     and link.after == order[at]
     and link.step == sequence.step(link.before, link.after)
     and link.may_hide_lap == has_room_for_lap(sequence, at, timing)
-    and link.may_hide_loss == has_room_for_loss(sequence, link.before, link.after)
+    and link.has_pause_before_restart == has_room_before_restart(sequence, link.before, link.after)
     and link.is_purged == is_purged_before(at, order, switch)
     and link.is_awaited
       == ((every earlier in 0..at { not was_seen_first(switch, order[earlier]) })
@@ -204,7 +208,7 @@ fn links_of(sequence: Sequence, switch: Switch, timing: Timing) -> List<Link> {
   claim result.size == max(sequence.stamps.size - 1, 0)
   claim every at, link in result { is_link_at(link, at + 1, sequence, switch, timing) }
   claim every link in result {
-    if link.may_hide_lap { sequence.has_had_a_lap(link.before, timing.ended) }
+    if link.may_hide_lap { pauses.has_had_a_lap(sequence, link.before, timing.ended) }
   }
 
   first_seen = sequence.stamps.find_where(stamp => switch.files[stamp].was_in_first_look)
@@ -227,15 +231,17 @@ fn links_of(sequence: Sequence, switch: Switch, timing: Timing) -> List<Link> {
     }
   }
 
-  catch_ups = sequence.catch_ups()
-  leaps = pauses.leaps_of(sequence)
+  lap_catch_ups = pauses.catch_ups_after_restart(sequence)
+  pause_catch_ups = pauses.catch_ups_after_any_set_back(sequence)
   List.filled_by(max(sequence.stamps.size - 1, 0), at => {
     before = sequence.stamps[at]
     after = sequence.stamps[at + 1]
     had_two_looks = first_seen <= at < last_seen
     is_awaited = not had_two_looks or timing.is_recent(after.time)
-    may_hide_lap = sequence.may_hide_lap(at + 1, timing.ended, catch_ups.get(after) else 0s)
-    may_hide_loss = pauses.may_hide_loss(sequence, before, after, leaps.get(after) else 0s)
+    may_hide_lap =
+      pauses.may_hide_lap(sequence, at + 1, timing.ended, lap_catch_ups.get(after) else 0s)
+    has_pause_before_restart =
+      pauses.has_pause_before_restart(sequence, before, after, pause_catch_ups.get(after) else 0s)
     step = sequence.step(before, after)
     Link {
       before,
@@ -244,7 +250,7 @@ fn links_of(sequence: Sequence, switch: Switch, timing: Timing) -> List<Link> {
       is_awaited,
       is_purged: at < oldest_kept,
       may_hide_lap,
-      may_hide_loss,
+      has_pause_before_restart,
     }
   })
 }

@@ -24,7 +24,7 @@ fn steady_switch(counters: [Int], late: [Int] = []) -> Switch {
 }
 
 fn Link.is_gap(self) -> Bool {
-  not @is_awaited and (@may_hide_loss or @step is not :next | :wraparound | :restart([]))
+  not @is_awaited and (@has_pause_before_restart or @step is not :next | :wraparound | :restart([]))
 }
 
 fn gaps_after(switch: Switch, timing: Timing) -> List<Int> {
@@ -493,7 +493,7 @@ test "restarts that set the clock back are no problem" (reached: u16, set_backs:
   // clock right looks like a pause.
   is_unseen = result.links.any(link => 0s <= link.after.time - link.before.time < 15m)
   if is_unseen {
-    for edit link in result.links { link.may_hide_loss = false }
+    for edit link in result.links { link.has_pause_before_restart = false }
   }
 
   expect result.is_clean()
@@ -627,7 +627,7 @@ fn restarted(written: [Stamp], late: Duration) -> List<Stamp> {
 
 // Returns the file before each pause that has both readings.
 fn pauses_in(written: [Stamp]) -> List<Stamp> {
-  audit_of(written).links.filter(link => link.may_hide_loss).map(link => link.before)
+  audit_of(written).links.filter(link => link.has_pause_before_restart).map(link => link.before)
 }
 
 // The leap that puts the clock right at a restart is no pause, but one more interval is, and so is
@@ -686,7 +686,7 @@ test "the jump from an undated file to a restart is no pause" {
   dated = restarted(written_by(9990, 4, []), 3h)
   undated = Stamp { time: minute(-1_000_000), counter: 9991 }
   link = audit_of(dated + [undated]).links[1]
-  expect link.before == undated and link.step == :restart([]) and not link.may_hide_loss
+  expect link.before == undated and link.step == :restart([]) and not link.has_pause_before_restart
 }
 
 // These switches only write during the day.

@@ -168,7 +168,9 @@ pub fn News.of(audit: SwitchAudit) -> News {
 
 // Whether a gap, a pause or a lap ends at the period's very start, with no batch to reach into it.
 spec fn is_old_loss(link: Link, period: Period) -> Bool {
-  (link.may_hide_loss or link.may_hide_lap or link.step is not :next | :wraparound | :restart([]))
+  (link.has_pause_before_restart
+      or link.may_hide_lap
+      or link.step is not :next | :wraparound | :restart([]))
     and is_history(link.before, period.start)
     and period.start == link.after.time
     and period.writes_singly

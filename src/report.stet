@@ -254,7 +254,8 @@ spec fn kinds_for(link: Link) -> [Kind] {
     :loss_or_restart(_, _) => if link.is_awaited { [:awaited] } else { [:unclear] }
   }
 
-  for_pause = only_if(link.may_hide_loss, if link.is_awaited { :awaited } else { :unclear })
+  for_pause =
+    only_if(link.has_pause_before_restart, if link.is_awaited { :awaited } else { :unclear })
   for_step
     + for_pause
     + only_if(link.after.time < link.before.time, :clock)
@@ -341,7 +342,7 @@ fn Report.add_link(edit self, name: Str, range: Range, link: Link) {
     @add(kind, name, "{between}: {details}", if kind.is_problem { gap_of(link) } else { none })
   }
 
-  if link.may_hide_loss {
+  if link.has_pause_before_restart {
     lost = "files from {number(range, link.before.counter + 1)} on are {absence(link)}"
     kind: Kind = if link.is_awaited { :awaited } else { :unclear }
     loss = if link.is_awaited { none } else { loss_between(:pause, link.before, link.after) }
@@ -385,7 +386,7 @@ pub spec fn needs_action(news: News) -> Bool {
 
 spec fn is_declared_gap(link: Link) -> Bool {
   not link.is_awaited
-    and (link.may_hide_loss or link.step is not :next | :wraparound | :restart([]))
+    and (link.has_pause_before_restart or link.step is not :next | :wraparound | :restart([]))
 }
 
 pub fn Report.add_copies(edit self, name: Str, folders: Folders, verdict: Verdict) {

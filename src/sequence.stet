@@ -406,68 +406,3 @@ pub fn Sequence.step(self, before: Stamp, after: Stamp) -> Step {
   elapsed = @dating.elapsed(before, after) else 0s
   steps.judge(@range, before.counter, after.counter, @room(elapsed))
 }
-
-// Returns true if there was time for the counter to go all the way around just before the file at
-// `at`, which would leave no trace in the numbers. `caught_up` is time that only passed on the
-// clock.
-pub fn Sequence.may_hide_lap(self, at: Int, now: Moment, caught_up: Duration = 0s) -> Bool {
-  claim if result and caught_up >= 0s { @has_had_a_lap(@stamps[at - 1], now) }
-
-  rhythm = @rhythm else return false
-  (before, after) = (@stamps[at - 1], @stamps[at])
-  if before.time > now or @dating.elapsed(before, after) is none { return false }
-
-  // A file that's dated in the future was written by now, and before the next one that isn't.
-  written_by = if after.time <= now {
-    after.time
-  } else {
-    @stamps[at..].first_where(stamp => stamp.time <= now and not @dating.is_undated(stamp))?.time
-      else now
-  }
-
-  pause = written_by - before.time - caught_up
-  rhythm.room(pause) >= @range.fewest_lost(before.counter, after.counter) + @range.size()
-    and pause >= @time_around(at, now)
-}
-
-pub spec fn Sequence.has_had_a_lap(self, since: Stamp, now: Moment) -> Bool {
-  @rhythm is some(pace) and pace.room(now - since.time) >= @range.size()
-}
-
-// A switch may only keep up its quick pace for a burst. Returns how long it really took for the
-// files around the pause before `at`, up to a twentieth of a lap on each side. The longest wait
-// among those is left out, since it may be another lost lap.
-fn Sequence.time_around(self, at: Int, now: Moment) -> Duration {
-  reach = @range.size() / 20
-  var total = 0s, longest = 0s
-  for other in max(at - reach, 1)..min(at + reach + 1, @stamps.size) {
-    (before, after) = (@stamps[other - 1], @stamps[other])
-    if other == at or before.time > now or after.time > now { continue }
-    wait = @dating.elapsed(before, after) else continue
-    total += wait
-    longest = max(longest, wait)
-  }
-
-  total - longest
-}
-
-// A clock that a restart set back leaps ahead when it's put right, and that's no pause. Returns how
-// much of the wait for each file may be such a leap.
-pub fn Sequence.catch_ups(self) -> Map<Stamp, Duration> {
-  claim every _, leap in result { leap >= 0s }
-
-  var catch_ups = Map<Stamp, Duration>(), behind = 0s
-  rhythm = @rhythm else return catch_ups
-  for at in 1..@stamps.size {
-    (before, after) = (@stamps[at - 1], @stamps[at])
-    elapsed = after.time - before.time
-    if elapsed < 0s and after.counter <= before.counter {
-      behind += rhythm.usual - elapsed
-    } else if behind > 0s and elapsed > rhythm.slow + rhythm.usual {
-      catch_ups[after] = min(behind, elapsed - rhythm.usual)
-      behind -= catch_ups[after]
-    }
-  }
-
-  catch_ups
-}

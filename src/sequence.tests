@@ -1,3 +1,5 @@
+import ./pauses
+
 const range = Range { first: 1, last: 9999 }
 const now = Moment.epoch() + 1m * 20_000
 
@@ -35,8 +37,8 @@ test "without a rhythm, a fall has both readings" {
 
 test "a long enough pause may hide a whole lap" {
   sequence = rebuilt([(1, 0), (2, 1), (3, 2), (4, 1000), (5, 11_000)])
-  expect not sequence.may_hide_lap(3, now)
-  expect sequence.may_hide_lap(4, now)
+  expect not pauses.may_hide_lap(sequence, 3, now)
+  expect pauses.may_hide_lap(sequence, 4, now)
 }
 
 // Returns files in a row, 15 minutes apart.
@@ -143,7 +145,7 @@ test "undated files that count up to the oldest dated one go before it, over any
 test "the jump to a dated file is no pause" {
   sequence = rebuilt(in_a_row(1, 3, long_ago) + [(4, 0)])
   (undated, dated) = (sequence.stamps[2], sequence.stamps[3])
-  expect not sequence.may_hide_lap(3, now)
+  expect not pauses.may_hide_lap(sequence, 3, now)
   expect sequence.step(undated, Stamp { ..dated, counter: 5 }) is :loss(_)
   expect rebuilt([(1, long_ago), (2, 0)]).rhythm is none
 }
