@@ -1,6 +1,7 @@
 // Tells apart the files from before and after a restart that set the clock back, which are mixed by
 // time, as in 518, 1, 519, 2, 520, 3.
 import ./counter { Counter, Range }
+import ./learning
 import ./names { Stamp }
 import ./rhythm { Rhythm }
 import ./runs { Run }
@@ -11,7 +12,7 @@ pub fn separate(range: Range, edit stamps: [Stamp]) {
   claim is_permutation(stamps, old stamps)
 
   if fewest_lost(range, stamps) == 0 { return }
-  rhythm = runs.learn_rhythm(range, stamps) else return
+  rhythm = learning.guess_by_numbers(range, stamps) else return
   for overlap in overlaps_of(join_fronts(range, runs.deal(range, rhythm, stamps))) {
     (start, end) = (overlap.start, overlap.end)
     turns = turns_of(range, rhythm, overlap.runs, is_oldest: start == 0)
@@ -64,7 +65,7 @@ fn goes_on_past_front(range: Range, run: Run) -> Bool {
   front = run.stamps[..run.ahead].last() else return false
   rest = run.rest()
   at = rest.find_where(stamp => stamp.time > front.time) else return false
-  rhythm = Rhythm.learn(range, rest) else return false
+  rhythm = learning.measure(range, rest) else return false
   rest.size > 2  // or the wait would be its own measure
     and range.ticks(rest[0].counter, rest[at].counter) == at
     and rest[at - 1].time < front.time

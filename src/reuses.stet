@@ -1,6 +1,7 @@
 // Finds the files that repeat a run's numbers while it goes on. Left among the others, they would
 // pass for restarts and gaps, and many at once would pass for the switch's pace.
 import ./counter { Counter, Range }
+import ./learning
 import ./names { Stamp }
 import ./rhythm { Rhythm }
 import ./runs { Run }
@@ -9,7 +10,7 @@ import ./runs { Run }
 pub fn find(range: Range, by_time: [Stamp]) -> Map<Stamp, Stamp> {
   var originals = Map<Stamp, Stamp>()
   if not falls_back(range, by_time) or not repeats_any(by_time) { return originals }
-  rhythm = runs.rhythm_of(range, without_repeats(range, by_time)) else return originals
+  rhythm = learning.guess_by_neighbors(range, without_repeats(range, by_time)) else return originals
   var coming = by_time
   while coming.first() is some(first) {
     // Follow one run to its end.
@@ -77,7 +78,7 @@ fn without_repeats(range: Range, by_time: [Stamp]) -> List<Stamp> {
 
 // A run that begins at the first number is a restart, and reuses none of an earlier run's numbers.
 fn spare_restarts(range: Range, by_time: [Stamp], edit originals: Map<Stamp, Stamp>) {
-  rhythm = runs.learn_rhythm(range, by_time) else return
+  rhythm = learning.guess_by_numbers(range, by_time) else return
   all = runs.deal(range, rhythm, by_time).filter(run => is_solid(range, run))
   var run_of = Map<Stamp, Int>()
   for at, run in all {

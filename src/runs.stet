@@ -45,34 +45,9 @@ pub fn deal(range: Range, rhythm: Rhythm, by_time: [Stamp]) -> List<Run> {
   dealer.runs
 }
 
-// A clock that's set back can mix all the files, so that only their numbers show the rhythm.
-pub fn rhythm_of(range: Range, by_time: [Stamp]) -> Rhythm? {
-  has_two_in_a_row = any at in 1..by_time.size {
-    range.ticks(by_time[at - 1].counter, by_time[at].counter) == 1
-      and by_time[at - 1].time < by_time[at].time
-  }
-
-  if has_two_in_a_row or by_time.is_empty() {
-    Rhythm.learn(range, by_time)
-  } else {
-    learn_rhythm(range, by_time)
-  }
-}
-
-// Mixed files don't show the rhythm, so it's learned from runs that go by the numbers alone. Where
-// two runs have the same numbers, a first guess at it helps to tell them apart.
-pub fn learn_rhythm(range: Range, by_time: [Stamp]) -> Rhythm? {
-  guess = try rhythm_by_numbers(range, by_time, none)
-  learned = try rhythm_by_numbers(range, by_time, guess)
-  if learned.batch == 1 or learned.usual == learned.quick { return learned }
-
-  // After many restarts, the numbers alone can scatter a batch among runs that ended long ago. That
-  // makes the switch look slow and unsteady, and a right clock look wrong.
-  in_order_of_time = Rhythm.learn(range, by_time) else return learned
-  Rhythm { ..learned, quick: min(learned.quick, in_order_of_time.quick) }
-}
-
-fn rhythm_by_numbers(range: Range, by_time: [Stamp], guess: Rhythm?) -> Rhythm? {
+// Deals by the numbers alone, for when the rhythm isn't known yet. Where several runs end on the
+// same number, a guess at it helps to choose among them.
+pub fn deal_by_numbers(range: Range, by_time: [Stamp], guess: Rhythm?) -> List<Run> {
   var dealer = Dealer.new(range, by_time[0])
   for at in 1..by_time.size {
     (stamp, twin) = (by_time[at], twin_of(by_time, at))
@@ -94,7 +69,7 @@ fn rhythm_by_numbers(range: Range, by_time: [Stamp], guess: Rhythm?) -> Rhythm? 
     dealer.add(stamp, chosen)
   }
 
-  Rhythm.learn(range, dealer.runs.flat_map(run => run.stamps))
+  dealer.runs
 }
 
 // A file's twin has the same number, and comes next, or as good as: in a tie with the next.

@@ -1,10 +1,10 @@
 // Puts a switch's files in the order that it wrote them.
 import ./counter { Counter, Range }
+import ./learning
 import ./names { Stamp }
 import ./overlaps
 import ./reuses
 import ./rhythm { Rhythm }
-import ./runs
 import ./steps { Step }
 import ./undated { Dating }
 
@@ -87,15 +87,9 @@ fn Sequence.add_undated(edit self, dating: Dating, files: [Stamp], horizon: Mome
 
   if files.is_empty() { return }
   @dating = dating
-  @rhythm = @rhythm else Rhythm.learn(@range, files, dating)
+  @rhythm = @rhythm else learning.measure(@range, files, dating)
   @place_undated(files)
-  @rhythm = Rhythm.learn(@range, @stamps, dating) else @rhythm
-  @learn_from_restarts(horizon)
-}
-
-fn Sequence.learn_from_restarts(edit self, horizon: Moment) {
-  believable = @stamps.filter(stamp => not @dating.is_undated(stamp) and stamp.time <= horizon)
-  @rhythm = rhythm.with_restarts(@rhythm, @range, believable)
+  @rhythm = learning.to_report(self, horizon)
 }
 
 fn Sequence.place_undated(edit self, files: [Stamp]) {
@@ -227,7 +221,7 @@ fn Sequence.in_order(range: Range, take by_time: List<Stamp>, horizon: Moment) -
   }
 
   overlaps.separate(range, edit by_time)
-  var sequence = Sequence { range, rhythm: runs.rhythm_of(range, by_time) }
+  var sequence = Sequence { range, rhythm: learning.guess_by_neighbors(range, by_time) }
   var run_start: Size = 0
   for at, stamp in by_time {
     invariant every wanted: Stamp {
@@ -245,7 +239,7 @@ fn Sequence.in_order(range: Range, take by_time: List<Stamp>, horizon: Moment) -
     }
   }
 
-  sequence.learn_from_restarts(horizon)
+  sequence.rhythm = learning.to_report(sequence, horizon)
   sequence
 }
 

@@ -20,6 +20,8 @@ pub fn Dating.of(by_time: [Stamp], horizon: Moment) -> Dating {
   Dating {}
 }
 
+pub fn Dating.has_undated(self) -> Bool { @undated_until is not none }
+
 pub fn Dating.is_undated(self, stamp: Stamp) -> Bool {
   @undated_until is some(until) and stamp.time <= until
 }
