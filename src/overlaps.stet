@@ -3,8 +3,8 @@
 import ./counter { Counter, Range }
 import ./learning
 import ./names { Stamp }
-import ./rhythm { Rhythm }
 import ./runs { Run }
+import ./schedule { Schedule }
 
 // Given files in order of time, keeps those whose numbers follow one another together, with the run
 // that began first in front. A clock that's wrong without a restart leaves its files mixed.
@@ -13,12 +13,13 @@ pub fn separate(range: Range, edit stamps: [Stamp]) {
 
   if fewest_lost(range, stamps) == 0 { return }
   rhythm = learning.guess_by_numbers(range, stamps) else return
-  for overlap in overlaps_of(join_fronts(range, runs.deal(range, rhythm, stamps))) {
+  schedule = Schedule { range, rhythm }
+  for overlap in overlaps_of(join_fronts(range, runs.deal(schedule, stamps))) {
     (start, end) = (overlap.start, overlap.end)
-    turns = turns_of(range, rhythm, overlap.runs, is_oldest: start == 0)
+    turns = turns_of(schedule, overlap.runs, is_oldest: start == 0)
     separated = stamps[start..end].sorted_by(stamp => turns[stamp])
     is_one_run = overlap.runs is [run] and goes_on_past_front(range, run)
-    if is_one_run or is_set_back(range, rhythm, stamps[start..end], separated) {
+    if is_one_run or is_set_back(schedule, stamps[start..end], separated) {
       stamps[start..end].sort_by(stamp => turns[stamp])
     }
   }
@@ -73,20 +74,21 @@ fn goes_on_past_front(range: Range, run: Run) -> Bool {
 }
 
 // The clock is believed, unless it leaves no time for a loss that the other order does without.
-fn is_set_back(range: Range, rhythm: Rhythm, by_time: [Stamp], separated: [Stamp]) -> Bool {
+fn is_set_back(schedule: Schedule, by_time: [Stamp], separated: [Stamp]) -> Bool {
   // A single step is given the benefit of the doubt, so two together can show more.
   is_crowded_anywhere = any end in 2..=by_time.size {
-    is_crowded(range, rhythm, by_time[..end].last_items(2))
-      or is_crowded(range, rhythm, by_time[..end].last_items(3))
+    is_crowded(schedule, by_time[..end].last_items(2))
+      or is_crowded(schedule, by_time[..end].last_items(3))
   }
 
-  is_crowded_anywhere and fewest_lost(range, separated) < fewest_lost(range, by_time)
+  is_crowded_anywhere
+    and fewest_lost(schedule.range, separated) < fewest_lost(schedule.range, by_time)
 }
 
 // Whether files would be lost among these that there was no time to write.
-fn is_crowded(range: Range, rhythm: Rhythm, stamps: [Stamp]) -> Bool {
-  lost = fewest_lost(range, stamps)
-  lost > 0 and lost + stamps.size - 2 > rhythm.room(stamps[stamps.size - 1].time - stamps[0].time)
+fn is_crowded(schedule: Schedule, stamps: [Stamp]) -> Bool {
+  lost = fewest_lost(schedule.range, stamps)
+  lost > 0 and lost + stamps.size - 2 > schedule.room(stamps[0], stamps[stamps.size - 1])
 }
 
 fn fewest_lost(range: Range, stamps: [Stamp]) -> i128 {
@@ -121,14 +123,14 @@ type Turn = (Int, Int)
 
 // Gives each file its run's turn. A run that's no restart shares the turn of its host, which is the
 // earlier run that reaches furthest, unless it has a front and goes on after its host.
-fn turns_of(range: Range, rhythm: Rhythm, mixed: [Run], is_oldest: Bool) -> Map<Stamp, Turn> {
-  leader = if is_oldest { oldest(range, rhythm, mixed) } else { 0 }
+fn turns_of(schedule: Schedule, mixed: [Run], is_oldest: Bool) -> Map<Stamp, Turn> {
+  leader = if is_oldest { oldest(schedule, mixed) } else { 0 }
   var turns = Map<Stamp, Turn>(), host = leader
   give_turn(edit turns, mixed[leader], -1)
   for at, run in mixed {
     if at == leader { continue }
     outlasts = run.end > mixed[host].end
-    if is_restart(range, run, mixed[host]) or (run.ahead > 0 and outlasts) {
+    if is_restart(schedule.range, run, mixed[host]) or (run.ahead > 0 and outlasts) {
       give_turn(edit turns, run, at)
     } else {
       (shared, _) = turns[mixed[host].first()]
@@ -163,7 +165,8 @@ fn is_restart(range: Range, run: Run, host: Run) -> Bool {
 
 // Returns the run that began first. Its start may have been purged, so that a restart is dated
 // before all that's left of it. Its counter still shows when it began.
-fn oldest(range: Range, rhythm: Rhythm, mixed: [Run]) -> Int {
+fn oldest(schedule: Schedule, mixed: [Run]) -> Int {
+  (range, rhythm) = (schedule.range, schedule.rhythm)
   at = mixed.find_min_by(
     run => run.first().time - rhythm.usual * (run.first().counter - range.first)
   ) else panic("an overlap has runs")

@@ -3,8 +3,8 @@
 import ./counter { Counter, Range }
 import ./learning
 import ./names { Stamp }
-import ./rhythm { Rhythm }
 import ./runs { Run }
+import ./schedule { Schedule }
 
 // Returns each such file, with the run's own file of that number.
 pub fn find(range: Range, by_time: [Stamp]) -> Map<Stamp, Stamp> {
@@ -14,7 +14,7 @@ pub fn find(range: Range, by_time: [Stamp]) -> Map<Stamp, Stamp> {
   var coming = by_time
   while coming.first() is some(first) {
     // Follow one run to its end.
-    var host = Host { range, rhythm, stamps: [first], ticks: [0] }
+    var host = Host { schedule: Schedule { range, rhythm }, stamps: [first], ticks: [0] }
     coming = coming[1..]
     while host.next_in(coming) is some(next) {
       host.pass_over(coming[..next])
@@ -79,7 +79,7 @@ fn without_repeats(range: Range, by_time: [Stamp]) -> List<Stamp> {
 // A run that begins at the first number is a restart, and reuses none of an earlier run's numbers.
 fn spare_restarts(range: Range, by_time: [Stamp], edit originals: Map<Stamp, Stamp>) {
   rhythm = learning.guess_by_numbers(range, by_time) else return
-  all = runs.deal(range, rhythm, by_time).filter(run => is_solid(range, run))
+  all = runs.deal(Schedule { range, rhythm }, by_time).filter(run => is_solid(range, run))
   var run_of = Map<Stamp, Int>()
   for at, run in all {
     for stamp in run.stamps { run_of[stamp] = at }
@@ -98,8 +98,7 @@ fn is_solid(range: Range, run: Run) -> Bool {
 
 // The run that's being followed. It has the first pick of the files, so no repeat can break it up.
 type Host {
-  range: Range,
-  rhythm: Rhythm,
+  schedule: Schedule,
   stamps: List<Stamp>,
   ticks: List<i128>,  // from the first file to each
   passed_over: List<Stamp> = [],
@@ -110,11 +109,13 @@ fn Host.last(self) -> Stamp { @stamps[@stamps.size - 1] }
 
 fn Host.length(self) -> i128 { @ticks[@ticks.size - 1] }
 
-fn Host.ticks_to(self, stamp: Stamp) -> Int { @range.ticks(@last().counter, stamp.counter) }
+fn Host.ticks_to(self, stamp: Stamp) -> Int {
+  @schedule.range.ticks(@last().counter, stamp.counter)
+}
 
 // Whether the host's counter has been past this file's number.
 fn Host.spans(self, stamp: Stamp) -> Bool {
-  @range.ticks(stamp.counter, @last().counter) <= @length()
+  @schedule.range.ticks(stamp.counter, @last().counter) <= @length()
 }
 
 fn Host.add(edit self, stamp: Stamp) {
@@ -149,22 +150,19 @@ fn Host.next_in(self, coming: [Stamp]) -> Int? {
 
 // Whether two files are too far apart to be one burst of repeats.
 fn Host.are_apart(self, before: Stamp, after: Stamp) -> Bool {
-  after.time - before.time >= @rhythm.quick / 2
+  after.time - before.time >= @schedule.rhythm.quick / 2
 }
 
 // Whether a counter had time to go on from one file to the other.
 fn Host.counts_on(self, before: Stamp, after: Stamp) -> Bool {
-  lost = @range.count_between(before.counter, after.counter)
-  lost == 0 or lost < min(@rhythm.room(after.time - before.time), @range.size() / 2)
-}
-
-fn Host.lateness(self, before: Stamp, after: Stamp) -> Duration {
-  after.time - before.time - @rhythm.usual * @range.ticks(before.counter, after.counter)
+  lost = @schedule.range.count_between(before.counter, after.counter)
+  lost == 0 or (lost < @schedule.range.size() / 2 and @schedule.can_count_on(before, after))
 }
 
 fn Host.is_due(self, stamp: Stamp) -> Bool {
-  leeway = min(max(@rhythm.slow - @rhythm.usual, @rhythm.usual / 10), @rhythm.usual / 2)
-  @lateness(@last(), stamp).abs() <= leeway
+  (usual, slow) = (@schedule.rhythm.usual, @schedule.rhythm.slow)
+  leeway = min(max(slow - usual, usual / 10), usual / 2)
+  @schedule.lateness(@last(), stamp).abs() <= leeway
 }
 
 // Whether the first of these files skips numbers that are about to come, or is early and has a twin
@@ -174,8 +172,8 @@ fn Host.is_premature(self, coming: [Stamp]) -> Bool {
   skips = ticks > 1 and coming.first_items(look_ahead).any(later => 0 < @ticks_to(later) < ticks)
   if skips and not @is_due(stamp) { return true }
 
-  early_by = @rhythm.quick * ticks - (stamp.time - @last().time)
-  if @rhythm.batch > 1 or early_by <= 0s { return false }
+  early_by = @schedule.rhythm.quick * ticks - (stamp.time - @last().time)
+  if @schedule.rhythm.batch > 1 or early_by <= 0s { return false }
   nearer = coming.partition_point(later => later.time - stamp.time < early_by * 2)
   coming[1..nearer].any(later => later.counter == stamp.counter)
 }
@@ -184,7 +182,7 @@ fn Host.is_premature(self, coming: [Stamp]) -> Bool {
 fn Host.is_overtaken(self, coming: [Stamp]) -> Bool {
   (between, next) = (coming[..coming.size - 1], coming[coming.size - 1])
   if @had_time_for(coming) { return true }
-  if @is_due(next) or @lateness(@last(), next) < 0s { return false }
+  if @is_due(next) or @schedule.lateness(@last(), next) < 0s { return false }
 
   // Files that keep up the switch's pace while the host is late are a run of their own, if they
   // lead up to the next or may follow a restart.
@@ -195,36 +193,33 @@ fn Host.is_overtaken(self, coming: [Stamp]) -> Bool {
   }
 
   strides > 0 and between.any(other => {
-    @range.fewest_lost(other.counter, next.counter) < strides
-      or other.counter - @range.first <= @rhythm.room(other.time - @last().time)
+    @schedule.range.fewest_lost(other.counter, next.counter) < strides
+      or other.counter - @schedule.range.first <= @schedule.room(@last(), other)
   })
 }
 
 fn Host.is_stride(self, before: Stamp, after: Stamp) -> Bool {
-  @counts_on(before, after)
-    and @are_apart(before, after)
-    and @lateness(before, after) < @rhythm.slow - @rhythm.usual / 2
+  @counts_on(before, after) and @are_apart(before, after) and @schedule.is_on_time(before, after)
 }
 
 // Whether the switch could have gone on to write these files in turn, and any that it lost.
 fn Host.had_time_for(self, coming: [Stamp]) -> Bool {
   var before = @last(), written: i128 = 0
   for stamp in coming {
-    lost = @range.fewest_lost(before.counter, stamp.counter)
-    if lost > @rhythm.room(stamp.time - before.time) { return false }
-    written += lost + 1
+    if not @schedule.can_follow(before, stamp) { return false }
+    written += @schedule.range.fewest_lost(before.counter, stamp.counter) + 1
     before = stamp
   }
 
-  written - 1 <= @rhythm.room(before.time - @last().time)
+  written - 1 <= @schedule.room(@last(), before)
 }
 
 // Returns the files that were passed over, apart from runs that may be the switch's own. The files
 // that follow the host's end show which of those outlast it.
 fn Host.strays(self, following: [Stamp]) -> List<Stamp> {
   if @passed_over.is_empty() { return [] }
-  others = runs.deal(@range, @rhythm, @passed_over + following).filter(run => {
-    is_solid(@range, run)
+  others = runs.deal(@schedule, @passed_over + following).filter(run => {
+    is_solid(@schedule.range, run)
       and (run.end > @passed_over.size
         or @timely.has(run.first())
         or not (@spans(run.first()) and @spans(run.last())))
@@ -238,9 +233,9 @@ fn Host.strays(self, following: [Stamp]) -> List<Stamp> {
 // that the host came nowhere near doesn't count.
 fn Host.own_file(self, stamp: Stamp) -> Stamp? {
   near = max(@stamps.partition_point(own => own.time <= stamp.time) - 1, 0)
-  behind = @range.ticks(stamp.counter, @stamps[near].counter)
-  (earlier, later) = (@ticks[near] - behind, @ticks[near] - behind + @range.size())
-  is_later = behind > @range.size() / 2 and later <= @length() + @passed_over.size
+  behind = @schedule.range.ticks(stamp.counter, @stamps[near].counter)
+  (earlier, later) = (@ticks[near] - behind, @ticks[near] - behind + @schedule.range.size())
+  is_later = behind > @schedule.range.size() / 2 and later <= @length() + @passed_over.size
   wanted = if is_later { later } else { earlier }
   at = @ticks.partition_point(ticks => ticks < wanted)
   if @ticks.get(at) == wanted { @stamps[at] } else { none }

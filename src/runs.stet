@@ -3,6 +3,7 @@
 import ./counter { Counter, Range }
 import ./names { Stamp }
 import ./rhythm { Rhythm }
+import ./schedule { Schedule }
 
 // Its files are among those from `start` up to `end`. They're in order of time, apart from the
 // first `ahead` of them. Those are its front, and are dated among the rest.
@@ -30,12 +31,12 @@ pub fn Run.is_front_of(self, range: Range, other: Run) -> Bool {
 }
 
 // Returns the runs in the order that they start.
-pub fn deal(range: Range, rhythm: Rhythm, by_time: [Stamp]) -> List<Run> {
-  var dealer = Dealer.new(range, by_time.first() else return [])
+pub fn deal(schedule: Schedule, by_time: [Stamp]) -> List<Run> {
+  var dealer = Dealer.new(schedule.range, by_time.first() else return [])
   for at in 1..by_time.size {
     stamp = by_time[at]
-    chosen = dealer.choose(rhythm, stamp, twin_of(by_time, at))
-    if chosen is none and can_follow(range, rhythm, by_time[at - 1], stamp) {
+    chosen = dealer.choose(schedule, stamp, twin_of(by_time, at))
+    if chosen is none and schedule.can_follow(by_time[at - 1], stamp) {
       dealer.first_open = dealer.runs.size
     }
 
@@ -58,7 +59,7 @@ pub fn deal_by_numbers(range: Range, by_time: [Stamp], guess: Rhythm?) -> List<R
 
     found = dealer.leading_to(stamp, (_, count) => count < 3)
     chosen = if guess is some(rhythm) {
-      dealer.best_of(found, rhythm, stamp, twin)
+      dealer.best_of(found, Schedule { range, rhythm }, stamp, twin)
     } else if twin is not none
         or (found.size > 1 and dealer.runs[found[0]].last().time == stamp.time) {
       found.first_items(2).last()
@@ -76,11 +77,6 @@ pub fn deal_by_numbers(range: Range, by_time: [Stamp], guess: Rhythm?) -> List<R
 fn twin_of(by_time: [Stamp], at: Size) -> Stamp? {
   coming = by_time[at + 1..].first_items(2)
   coming.first_where(next => next.counter == by_time[at].counter and next.time == coming[0].time)
-}
-
-// Whether there was time for a loss or a restart to take the counter from one file to the other.
-fn can_follow(range: Range, rhythm: Rhythm, before: Stamp, after: Stamp) -> Bool {
-  range.fewest_lost(before.counter, after.counter) <= rhythm.room(after.time - before.time)
 }
 
 // A run is known by its position in `runs`.
@@ -101,7 +97,9 @@ fn Dealer.new(range: Range, first: Stamp) -> Dealer {
   Dealer { range, runs: [Run { stamps: [first], start: 0, end: 1 }], counting_from }
 }
 
-fn Dealer.latest(self) -> Stamp { @runs[@current].last() }
+fn Dealer.last_of(self, run: Int) -> Stamp { @runs[run].last() }
+
+fn Dealer.latest(self) -> Stamp { @last_of(@current) }
 
 // Adds the next file to the chosen run, or else to a new one.
 fn Dealer.add(edit self, stamp: Stamp, chosen: Int?) {
@@ -111,7 +109,7 @@ fn Dealer.add(edit self, stamp: Stamp, chosen: Int?) {
     @runs.push(Run { stamps: [], start: at, end: at })
     @counting_from[@range.previous(stamp.counter)] = run
   } else if run != @current {
-    number = @runs[run].last().counter
+    number = @last_of(run).counter
     edit others = @set_aside[number]
     _ = others.remove(others.find_last_where(other => other == run) else panic("it's set aside"))
     if others.is_empty() { _ = @set_aside.swap_remove(number) }
@@ -148,78 +146,79 @@ fn Dealer.is_plainly_next(self, stamp: Stamp, twin: Stamp?) -> Bool {
   twin is none and number == @range.previous(stamp.counter) and not @set_aside.has(number)
 }
 
-fn Dealer.choose(self, rhythm: Rhythm, stamp: Stamp, twin: Stamp?) -> Int? {
+fn Dealer.choose(self, schedule: Schedule, stamp: Stamp, twin: Stamp?) -> Int? {
   if @is_plainly_next(stamp, twin) { return @current }
 
   // A run that's late can only be the best if it's the latest, so the search stops short of others.
   straight = @leading_to(stamp, (run, count) => {
-    if count == 0 { @may_take(rhythm, run, stamp) } else { @is_on_time(rhythm, run, stamp) }
+    if count == 0 {
+      @may_take(schedule, run, stamp)
+    } else {
+      schedule.is_on_time(@last_of(run), stamp)
+    }
   })
 
-  if straight.has(@current) { return @best_of(straight, rhythm, stamp, twin) }
+  if straight.has(@current) { return @best_of(straight, schedule, stamp, twin) }
 
   // The run that began last may be a front of the one before.
   nearby = [@current, @previous, @runs.size - 1, max(@runs.size - 2, 0)]
-  after_loss =
-    nearby.filter(run => @could_lose_up_to(rhythm, run, stamp) and @may_take(rhythm, run, stamp))
-  @best_of(straight + after_loss, rhythm, stamp, twin)
+  after_loss = nearby.filter(
+    run => @could_lose_up_to(schedule, run, stamp) and @may_take(schedule, run, stamp)
+  )
+  @best_of(straight + after_loss, schedule, stamp, twin)
 }
 
 // Prefers a run that's due, then the one that lost fewest, then the one that's most on time. The
 // only run there is goes to the twin, if that suits it better.
-fn Dealer.best_of(self, choices: [Int], rhythm: Rhythm, stamp: Stamp, twin: Stamp?) -> Int? {
+fn Dealer.best_of(self, choices: [Int], schedule: Schedule, stamp: Stamp, twin: Stamp?) -> Int? {
   best = try choices.min_by(run => {
-    off_beat = @lateness(rhythm, run, stamp).abs()
-    (off_beat > rhythm.usual / 2, @lost_up_to(run, stamp), off_beat)
+    off_beat = schedule.lateness(@last_of(run), stamp).abs()
+    (off_beat > schedule.rhythm.usual / 2, @lost_up_to(run, stamp), off_beat)
   })
 
   is_for_twin = twin is some(next)
     and choices.size == 1
-    and @lateness(rhythm, best, next).abs() < @lateness(rhythm, best, stamp).abs()
+    and schedule.lateness(@last_of(best), next).abs()
+      < schedule.lateness(@last_of(best), stamp).abs()
   if is_for_twin { none } else { best }
 }
 
 fn Dealer.lost_up_to(self, run: Int, stamp: Stamp) -> Int {
-  @range.count_between(@runs[run].last().counter, stamp.counter)
-}
-
-fn Dealer.lateness(self, rhythm: Rhythm, run: Int, stamp: Stamp) -> Duration {
-  stamp.time - @runs[run].last().time - rhythm.usual * (@lost_up_to(run, stamp) + 1)
-}
-
-fn Dealer.is_on_time(self, rhythm: Rhythm, run: Int, stamp: Stamp) -> Bool {
-  @lateness(rhythm, run, stamp) < rhythm.slow - rhythm.usual / 2
+  @range.count_between(@last_of(run).counter, stamp.counter)
 }
 
 // Whether a run had time to write the files before `stamp` and then that one, and a restart would
 // have lost more.
-fn Dealer.could_lose_up_to(self, rhythm: Rhythm, run: Int, stamp: Stamp) -> Bool {
-  room = rhythm.room(stamp.time - @runs[run].last().time)
-  0 < @lost_up_to(run, stamp) < min(room, stamp.counter - @range.first)
+fn Dealer.could_lose_up_to(self, schedule: Schedule, run: Int, stamp: Stamp) -> Bool {
+  0 < @lost_up_to(run, stamp) < stamp.counter - @range.first
+    and schedule.can_count_on(@last_of(run), stamp)
 }
 
 fn Dealer.is_front(self, run: Int) -> Bool {
-  @counting_from.get(@runs[run].last().counter) is some(other)
+  @counting_from.get(@last_of(run).counter) is some(other)
     and other != run
     and @runs[run].is_front_of(@range, @runs[other])
 }
 
 // With a right clock, a run is over once another has begun. So it takes evidence to go back to one,
 // or it could stand in for a file that a later run lost.
-fn Dealer.may_take(self, rhythm: Rhythm, run: Int, stamp: Stamp) -> Bool {
+fn Dealer.may_take(self, schedule: Schedule, run: Int, stamp: Stamp) -> Bool {
   // A front that has missed its beat is over, even on a switch that often pauses.
-  if @lateness(rhythm, run, stamp) > rhythm.usual / 2 and @is_front(run) { return false }
-  if run >= @current or @is_on_time(rhythm, run, stamp) { return true }
+  if schedule.lateness(@last_of(run), stamp) > schedule.rhythm.usual / 2 and @is_front(run) {
+    return false
+  }
+
+  if run >= @current or schedule.is_on_time(@last_of(run), stamp) { return true }
 
   is_straight = @lost_up_to(run, stamp) == 0
   is_put_right =
-    is_straight and run >= @first_open and not @could_lose_up_to(rhythm, @current, stamp)
+    is_straight and run >= @first_open and not @could_lose_up_to(schedule, @current, stamp)
 
   // A pause is likelier than a leap of the counter over more files than have come meanwhile.
   overlaps = @runs[run].end > @runs[@current].start
   meanwhile = @runs[@current].end - @runs[run].end
   has_paused = (is_straight or overlaps)
-    and not can_follow(@range, rhythm, @latest(), stamp)
+    and not schedule.can_follow(@latest(), stamp)
     and @range.fewest_lost(@latest().counter, stamp.counter) >= meanwhile
 
   is_put_right or has_paused

@@ -5,6 +5,7 @@ import ./names { Stamp }
 import ./overlaps
 import ./reuses
 import ./rhythm { Rhythm }
+import ./schedule { Schedule }
 import ./steps { Step }
 import ./undated { Dating }
 
@@ -255,7 +256,7 @@ fn Sequence.place_for(self, by_time: [Stamp], at: Size, run_start: Size, horizon
 
   lost_after_restart = stamp.counter - @range.first
   fits_at_end =
-    stamp.time <= horizon and @can_follow(tail, stamp, stamp.time - by_time[at - 1].time)
+    stamp.time <= horizon and @may_come_next(Stamp { ..tail, time: by_time[at - 1].time }, stamp)
 
   match @look_back(behind, run_start) {
     // The clock may go back to before the oldest file, as it does once the archive is purged.
@@ -271,9 +272,10 @@ fn Sequence.place_for(self, by_time: [Stamp], at: Size, run_start: Size, horizon
   }
 }
 
-// Whether there was time for a loss or a restart to take the counter from one file to the other.
-fn Sequence.can_follow(self, before: Stamp, after: Stamp, elapsed: Duration) -> Bool {
-  @range.fewest_lost(before.counter, after.counter) <= @room(elapsed)
+// Whether there was time for `after` to follow. Without a rhythm, that can't be ruled out.
+fn Sequence.may_come_next(self, before: Stamp, after: Stamp) -> Bool {
+  rhythm = @rhythm else return true
+  Schedule { range: @range, rhythm }.can_follow(before, after)
 }
 
 // Returns the place of the number that's this many ticks behind the last file's.
@@ -295,8 +297,7 @@ fn Sequence.look_back(self, behind: Int, run_start: Size) -> Place {
 fn Sequence.is_due_in_hole(self, stamp: Stamp, next: Int) -> Bool {
   rhythm = @rhythm else return false
   (before, after) = (@stamps[next - 1], @stamps[next])
-  not @can_follow(before, after, after.time - before.time)
-    and stamp.time - before.time <= rhythm.slow + rhythm.usual
+  not @may_come_next(before, after) and stamp.time - before.time <= rhythm.slow + rhythm.usual
 }
 
 // Whether the counter takes up again from `tail`, after the numbers in a row that begin `coming`.
