@@ -1,12 +1,13 @@
 // Puts a switch's files in the order that it wrote them.
-import ./counter { Counter, Range }
+import ./counter { Range }
+import ./holes
 import ./learning
 import ./names { Stamp }
 import ./overlaps
 import ./reuses
 import ./rhythm { Rhythm }
-import ./schedule { Schedule }
 import ./steps { Step }
+import ./ties
 import ./undated { Dating }
 
 // `reused` has the files that repeat a number with another time, and so have no place of their own.
@@ -151,7 +152,7 @@ fn Sequence.of_dated(range: Range, take by_time: List<Stamp>, horizon: Moment) -
       == (old by_time).count(stamp => stamp == wanted)
   }
 
-  order_ties(range, edit by_time)
+  ties.order(range, edit by_time)
   originals = reuses.find(range, by_time)
   if originals.is_empty() { return Sequence.in_order(range, by_time, horizon) }
 
@@ -159,7 +160,7 @@ fn Sequence.of_dated(range: Range, take by_time: List<Stamp>, horizon: Moment) -
   repeats = by_time.filter(stamp => originals.has(stamp))
   var others = by_time.filter(stamp => not originals.has(stamp))
   others.sort_by(stamp => (stamp.time, stamp.counter))
-  order_ties(range, edit others)
+  ties.order(range, edit others)
   prove every wanted: Stamp {
     others.count(stamp => stamp == wanted) + repeats.count(stamp => stamp == wanted)
       == (old by_time).count(stamp => stamp == wanted)
@@ -222,146 +223,10 @@ fn Sequence.in_order(range: Range, take by_time: List<Stamp>, horizon: Moment) -
   }
 
   overlaps.separate(range, edit by_time)
-  var sequence = Sequence { range, rhythm: learning.guess_by_neighbors(range, by_time) }
-  var run_start: Size = 0
-  for at, stamp in by_time {
-    invariant every wanted: Stamp {
-      sequence.stamps.count(other => other == wanted)
-          + sequence.reused.count(reuse => reuse.again == wanted)
-        == by_time[..at].count(other => other == wanted)
-    }
-
-    // Time only goes back here at a restart, and what follows has no place among earlier files.
-    if at > 0 and stamp.time < by_time[at - 1].time { run_start = sequence.stamps.size }
-    match sequence.place_for(by_time, at, run_start, horizon) {
-      :end => sequence.stamps.push(stamp)
-      :hole_before(next) => sequence.stamps.insert(next, stamp)
-      :taken_by(original) => sequence.reused.push(Reuse { original, again: stamp })
-    }
-  }
-
+  guess = learning.guess_by_neighbors(range, by_time)
+  var sequence = holes.fill(range, guess, by_time, horizon)
   sequence.rhythm = learning.to_report(sequence, horizon)
   sequence
-}
-
-type Place = end | hole_before(Int) | taken_by(Stamp)
-
-// When a clock is set back, the files from before and after it are mixed by time, as in 10, 14, 11,
-// 15, 12. Taken as they come, those would be gaps and restarts, though every file is there.
-fn Sequence.place_for(self, by_time: [Stamp], at: Size, run_start: Size, horizon: Moment) -> Place {
-  stamp = by_time[at]
-  tail = @stamps[run_start..].last() else return :end
-  behind = @range.ticks(stamp.counter, tail.counter)
-  if behind > @range.count_between(tail.counter, stamp.counter) { return :end }
-
-  lost_after_restart = stamp.counter - @range.first
-  fits_at_end =
-    stamp.time <= horizon and @may_come_next(Stamp { ..tail, time: by_time[at - 1].time }, stamp)
-
-  match @look_back(behind, run_start) {
-    // The clock may go back to before the oldest file, as it does once the archive is purged.
-    :hole_before(0) if not fits_at_end and behind < lost_after_restart => :hole_before(0)
-    :hole_before(next) if next > 0 and (not fits_at_end or @is_due_in_hole(stamp, next)) =>
-      :hole_before(next)
-
-    // A restart that lost a few files also lands on a used number, but far back, and for good.
-    :taken_by(original)
-      if not fits_at_end and (behind < lost_after_restart or @resumes(by_time[at..], tail)) =>
-        :taken_by(original)
-    else => :end
-  }
-}
-
-// Whether there was time for `after` to follow. Without a rhythm, that can't be ruled out.
-fn Sequence.may_come_next(self, before: Stamp, after: Stamp) -> Bool {
-  rhythm = @rhythm else return true
-  Schedule { range: @range, rhythm }.can_follow(before, after)
-}
-
-// Returns the place of the number that's this many ticks behind the last file's.
-fn Sequence.look_back(self, behind: Int, run_start: Size) -> Place {
-  var left = behind
-  for at in reverse run_start..@stamps.size {
-    if left == 0 { return :taken_by(@stamps[at]) }
-    if at == run_start { break }
-    left -= @range.count_between(@stamps[at - 1].counter, @stamps[at].counter) + 1
-    if left < 0 { return :hole_before(at) }
-  }
-
-  if run_start == 0 { :hole_before(0) } else { :end }
-}
-
-// Whether the counter jumped over this hole faster than the switch writes files, and `stamp` came
-// when the hole's first file was due. Just after a wraparound, it would otherwise pass for a
-// restart.
-fn Sequence.is_due_in_hole(self, stamp: Stamp, next: Int) -> Bool {
-  rhythm = @rhythm else return false
-  (before, after) = (@stamps[next - 1], @stamps[next])
-  not @may_come_next(before, after) and stamp.time - before.time <= rhythm.slow + rhythm.usual
-}
-
-// Whether the counter takes up again from `tail`, after the numbers in a row that begin `coming`.
-fn Sequence.resumes(self, coming: [Stamp], tail: Stamp) -> Bool {
-  for at in 1..coming.size {
-    if @range.ticks(coming[at - 1].counter, coming[at].counter) != 1 {
-      return @range.ticks(tail.counter, coming[at].counter) == 1
-    }
-  }
-
-  false
-}
-
-// Files that have the same time go in the counter's order, which may wrap or restart among them.
-fn order_ties(range: Range, edit stamps: [Stamp]) {
-  claim is_permutation(stamps, old stamps)
-
-  largest = largest_tie(stamps)
-  var start = 0
-  while start < stamps.size {
-    end = end_of_tie(stamps, start)
-    if end - start > 1 {
-      // A batch isn't split around the file before it, whose number it may pass after a restart.
-      last = last_of(range, stamps[start..end])
-      is_one_batch = stamps[start..end].all(stamp => range.ticks(stamp.counter, last) < largest)
-      previous = if start == 0 or is_one_batch { last } else { stamps[start - 1].counter }
-      stamps[start..end].sort_by(stamp => range.count_between(previous, stamp.counter))
-    }
-
-    start = end
-  }
-}
-
-// Returns the most files that have the same time.
-fn largest_tie(by_time: [Stamp]) -> Int {
-  var largest = 0, start = 0
-  while start < by_time.size {
-    end = end_of_tie(by_time, start)
-    largest = max(largest, end - start)
-    start = end
-  }
-
-  largest
-}
-
-fn end_of_tie(by_time: [Stamp], start: Int) -> Int {
-  var end = start + 1
-  while end < by_time.size and by_time[end].time == by_time[start].time { end += 1 }
-  end
-}
-
-// Returns the counter that these stamps, sorted by counter, end at: the one before the widest hole.
-fn last_of(range: Range, stamps: [Stamp]) -> Counter {
-  var last = stamps[stamps.size - 1].counter
-  var widest = range.count_between(last, stamps[0].counter)
-  for at in 1..stamps.size {
-    hole = range.count_between(stamps[at - 1].counter, stamps[at].counter)
-    if hole > widest {
-      widest = hole
-      last = stamps[at - 1].counter
-    }
-  }
-
-  last
 }
 
 // Without a rhythm, no reading can be ruled out, unless the time goes back.

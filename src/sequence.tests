@@ -81,6 +81,18 @@ test "files that are sent again with new times are reuses, and not a restart" {
   expect sequence.reused.map(reuse => Int(reuse.original.counter)) == [resent, resent + 1]
 }
 
+test "a number that's repeated after the run's last file is a reuse, if it's a recent one" {
+  expect rebuilt(in_a_row(1, 40, 0) + [(38, 590)]).reused.size == 1
+  expect rebuilt(in_a_row(1, 40, 0) + [(5, 590)]).reused.is_empty()
+}
+
+test "an old number that's repeated while two runs overlap is a reuse, if its run goes on" {
+  files = in_a_row(1, 12, 0) + in_a_row(1, 20, 50)
+  sequence = rebuilt(files + [(3, 217)])
+  expect sequence.stamps == rebuilt(files).stamps
+  expect sequence.reused.map(reuse => Int(reuse.again.counter)) == [3]
+}
+
 test "a restart that's too quick for its losses isn't a reuse" {
   expect rebuilt(in_a_row(1, 40, 0) + in_a_row(4, 50, 600)).reused.is_empty()
 }
