@@ -2,6 +2,7 @@
 import ./counter { Range }
 import ./inventory { Switch }
 import ./names { Stamp }
+import ./ordering
 import ./pauses
 import ./period { Period }
 import ./rhythm { Rhythm }
@@ -108,7 +109,7 @@ pub fn SwitchAudit.of(switch: Switch, given_range: Range?, timing: Timing) -> Sw
   range = given_range
     else counter.guess_range(switch.counter_digits, stamps.any(stamp => stamp.counter == 0))
   sequence =
-    Sequence.rebuild(range, stamps.filter(stamp => range.has(stamp.counter)), timing.horizon())
+    ordering.rebuild(range, stamps.filter(stamp => range.has(stamp.counter)), timing.horizon())
   prove every stamp: Stamp { stamps.has(stamp) == switch.files.has(stamp) }
   prove every stamp: Stamp {
     sequence.has(stamp) == (stamps.has(stamp) and range.has(stamp.counter))

@@ -808,7 +808,7 @@ fn check_reuses(regular: Regular, sent: [Stamp]) {
   extras = sent.filter(again => before.is_empty() or again.counter <= before[7].counter)
   result = audit_of(before + run + after + extras)
   expect result.breaks() == audit_of(before + run + after).breaks()
-  expect result.sequence.reused.map(reuse => reuse.again.counter).sorted()
+  expect result.sequence.reused.map(reuse => reuse.extra.counter).sorted()
     == Set.of(extras).map(stamp => stamp.counter).sorted()
   expect result.sequence.rhythm?.usual == 15m
 }

@@ -2,12 +2,13 @@
 //
 // When a clock is set back without a restart, the files from before and after are mixed by time, as
 // in 10, 14, 11, 15, 12. Taken as they come, those would be gaps and restarts, though every file is
-// there. If a file's number turns out to be taken, it's a reuse that reuses.find has left.
+// there. If a file's number turns out to be taken, it's a reuse that reuses.set_aside has left.
 import ./counter { Range }
 import ./names { Stamp }
+import ./reuses { Reuse }
 import ./rhythm { Rhythm }
 import ./schedule { Schedule }
-import ./sequence { Reuse, Sequence }
+import ./sequence { Sequence }
 
 // The files are in order of time, except that runs which overlap have been separated. Times after
 // `horizon` are known to be wrong.
@@ -15,7 +16,7 @@ pub fn fill(range: Range, guess: Rhythm?, files: [Stamp], horizon: Moment) -> Se
   claim result.range == range and result.unplaced.is_empty()
   claim every wanted: Stamp {
     result.stamps.count(stamp => stamp == wanted)
-        + result.reused.count(reuse => reuse.again == wanted)
+        + result.reused.count(reuse => reuse.extra == wanted)
       == files.count(stamp => stamp == wanted)
   }
 
@@ -23,7 +24,7 @@ pub fn fill(range: Range, guess: Rhythm?, files: [Stamp], horizon: Moment) -> Se
   var order = Order { range, schedule, horizon }, reused = List<Reuse>()
   for at, stamp in files {
     invariant every wanted: Stamp {
-      order.stamps.count(other => other == wanted) + reused.count(reuse => reuse.again == wanted)
+      order.stamps.count(other => other == wanted) + reused.count(reuse => reuse.extra == wanted)
         == files[..at].count(other => other == wanted)
     }
 
@@ -32,7 +33,7 @@ pub fn fill(range: Range, guess: Rhythm?, files: [Stamp], horizon: Moment) -> Se
     match order.place_for(files, at) {
       :end => order.stamps.push(stamp)
       :hole_before(next) => order.stamps.insert(next, stamp)
-      :taken_by(original) => reused.push(Reuse { original, again: stamp })
+      :taken_by(placed) => reused.push(Reuse { placed, extra: stamp })
     }
   }
 
@@ -67,9 +68,9 @@ fn Order.place_for(self, files: [Stamp], at: Size) -> Place {
 
     // A restart that lost a few files also lands on a used number, but far back, and for good. So
     // it's only a reuse if the number is a recent one, or the run goes on afterward.
-    :taken_by(original)
+    :taken_by(placed)
       if not fits_at_end and (behind < lost_after_restart or @resumes(files[at..], tail)) =>
-        :taken_by(original)
+        :taken_by(placed)
     else => :end
   }
 }

@@ -2,8 +2,9 @@
 // since its history shows its rhythm and range, and where a gap began.
 import ./audit { Link, Silence, SwitchAudit }
 import ./names { Stamp }
+import ./reuses { Reuse }
 import ./rhythm { Rhythm }
-import ./sequence { Reuse, Sequence }
+import ./sequence { Sequence }
 
 // The period, as it falls on one switch. Files from before `start` are history, and without a start
 // none are. `misdated` has those that may have been written after the start, whatever their names
@@ -118,7 +119,7 @@ pub fn News.of(audit: SwitchAudit) -> News {
   }
 
   claim every reuse in audit.sequence.reused {
-    if not (is_history(reuse.original, since) and is_history(reuse.again, since)) {
+    if not (is_history(reuse.placed, since) and is_history(reuse.extra, since)) {
       result.reused.has(reuse)
     }
   }
@@ -135,8 +136,8 @@ pub fn News.of(audit: SwitchAudit) -> News {
 
   claim every reuse in result.reused {
     audit.sequence.reused.has(reuse)
-      and (misdated.has(reuse.original)
-        or not (is_history(reuse.original, since) and is_history(reuse.again, since)))
+      and (misdated.has(reuse.placed)
+        or not (is_history(reuse.placed, since) and is_history(reuse.extra, since)))
   }
 
   claim every stamp: Stamp {
@@ -150,14 +151,14 @@ pub fn News.of(audit: SwitchAudit) -> News {
   unplaced = sequence.unplaced.filter(stamp => period.has(stamp))
   News {
     files: sequence.stamps.count(stamp => period.has(stamp))
-      + sequence.reused.count(reuse => period.has(reuse.again))
+      + sequence.reused.count(reuse => period.has(reuse.extra))
       + unplaced.size,
     wraparounds: audit.links.count(
       link => link.step is :wraparound and period.has(link.before) and period.has(link.after)
     ),
     links: audit.links.filter(link => period.shows(link)),
     reused: sequence.reused.filter(
-      reuse => period.may_have(reuse.original) or period.has(reuse.again)
+      reuse => period.may_have(reuse.placed) or period.has(reuse.extra)
     ),
     silence: audit.silence,  // It lasts into the period, whenever it began.
     unplaced,

@@ -2,6 +2,7 @@
 import sorted { SortedMap }
 import ./counter { Counter, Range, Span, covers, is_between }
 import ./names { Stamp }
+import ./sequence { Sequence }
 import ./steps { Step }
 
 const year = 365 * 24h
@@ -32,11 +33,61 @@ pub fn Dating.elapsed(self, before: Stamp, after: Stamp) -> Duration? {
   if @is_undated(before) and elapsed > year { none } else { elapsed }
 }
 
+// Puts each of these undated files in the sequence, or else among its unplaced ones.
+pub fn place(edit sequence: Sequence, files: [Stamp]) {
+  spec dated = old sequence.stamps
+  claim sequence.range == old sequence.range and sequence.reused == old sequence.reused
+  claim every wanted: Stamp {
+    sequence.stamps.count(stamp => stamp == wanted)
+        + sequence.unplaced.count(stamp => stamp == wanted)
+      == dated.count(stamp => stamp == wanted)
+        + (old sequence.unplaced).count(stamp => stamp == wanted)
+        + files.count(stamp => stamp == wanted)
+  }
+
+  // Each file that's added comes between two dated neighbors that left its number absent, or counts
+  // up to the oldest.
+  claim every position, stamp in sequence.stamps {
+    dated.has(stamp) or any at in 0..dated.size {
+      fits_before(at, stamp, sequence.range, dated, files, (old sequence).all_steps())
+        and (every other in sequence.stamps[..position] {
+          files.has(other) or dated[..at].has(other)
+        })
+        and every other in sequence.stamps[position + 1..] {
+          files.has(other) or dated[at..].has(other)
+        }
+    }
+  }
+
+  between = sequence.all_steps()
+  places = places_of(sequence.range, sequence.stamps, files, between)
+  sequence.stamps.append(files.filter(stamp => places.has(stamp)))
+  sequence.unplaced.append(files.filter(stamp => not places.has(stamp)))
+  sequence.stamps.sort_by(stamp => places[stamp])
+  prove every stamp in sequence.stamps { places.has(stamp) }
+  prove every j in 0..sequence.stamps.size {
+    every i in 0..j { places[sequence.stamps[i]] <= places[sequence.stamps[j]] }
+  }
+
+  prove every position, stamp in sequence.stamps {
+    (at, offset) = places[stamp]
+    dated.has(stamp)
+      or (offset < 0
+        and fits_before(at, stamp, sequence.range, dated, files, between)
+        and (every other in sequence.stamps[..position] {
+          files.has(other) or dated[..at].has(other)
+        })
+        and every other in sequence.stamps[position + 1..] {
+          files.has(other) or dated[at..].has(other)
+        })
+  }
+}
+
 // The position of the dated file that a file goes before, and by how many ticks, as a negative.
-pub type Place = (Int, Int)
+type Place = (Int, Int)
 
 // Whether an undated file may go just before the dated file at `at`.
-pub spec fn fits_before(
+spec fn fits_before(
   at: Int,
   stamp: Stamp,
   range: Range,
@@ -68,7 +119,7 @@ spec fn counts_up(range: Range, undated: [Stamp], number: Int, oldest: Int) -> B
   }
 }
 
-pub spec fn are_well_placed(
+spec fn are_well_placed(
   places: Map<Stamp, Place>,
   range: Range,
   dated: [Stamp],
@@ -86,12 +137,7 @@ pub spec fn are_well_placed(
 
 // Returns the place of each dated file, and of each undated one that has a place. The first are in
 // their order, and the second in order of time. `between` has the step after each dated file.
-pub fn places_of(
-  range: Range,
-  dated: [Stamp],
-  undated: [Stamp],
-  between: [Step],
-) -> Map<Stamp, Place> {
+fn places_of(range: Range, dated: [Stamp], undated: [Stamp], between: [Step]) -> Map<Stamp, Place> {
   require between.size == max(dated.size - 1, 0)
   proved require every at in 1..dated.size {
     steps.lists_rightly(between[at - 1], range, dated[at - 1].counter, dated[at].counter)

@@ -6,7 +6,7 @@ const now = Moment.epoch() + 1m * 20_000
 // Each file is a counter and a time in minutes.
 fn rebuilt(files: [(Int, Int)]) -> Sequence {
   stamps = files.map(((counter, minute)) => Stamp { time: Moment.epoch() + 1m * minute, counter })
-  Sequence.rebuild(range, stamps, horizon: now)
+  rebuild(range, stamps, horizon: now)
 }
 
 fn order(files: [(Int, Int)]) -> List<Int> {
@@ -78,7 +78,7 @@ test "files that are sent again with new times are reuses, and not a restart" {
   sequence =
     rebuilt(in_a_row(1, 40, 0) + [(resent, 590), (resent + 1, 591)] + in_a_row(41, 20, 600))
   expect sequence.stamps.map(stamp => Int(stamp.counter)) == List.filled_by(60, at => at + 1)
-  expect sequence.reused.map(reuse => Int(reuse.original.counter)) == [resent, resent + 1]
+  expect sequence.reused.map(reuse => Int(reuse.placed.counter)) == [resent, resent + 1]
 }
 
 test "a number that's repeated after the run's last file is a reuse, if it's a recent one" {
@@ -90,7 +90,7 @@ test "an old number that's repeated while two runs overlap is a reuse, if its ru
   files = in_a_row(1, 12, 0) + in_a_row(1, 20, 50)
   sequence = rebuilt(files + [(3, 217)])
   expect sequence.stamps == rebuilt(files).stamps
-  expect sequence.reused.map(reuse => Int(reuse.again.counter)) == [3]
+  expect sequence.reused.map(reuse => Int(reuse.extra.counter)) == [3]
 }
 
 test "a restart that's too quick for its losses isn't a reuse" {
@@ -188,7 +188,7 @@ test "wild names don't stop the audit" {
   ]
 
   widest = Range { first: 1, last: 999_999_999_999_999_999 }
-  expect Sequence.rebuild(widest, stamps, horizon: today).stamps == stamps
+  expect rebuild(widest, stamps, horizon: today).stamps == stamps
 }
 
 test "files that begin at the first number, outlast the run or had time for losses are a restart" {
@@ -204,9 +204,9 @@ test "a file that's sent again is matched on its own lap, however far back that 
     Stamp { time: Moment.epoch() + 1m * minute, counter }
   })
 
-  sequence = Sequence.rebuild(range, stamps, horizon: Moment.epoch() + 1m * 200_000)
+  sequence = rebuild(range, stamps, horizon: Moment.epoch() + 1m * 200_000)
   own = files.find_last_where(file => file.0 == again) else panic("the run has it")
-  expect sequence.reused.map(reuse => reuse.original) == [stamps[own], stamps[own + 2]]
+  expect sequence.reused.map(reuse => reuse.placed) == [stamps[own], stamps[own + 2]]
 }
 
 test "a file with a wrong time isn't a reuse of the lap before" {
