@@ -75,7 +75,8 @@ fn goes_on_past_front(range: Range, run: Run) -> Bool {
 
 // The clock is believed, unless it leaves no time for a loss that the other order does without.
 fn is_set_back(schedule: Schedule, by_time: [Stamp], separated: [Stamp]) -> Bool {
-  // A single step is given the benefit of the doubt, so two together can show more.
+  // A single step is given the benefit of the doubt, so two together can show more. Those are two
+  // files in a row, and three.
   is_crowded_anywhere = any end in 2..=by_time.size {
     is_crowded(schedule, by_time[..end].last_items(2))
       or is_crowded(schedule, by_time[..end].last_items(3))
@@ -121,23 +122,23 @@ fn overlaps_of(take all: List<Run>) -> List<Overlap> {
 // A run's turn, and how far in front of that run's other files one goes, as a negative.
 type Turn = (Int, Int)
 
-// Gives each file its run's turn. A run that's no restart shares the turn of its host, which is the
-// earlier run that reaches furthest, unless it has a front and goes on after its host.
+// Gives each file its run's turn. A run lies within the earlier run that reaches furthest. If it's
+// no restart, it shares that outer run's turn, unless it has a front and goes on for longer.
 fn turns_of(schedule: Schedule, mixed: [Run], is_oldest: Bool) -> Map<Stamp, Turn> {
   leader = if is_oldest { oldest(schedule, mixed) } else { 0 }
-  var turns = Map<Stamp, Turn>(), host = leader
+  var turns = Map<Stamp, Turn>(), outer = leader
   give_turn(edit turns, mixed[leader], -1)
   for at, run in mixed {
     if at == leader { continue }
-    outlasts = run.end > mixed[host].end
-    if is_restart(schedule.range, run, mixed[host]) or (run.ahead > 0 and outlasts) {
+    outlasts = run.end > mixed[outer].end
+    if is_restart(schedule.range, run, mixed[outer]) or (run.ahead > 0 and outlasts) {
       give_turn(edit turns, run, at)
     } else {
-      (shared, _) = turns[mixed[host].first()]
+      (shared, _) = turns[mixed[outer].first()]
       for stamp in run.stamps { turns[stamp] = (shared, 0) }
     }
 
-    if outlasts { host = at }
+    if outlasts { outer = at }
   }
 
   turns
@@ -147,19 +148,19 @@ fn give_turn(edit turns: Map<Stamp, Turn>, run: Run, turn: Int) {
   for at, stamp in run.stamps { turns[stamp] = (turn, min(at - run.ahead, 0)) }
 }
 
-// If a run isn't the switch starting over, it's files that were sent again, or some of its host's
-// own with a wrong time.
-fn is_restart(range: Range, run: Run, host: Run) -> Bool {
-  (number, reached) = (run.first().counter, host.last().counter)
+// If a run isn't the switch starting over, it's files that were sent again, or some of the outer
+// run's own with a wrong time.
+fn is_restart(range: Range, run: Run, outer: Run) -> Bool {
+  (number, reached) = (run.first().counter, outer.last().counter)
   lost = number - range.first
   if lost == 0 { return true }
   if number > reached or lost > max(reached - number, run.stamps.size) { return false }
 
-  // The host goes on after a file that's sent again, and lacks one whose time is wrong.
-  if host.has(number) {
-    run.end > host.end
+  // The outer run goes on after a file that's sent again, and lacks one whose time is wrong.
+  if outer.has(number) {
+    run.end > outer.end
   } else {
-    host.stamps.all(stamp => stamp.counter > number)
+    outer.stamps.all(stamp => stamp.counter > number)
   }
 }
 

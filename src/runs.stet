@@ -15,6 +15,12 @@ pub fn Run.last(self) -> Stamp { @stamps[@stamps.size - 1] }
 
 pub fn Run.has(self, number: Counter) -> Bool { @stamps.any(stamp => stamp.counter == number) }
 
+// Whether it has at least half of its numbers. Scattered repeats can be dealt into a run by chance,
+// but then it lacks most of them.
+pub fn Run.is_solid(self, range: Range) -> Bool {
+  range.ticks(@first().counter, @last().counter) < 2 * @stamps.size
+}
+
 // Returns the files that come after the run's front.
 pub fn Run.rest(self) -> [Stamp] { @stamps[@ahead..] }
 
@@ -57,7 +63,7 @@ pub fn deal_by_numbers(range: Range, by_time: [Stamp], guess: Rhythm?) -> List<R
       continue
     }
 
-    found = dealer.leading_to(stamp, (_, count) => count < 3)
+    found = dealer.leading_to(stamp, (_, count) => count < most_choices)
     chosen = if guess is some(rhythm) {
       dealer.best_of(found, Schedule { range, rhythm }, stamp, twin)
     } else if twin is not none
@@ -72,6 +78,10 @@ pub fn deal_by_numbers(range: Range, by_time: [Stamp], guess: Rhythm?) -> List<R
 
   dealer.runs
 }
+
+// A switch that keeps crashing can leave thousands of runs that end on one number. Only the latest
+// few are tried, or dealing would be quadratic. A file and its twin need two, and one is to spare.
+const most_choices = 3
 
 // A file's twin has the same number, and comes next, or as good as: in a tie with the next.
 fn twin_of(by_time: [Stamp], at: Size) -> Stamp? {
