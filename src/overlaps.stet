@@ -1,6 +1,7 @@
 // Tells apart the files from before and after a restart that set the clock back, which are mixed by
 // time, as in 518, 1, 519, 2, 520, 3.
-import ./counter { Counter, Range }
+import ./counter { Range }
+import ./fronts { Joined }
 import ./learning
 import ./names { Stamp }
 import ./runs { Run }
@@ -14,69 +15,20 @@ pub fn separate(range: Range, edit stamps: [Stamp]) {
   if fewest_lost(range, stamps) == 0 { return }
   rhythm = learning.guess_by_numbers(range, stamps) else return
   schedule = Schedule { range, rhythm }
-  for overlap in overlaps_of(join_fronts(range, runs.deal(schedule, stamps))) {
+  for overlap in overlaps_of(fronts.join(range, runs.deal(schedule, stamps))) {
     (start, end) = (overlap.start, overlap.end)
     turns = turns_of(schedule, overlap.runs, is_oldest: start == 0)
     separated = stamps[start..end].sorted_by(stamp => turns[stamp])
-    is_one_run = overlap.runs is [run] and goes_on_past_front(range, run)
+    is_one_run = overlap.runs is [joined] and joined.goes_on_past_front(range)
     if is_one_run or is_set_back(schedule, stamps[start..end], separated) {
       stamps[start..end].sort_by(stamp => turns[stamp])
     }
   }
 }
 
-// Joins each front to its run. The runs are in the order that they start, and stay so.
-fn join_fronts(range: Range, take all: List<Run>) -> List<Run> {
-  var ending_on = Map<Counter, List<Int>>(), fronts = Set<Int>()
-  for at, run in all { ending_on.get_or_insert(run.last().counter, []).push(at) }
-  for at in 0..all.size {
-    if fronts.has(at) { continue }
-    began = all[at].first().time
-    while edit ending_on.get(range.previous(all[at].first().counter)) is some(others) {
-      found = others.partition_point(other => all[other].rest()[0].time < began)
-      front = others.get(found) else break
-      if front == at or not all[front].is_front_of(range, all[at]) { break }
-      _ = others.remove(found)
-      fronts.add(front)
-      all[at] = joined(all[front], all[at])
-    }
-  }
-
-  var kept = List<Run>()
-  for at, run in take all {
-    if not fronts.has(at) { kept.push(run) }
-  }
-
-  kept.sort_by(run => run.start)
-  kept
-}
-
-fn joined(front: Run, run: Run) -> Run {
-  Run {
-    stamps: front.stamps + run.stamps,
-    start: min(front.start, run.start),
-    end: max(front.end, run.end),
-    ahead: front.stamps.size + run.ahead,
-  }
-}
-
-// Whether a run counts straight on past its front, which is dated in one of its usual waits. A
-// night may leave time for a restart and a loss there, but the front comes first.
-fn goes_on_past_front(range: Range, run: Run) -> Bool {
-  front = run.stamps[..run.ahead].last() else return false
-  rest = run.rest()
-  at = rest.find_where(stamp => stamp.time > front.time) else return false
-  rhythm = learning.measure(range, rest) else return false
-  rest.size > 2  // or the wait would be its own measure
-    and range.ticks(rest[0].counter, rest[at].counter) == at
-    and rest[at - 1].time < front.time
-    and rest[at].time - rest[at - 1].time < rhythm.slow + rhythm.usual / 2
-}
-
 // The clock is believed, unless it leaves no time for a loss that the other order does without.
 fn is_set_back(schedule: Schedule, by_time: [Stamp], separated: [Stamp]) -> Bool {
-  // A single step is given the benefit of the doubt, so two together can show more. Those are two
-  // files in a row, and three.
+  // The step between two files is given the benefit of the doubt, so three files can show more.
   is_crowded_anywhere = any end in 2..=by_time.size {
     is_crowded(schedule, by_time[..end].last_items(2))
       or is_crowded(schedule, by_time[..end].last_items(3))
@@ -102,40 +54,44 @@ fn fewest_lost(range: Range, stamps: [Stamp]) -> i128 {
 }
 
 // Runs that are mixed together, in the files from `start` up to `end`.
-data Overlap { start: Size, end: Size, runs: List<Run> }
+data Overlap { start: Size, end: Size, runs: List<Joined> }
 
-fn overlaps_of(take all: List<Run>) -> List<Overlap> {
+fn overlaps_of(take all: List<Joined>) -> List<Overlap> {
   var overlaps = List<Overlap>()
-  for run in take all {
-    if edit overlaps.last() is some(latest) and run.start < latest.end {
-      latest.end = max(latest.end, run.end)
-      latest.runs.push(run)
+  for joined in take all {
+    (start, end) = (joined.run.start, joined.run.end)
+    if edit overlaps.last() is some(latest) and start < latest.end {
+      latest.end = max(latest.end, end)
+      latest.runs.push(joined)
     } else {
-      overlaps.push(Overlap { start: run.start, end: run.end, runs: [run] })
+      overlaps.push(Overlap { start, end, runs: [joined] })
     }
   }
 
-  overlaps.retain(overlap => overlap.runs.size > 1 or overlap.runs[0].ahead > 0)
+  overlaps.retain(overlap => overlap.runs.size > 1 or overlap.runs[0].has_front())
   overlaps
 }
 
-// A run's turn, and how far in front of that run's other files one goes, as a negative.
-type Turn = (Int, Int)
+// Files go by their run's turn, then by their rank in its front, and then by time.
+data Turn { of_run: Int, front_rank: Int = 0 }
+
+Turn is Ordered
 
 // Gives each file its run's turn. A run lies within the earlier run that reaches furthest. If it's
 // no restart, it shares that outer run's turn, unless it has a front and goes on for longer.
-fn turns_of(schedule: Schedule, mixed: [Run], is_oldest: Bool) -> Map<Stamp, Turn> {
+fn turns_of(schedule: Schedule, mixed: [Joined], is_oldest: Bool) -> Map<Stamp, Turn> {
   leader = if is_oldest { oldest(schedule, mixed) } else { 0 }
   var turns = Map<Stamp, Turn>(), outer = leader
   give_turn(edit turns, mixed[leader], -1)
-  for at, run in mixed {
+  for at, joined in mixed {
     if at == leader { continue }
-    outlasts = run.end > mixed[outer].end
-    if is_restart(schedule.range, run, mixed[outer]) or (run.ahead > 0 and outlasts) {
-      give_turn(edit turns, run, at)
+    run = joined.run
+    outlasts = run.end > mixed[outer].run.end
+    if is_restart(schedule.range, run, mixed[outer].run) or (joined.has_front() and outlasts) {
+      give_turn(edit turns, joined, at)
     } else {
-      (shared, _) = turns[mixed[outer].first()]
-      for stamp in run.stamps { turns[stamp] = (shared, 0) }
+      shared = Turn { of_run: turns[mixed[outer].run.first()].of_run }
+      for stamp in run.stamps { turns[stamp] = shared }
     }
 
     if outlasts { outer = at }
@@ -144,8 +100,10 @@ fn turns_of(schedule: Schedule, mixed: [Run], is_oldest: Bool) -> Map<Stamp, Tur
   turns
 }
 
-fn give_turn(edit turns: Map<Stamp, Turn>, run: Run, turn: Int) {
-  for at, stamp in run.stamps { turns[stamp] = (turn, min(at - run.ahead, 0)) }
+fn give_turn(edit turns: Map<Stamp, Turn>, joined: Joined, of_run: Int) {
+  for at, stamp in joined.run.stamps {
+    turns[stamp] = Turn { of_run, front_rank: joined.front_rank(at) }
+  }
 }
 
 // If a run isn't the switch starting over, it's files that were sent again, or some of the outer
@@ -166,15 +124,16 @@ fn is_restart(range: Range, run: Run, outer: Run) -> Bool {
 
 // Returns the run that began first. Its start may have been purged, so that a restart is dated
 // before all that's left of it. Its counter still shows when it began.
-fn oldest(schedule: Schedule, mixed: [Run]) -> Int {
+fn oldest(schedule: Schedule, mixed: [Joined]) -> Int {
   (range, rhythm) = (schedule.range, schedule.rhythm)
-  at = mixed.find_min_by(
-    run => run.first().time - rhythm.usual * (run.first().counter - range.first)
-  ) else panic("an overlap has runs")
+  at = mixed.find_min_by(joined => {
+    first = joined.run.first()
+    first.time - rhythm.usual * (first.counter - range.first)
+  }) else panic("an overlap has runs")
 
   // The earliest is no restart if the other comes close to counting on from it, fills a hole there,
   // or only repeats its numbers while it goes on.
-  (earliest, other) = (mixed[0], mixed[at])
+  (earliest, other) = (mixed[0].run, mixed[at].run)
   number = other.first().counter
   skipped = range.count_between(earliest.last().counter, number)
   is_apart = if number > earliest.last().counter {

@@ -1,13 +1,13 @@
 // Deals a switch's files into runs whose numbers follow one another, though they may overlap in
 // time.
 import ./counter { Counter, Range }
+import ./fronts
 import ./names { Stamp }
 import ./rhythm { Rhythm }
 import ./schedule { Schedule }
 
-// Its files are among those from `start` up to `end`. They're in order of time, apart from the
-// first `ahead` of them. Those are its front, and are dated among the rest.
-pub data Run { stamps: List<Stamp>, start: Size, end: Size, ahead: Size = 0 }
+// Its files are in order of time, and are among those from `start` up to `end`.
+pub data Run { stamps: List<Stamp>, start: Size, end: Size }
 
 pub fn Run.first(self) -> Stamp { @stamps[0] }
 
@@ -19,21 +19,6 @@ pub fn Run.has(self, number: Counter) -> Bool { @stamps.any(stamp => stamp.count
 // but then it lacks most of them.
 pub fn Run.is_solid(self, range: Range) -> Bool {
   range.ticks(@first().counter, @last().counter) < 2 * @stamps.size
-}
-
-// Returns the files that come after the run's front.
-pub fn Run.rest(self) -> [Stamp] { @stamps[@ahead..] }
-
-// Whether this run ends on the number just before the other's first, and is dated wholly within it.
-// It's then that run's front, written while the clock was ahead.
-pub fn Run.is_front_of(self, range: Range, other: Run) -> Bool {
-  // Half a lap on, the other run is about to come to these numbers itself. And it takes files of
-  // its own to show that it went on all the while.
-  within = other.rest().first_items(range.size() / 2)
-  @last().counter == range.previous(other.first().counter)
-    and @stamps.size <= 2 * within.size
-    and within[0].time <= @first().time
-    and @last().time <= within[within.size - 1].time
 }
 
 // Returns the runs in the order that they start.
@@ -96,15 +81,16 @@ data Dealer {
   current: Int = 0,                            // has the latest file
   previous: Int = 0,                           // was current before that
   set_aside: Map<Counter, List<Int>> = Map(),  // the others by their last number, the latest last
-  counting_from: Map<Counter, Int> = Map(),    // the latest run to begin just after each number
+  lookout: fronts.Lookout,
 
   // This run and those after it may have a clock that's behind, and go on when it's put right.
   first_open: Int = 0,
 }
 
 fn Dealer.new(range: Range, first: Stamp) -> Dealer {
-  counting_from = Map.of_pairs([(range.previous(first.counter), 0)])
-  Dealer { range, runs: [Run { stamps: [first], start: 0, end: 1 }], counting_from }
+  var lookout = fronts.Lookout.new(range)
+  lookout.add_run(0, first)
+  Dealer { range, runs: [Run { stamps: [first], start: 0, end: 1 }], lookout }
 }
 
 fn Dealer.last_of(self, run: Int) -> Stamp { @runs[run].last() }
@@ -117,7 +103,7 @@ fn Dealer.add(edit self, stamp: Stamp, chosen: Int?) {
   run = chosen else @runs.size
   if chosen is none {
     @runs.push(Run { stamps: [], start: at, end: at })
-    @counting_from[@range.previous(stamp.counter)] = run
+    @lookout.add_run(run, stamp)
   } else if run != @current {
     number = @last_of(run).counter
     edit others = @set_aside[number]
@@ -204,20 +190,10 @@ fn Dealer.could_lose_up_to(self, schedule: Schedule, run: Int, stamp: Stamp) -> 
     and schedule.can_count_on(@last_of(run), stamp)
 }
 
-fn Dealer.is_front(self, run: Int) -> Bool {
-  @counting_from.get(@last_of(run).counter) is some(other)
-    and other != run
-    and @runs[run].is_front_of(@range, @runs[other])
-}
-
 // With a right clock, a run is over once another has begun. So it takes evidence to go back to one,
 // or it could stand in for a file that a later run lost.
 fn Dealer.may_take(self, schedule: Schedule, run: Int, stamp: Stamp) -> Bool {
-  // A front that has missed its beat is over, even on a switch that often pauses.
-  if schedule.lateness(@last_of(run), stamp) > schedule.rhythm.usual / 2 and @is_front(run) {
-    return false
-  }
-
+  if @lookout.is_over(schedule, @runs, run, stamp) { return false }
   if run >= @current or schedule.is_on_time(@last_of(run), stamp) { return true }
 
   is_straight = @lost_up_to(run, stamp) == 0
