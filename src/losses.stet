@@ -1,6 +1,8 @@
 // What a line of the report says was lost, and whether one such loss covers another.
+import ./audit { Link }
 import ./counter { Span, covers }
 import ./names { Stamp }
+import ./times { as_printed }
 
 // A pause is one before a restart.
 pub type Form = gap | pause | lap | silence
@@ -14,6 +16,22 @@ pub data Loss {
   numbers: List<Span> = [],
   if_restart: List<Span> = [],
 }
+
+pub fn Loss.gap_of(link: Link) -> Loss {
+  gap = Loss.between(:gap, link.before, link.after)
+  match link.step {
+    :next | :wraparound => gap
+    :loss(numbers) | :restart(numbers) => Loss { ..gap, numbers }
+    :loss_or_restart(numbers, if_restart) => Loss { ..gap, numbers, if_restart }
+  }
+}
+
+pub fn Loss.between(form: Form, before: Stamp, after: Stamp) -> Loss {
+  Loss { form, before: printed_stamp(before), after: printed_stamp(after) }
+}
+
+// An entry only knows a file by what was printed of it.
+fn printed_stamp(stamp: Stamp) -> Stamp { Stamp { ..stamp, time: as_printed(stamp.time) } }
 
 const longest_period = 365 * 24h
 

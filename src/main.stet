@@ -6,6 +6,7 @@ import io
 import system
 import time
 import zone
+import ./acceptance { Background }
 import ./audit { SwitchAudit, Timing, Transit }
 import ./copies
 import ./counter { Range, RangeRule }
@@ -60,7 +61,7 @@ fn run(options: Options) -> u8 {
 
   // The report is on what both looks saw. It's printed, and it alone sets the exit code.
   claim before Inventory.of(looks, _) { last survey.run returned surveyed and surveyed == looks }
-  claim before report_on(audited, _, _, _) {
+  claim before report_on(audited, _, _, _, _) {
     last Inventory.of returned all and identical(all, audited)
   }
 
@@ -71,10 +72,10 @@ fn run(options: Options) -> u8 {
   }
 
   // There's only a period if the operator asked for one.
-  claim before report_on(_, _, _, at_time) { (at_time.since is none) == (options.since is none) }
+  claim before report_on(_, _, _, at_time, _) { (at_time.since is none) == (options.since is none) }
 
   // With --accept, that goes for the same report once the file's entries have been applied.
-  claim before Report.accepting(judged, given) {
+  claim before acceptance.apply(judged, _, given) {
     last report_on returned findings
       and identical(findings, judged)
       and last read_entries returned known
@@ -82,7 +83,7 @@ fn run(options: Options) -> u8 {
   }
 
   claim if succeeds and options.accept is not none {
-    last Report.accepting returned findings
+    last acceptance.apply returned findings
       and io.printed() is some(out)
       and is_verdict(findings, out, result)
   }
@@ -122,8 +123,9 @@ fn run(options: Options) -> u8 {
     fail NoVerdict { reason: "no file is named like {options.names}" }
   }
 
-  var findings = report_on(seen, folders, ranges, timing)
-  if known_losses is some(given) { findings = findings.accepting(given) }
+  var background = Background.new()
+  var findings = report_on(seen, folders, ranges, timing, edit background)
+  if known_losses is some(given) { findings = acceptance.apply(findings, background, given) }
   io.write_stdout(findings.finish())
   if findings.problems() > 0 { 1 } else { 0 }
 }
@@ -154,7 +156,14 @@ fn read_entries(path: Path) -> List<Readings> {
   }
 }
 
-fn report_on(seen: Inventory, folders: Folders, ranges: [RangeRule], timing: Timing) -> Report {
+// Also fills in the `background` that --accept needs.
+fn report_on(
+  seen: Inventory,
+  folders: Folders,
+  ranges: [RangeRule],
+  timing: Timing,
+  edit background: Background,
+) -> Report {
   // Every switch is audited, and every file's copies are checked unless it's history.
   claim every name, switch in seen.switches {
     was_audited(switch, counter.given_range(ranges, name), timing)
@@ -164,6 +173,7 @@ fn report_on(seen: Inventory, folders: Folders, ranges: [RangeRule], timing: Tim
   // All that they find goes in the one report.
   claim Report.new.calls.size == 1
   claim after SwitchAudit.of(_, _, _) returned audit { Report.add_switch(audit: audit) called }
+  claim after SwitchAudit.of(_, _, _) returned audit { Background.add_switch(audit: audit) called }
   claim after copies.check(_, _, _) returned verdict { Report.add_copies(verdict: verdict) called }
 
   // There's a problem just when one of those found something that needs action, or the operator
@@ -191,6 +201,7 @@ fn report_on(seen: Inventory, folders: Folders, ranges: [RangeRule], timing: Tim
     switch = seen.switches[name]
     audited = SwitchAudit.of(switch, counter.given_range(ranges, name), timing)
     findings.add_switch(name, audited)
+    background.add_switch(name, audited)
     for stamp, file in switch.files {
       invariant every done, checked in switch.files {
         _rest.has(done)

@@ -1,4 +1,5 @@
 // These tests play a switch, and check the report on a period against what really happened.
+import ./acceptance { Background }
 import ./audit { Timing }
 import ./counter { Range }
 import ./entries
@@ -37,7 +38,12 @@ fn play(events: [Event], range: Range, batch: Int = 1) -> List<Written> {
 }
 
 // Audits just as the last file stops being awaited.
-fn report_of(written: [Written], range: Range, since: Moment?) -> Report {
+fn report_of(
+  written: [Written],
+  range: Range,
+  since: Moment?,
+  entries_text: Str? = none,
+) -> Report {
   var switch = Switch { counter_digits: 4 }
   for file in written.filter(file => file.has_arrived) {
     switch.files[file.stamp] = File { was_in_first_look: true, was_in_second_look: true }
@@ -45,9 +51,11 @@ fn report_of(written: [Written], range: Range, since: Moment?) -> Report {
 
   now = written[written.size - 1].at + 15m
   timing = Timing { started: now, ended: now, transit: 15m, since }
-  var findings = Report.new(since)
-  findings.add_switch("LON", SwitchAudit.of(switch, range, timing))
-  findings
+  audited = SwitchAudit.of(switch, range, timing)
+  var findings = Report.new(since), background = Background.new()
+  findings.add_switch("LON", audited)
+  background.add_switch("LON", audited)
+  acceptance.apply(findings, background, entries.parse(entries_text else return findings))
 }
 
 // Returns a start that's at a file's time, or between two.
@@ -125,13 +133,10 @@ test "an entry accepts a period's line just when it does without --since" (
   range = Range { first: 1, last: each(9, 9999) }
   var written = play(events, range)
   earlier = report_of(written, range, none).lines.filter(line => line.loss is not none)
-  given =
-    entries.parse(earlier.map(line => "{line.kind.name.pad_end(8)} LON: {line.details}\n").join(""))
+  given = earlier.map(line => line.printed()).join("")
   for at in fetched { written[at % written.size].has_arrived = true }
 
-  all = report_of(written, range, none)
-    .accepting(given).lines
-    .filter(line => line.kind is not :unused)
-  shown = report_of(written, range, some_start(written, pick)).accepting(given).lines[1..]
+  all = report_of(written, range, none, given).lines.filter(line => line.kind is not :unused)
+  shown = report_of(written, range, some_start(written, pick), given).lines[1..]
   expect shown == all.last_items(shown.size)
 }

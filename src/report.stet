@@ -1,16 +1,15 @@
 // Words the findings for an operator, one to a line.
 import printf
-import ./acceptance { Problem, Problems }
 import ./audit { Link, SwitchAudit }
 import ./copies { Verdict }
 import ./counter { Counter, Range, Span }
-import ./entries { Entry, Readings }
-import ./losses { Form, Loss }
+import ./entries { Entry }
+import ./losses { Loss }
 import ./names { Stamp }
 import ./period { News }
 import ./sequence { Sequence }
 import ./survey { Folders }
-import ./times { as_printed, format_duration, format_time }
+import ./times { format_duration, format_time }
 
 // Each line begins with its kind, for grep. A problem is something that an operator has to act on.
 pub table Kind | is_problem: Bool {
@@ -38,18 +37,14 @@ pub data Line { kind: Kind, subject: Text, details: Text, loss: Loss? }
   where (loss is not none) == (kind is :missing | :unclear | :lap | :silent)
 
 // Anyone who can put a file in the folders chooses a name, and mustn't be able to forge a line.
-fn Line.printed(self) -> Text {
+pub fn Line.printed(self) -> Text {
   printf.replace_control_chars("{@kind.name.pad_end(8)} {@subject}: {@details}") + "\n"
 }
 
-// `orders` has each switch's files in the order that it wrote them, to tell its losses apart by.
-// `old_gaps` has those that get no line, because they're history.
 pub type Report {
   pub readonly lines: List<Line> = [],
-  orders: Map<Text, List<Stamp>> = Map(),
-  old_gaps: List<(Text, Loss)> = [],
   counts_accepted: Bool = false,
-  since: Moment?,
+  pub readonly since: Moment?,
 }
 
 pub fn Report.new(since: Moment? = none) -> Report { Report { since } }
@@ -99,145 +94,43 @@ fn Report.last_line(self) -> Text {
   text + "\n"
 }
 
-// Marks the lines that the entries accept, and adds a line for each entry that accepts none. With
-// --since it adds no line, since an entry may be for an older loss.
-pub fn Report.accepting(take self, given: [Readings]) -> Report {
-  spec was = old @lines
-  spec first_ignored = was.find_where(line => line.kind is :ignored) else was.size
-  spec added = result.lines.size - was.size
-
-  // Every line keeps its place, and is unchanged unless an entry accepts it. The only new ones are
-  // for unused entries.
-  claim added >= 0 and if (old @since) is not none { added == 0 }
-  claim every at, line in was {
-    now = result.lines[if at < first_ignored { at } else { at + added }]
-    now == line or any readings in given {
-      any entry in readings { is_accepted(line, entry, now) }
-    }
-  }
-
-  claim every at in first_ignored..first_ignored + added { result.lines[at].kind is :unused }
-
-  // A line is accepted if there's an entry that says just what it does.
-  claim every at, line in was {
-    if any readings in given {
-      every entry in readings { is_copy(entry, line) }
-    } {
-      result.lines[if at < first_ignored { at } else { at + added }].kind is :accepted
-    }
-  }
-
-  var problems = Problems.new(acceptable(@lines, @old_gaps))
-  for name, stamps in @orders { problems.add_switch(printed_name(name), stamps) }
-  switches = Set.of(@orders.map((name, _) => printed_name(name)))
-  chosen = given.map(readings => entries.choose(readings, switches))
-  unused_at = @lines.find_where(line => line.kind is :ignored) else @lines.size
-  unused = mark_accepted(edit @lines, problems, chosen)
-  ignored = @lines.split_off(unused_at)
-  if @since is none { @lines.append(unused) }
-  @lines.append(ignored)
-  @counts_accepted = true
-  self
-}
-
-// Returns a line for each entry that accepts nothing.
-fn mark_accepted(edit lines: [Line], problems: Problems, chosen: [Entry]) -> List<Line> {
-  proved require are_problems_of(problems.in_order, lines)
-  spec was = old lines
-  claim every line in result { line.kind is :unused }
-  claim every at, line in was {
-    (lines[at] == line or any entry in chosen { is_accepted(line, entry, lines[at]) })
-      and if chosen.any(entry => is_copy(entry, line)) { lines[at].kind is :accepted }
-  }
-
-  var unused = List<Line>()
-  for done, entry in chosen {
-    invariant every at, line in was {
-      (lines[at] == line or any other in chosen { is_accepted(line, other, lines[at]) })
-        and if chosen[..done].any(other => is_copy(other, line)) { lines[at].kind is :accepted }
-    }
-
-    accepted = problems.accepted_by(entry)
-    if accepted.is_empty() { unused.push(unused_line(entry)) }
-    accept_all(edit lines, accepted, entry)
-  }
-
-  unused
-}
-
-// Whether the entry may accept the line, and `now` is that line with the entry's reason.
-spec fn is_accepted(line: Line, entry: Entry, now: Line) -> Bool {
-  line.loss is some(loss)
-    and entry.switch == printed_name(line.subject)
-    and losses.meets_terms(entry.loss, loss)
-    and is_marked(line, entry, now)
-}
-
-spec fn is_marked(line: Line, entry: Entry, now: Line) -> Bool {
+// Whether `now` is this line as it's worded once it's accepted.
+pub spec fn Line.is_marked_as(self, now: Line, reason: Text?) -> Bool {
   now.kind is :accepted
-    and now.subject == line.subject
-    and if entry.reason is some(reason) {
-      now.details.bytes == line.details.bytes + " # ".bytes + reason.bytes
+    and now.subject == @subject
+    and if reason is some(words) {
+      now.details.bytes == @details.bytes + " # ".bytes + words.bytes
     } else {
-      now.details == line.details
+      now.details == @details
     }
 }
 
-spec fn is_copy(entry: Entry, line: Line) -> Bool {
-  line.loss is some(loss) and entry.loss == loss and entry.switch == printed_name(line.subject)
-}
-
-spec fn are_problems_of(problems: [Problem], lines: [Line]) -> Bool {
-  (every problem in problems {
-    if problem.at is some(at) { at < lines.size and is_for(problem, lines[at]) }
-  })
-    and every at, line in lines {
-      line.loss is none or any problem in problems { problem.at == at }
-    }
-}
-
-spec fn is_for(problem: Problem, line: Line) -> Bool {
-  line.loss is some(loss) and problem.loss == loss and problem.switch == printed_name(line.subject)
-}
-
-fn acceptable(lines: [Line], old_gaps: [(Text, Loss)]) -> List<Problem> {
-  claim are_problems_of(result, lines)
-
-  var problems =
-    old_gaps.map(((name, loss)) => Problem { at: none, switch: printed_name(name), loss })
-  for at, line in lines {
-    invariant are_problems_of(problems, lines[..at])
-
-    if line.loss is some(loss) {
-      problems.push(Problem { at, switch: printed_name(line.subject), loss })
-    }
+// Words the line at `place` as accepted. acceptance.stet decides which lines are.
+pub fn Report.mark_accepted(edit self, place: Size, reason: Text?) {
+  claim @since == old @since and @lines.size == (old @lines).size
+  claim every at, line in old @lines {
+    if at == place { line.is_marked_as(@lines[at], reason) } else { @lines[at] == line }
   }
 
-  problems
+  line = @lines[place]
+  details = if reason is some(words) { "{line.details} # {words}" } else { line.details }
+  @lines[place] = Line { kind: :accepted, subject: line.subject, details, loss: none }
 }
 
-fn printed_name(name: Str) -> Text { printf.replace_control_chars(name) }
-
-// A line that's accepted already keeps the first entry's reason.
-fn accept_all(edit lines: [Line], places: [Size], entry: Entry) {
-  claim every at, line in old lines {
-    if places.has(at) and line.kind is not :accepted {
-      is_marked(line, entry, lines[at])
-    } else {
-      lines[at] == line
-    }
+// Adds a line for each unused entry at `place`, and has the last line count those that are
+// accepted.
+pub fn Report.end_accepting(edit self, unused: [Entry], place: Size) {
+  claim @lines.size == (old @lines).size + unused.size
+  claim every at, line in old @lines {
+    @lines[if at < place { at } else { at + unused.size }] == line
   }
 
-  for place in places {
-    if lines[place].kind is not :accepted { lines[place] = lines[place].accepted(entry) }
-  }
-}
+  claim every at in place..place + unused.size { @lines[at].kind is :unused }
 
-fn Line.accepted(self, entry: Entry) -> Line {
-  claim is_marked(self, entry, result)
-
-  details = if entry.reason is some(reason) { "{@details} # {reason}" } else { @details }
-  Line { kind: :accepted, subject: @subject, details, loss: none }
+  rest = @lines.split_off(place)
+  @lines.append(unused.map(entry => unused_line(entry)))
+  @lines.append(rest)
+  @counts_accepted = true
 }
 
 fn unused_line(entry: Entry) -> Line {
@@ -282,11 +175,6 @@ pub fn Report.add_switch(edit self, name: Str, audit: SwitchAudit) {
 
   claim @has_problem() == ((old self).has_problem() or needs_action(shown))
 
-  @orders[name] = audit.sequence.stamps
-  for link in audit.links {
-    if not link.is_awaited and not audit.period.shows(link) { @old_gaps.push((name, gap_of(link))) }
-  }
-
   news = News.of(audit)
   if audit.period.start is not none and news.is_empty() { return }
 
@@ -313,7 +201,7 @@ pub fn Report.add_switch(edit self, name: Str, audit: SwitchAudit) {
 
   if news.silence is some(silence) {
     lasted = format_duration(silence.lasted)
-    loss = loss_between(:silence, silence.latest, silence.latest)
+    loss = Loss.between(:silence, silence.latest, silence.latest)
     @add(:silent, name, "nothing for {lasted}, since {stamp_text(range, silence.latest)}", loss)
   }
 
@@ -339,38 +227,22 @@ fn Report.add_link(edit self, name: Str, range: Range, link: Link) {
 
   between = between_text(range, link.before, link.after)
   if finding(range, link) is some((kind, details)) {
-    @add(kind, name, "{between}: {details}", if kind.is_problem { gap_of(link) } else { none })
+    @add(kind, name, "{between}: {details}", if kind.is_problem { Loss.gap_of(link) } else { none })
   }
 
   if link.has_pause_before_restart {
     lost = "files from {number(range, link.before.counter + 1)} on are {absence(link)}"
     kind: Kind = if link.is_awaited { :awaited } else { :unclear }
-    loss = if link.is_awaited { none } else { loss_between(:pause, link.before, link.after) }
+    loss = if link.is_awaited { none } else { Loss.between(:pause, link.before, link.after) }
     @add(kind, name, "{between}: either the switch was down, or {lost}", loss)
   }
 
   if link.goes_back_in_time() { @add(:clock, name, "{between}: the time goes back") }
   if link.may_hide_lap {
-    loss = loss_between(:lap, link.before, link.after)
+    loss = Loss.between(:lap, link.before, link.after)
     @add(:lap, name, "{between}: there was time to lose a whole lap of the counter unseen", loss)
   }
 }
-
-fn gap_of(link: Link) -> Loss {
-  gap = loss_between(:gap, link.before, link.after)
-  match link.step {
-    :next | :wraparound => gap
-    :loss(numbers) | :restart(numbers) => Loss { ..gap, numbers }
-    :loss_or_restart(numbers, if_restart) => Loss { ..gap, numbers, if_restart }
-  }
-}
-
-fn loss_between(form: Form, before: Stamp, after: Stamp) -> Loss {
-  Loss { form, before: printed_stamp(before), after: printed_stamp(after) }
-}
-
-// An entry only knows a file by what was printed of it.
-fn printed_stamp(stamp: Stamp) -> Stamp { Stamp { ..stamp, time: as_printed(stamp.time) } }
 
 pub spec fn Report.has_problem(self) -> Bool { @lines.any(line => line.kind.is_problem) }
 

@@ -1,13 +1,18 @@
 import random
 import ./audit { Timing }
-import ./entries
+import ./counter { Range }
 import ./inventory { File, Switch }
+import ./times
 
 const start = times.parse_time("202701010000") else panic("that's a time")
 
-fn report_of(switches: [(Text, List<Stamp>)], range: Range) -> Report {
+data Audited { findings: Report, background: Background }
+
+fn Audited.lines(self) -> [Line] { @findings.lines }
+
+fn report_of(switches: [(Text, List<Stamp>)], range: Range) -> Audited {
   now = start + 1000 * 24h
-  var findings = Report.new()
+  var findings = Report.new(), background = Background.new()
   for (name, stamps) in switches {
     var switch = Switch { counter_digits: 4 }
     for stamp in stamps {
@@ -15,10 +20,12 @@ fn report_of(switches: [(Text, List<Stamp>)], range: Range) -> Report {
     }
 
     timing = Timing { started: now, ended: now, transit: 15m }
-    findings.add_switch(name, SwitchAudit.of(switch, range, timing))
+    audited = SwitchAudit.of(switch, range, timing)
+    findings.add_switch(name, audited)
+    background.add_switch(name, audited)
   }
 
-  findings
+  Audited { findings, background }
 }
 
 type Few = Int where 1 <= it <= 12
@@ -56,7 +63,7 @@ test "a line that can be accepted reads back as its loss, and no other line is a
   events: List<Event>,
 ) {
   range = Range { first: 1, last: each(9, 9999) }
-  for line in report_of([("LON", delivered(events, range))], range).lines {
+  for line in report_of([("LON", delivered(events, range))], range).lines() {
     if line.loss is some(loss) {
       expect entries.parse(line.printed())
         == [[entries.Entry { line_number: 1, switch: "LON", loss, reason: none }]]
@@ -66,18 +73,20 @@ test "a line that can be accepted reads back as its loss, and no other line is a
   }
 }
 
-fn Report.with_entries(self, text: Str) -> Report { @accepting(entries.parse(text)) }
+fn Audited.with_entries(self, text: Str) -> Report {
+  apply(@findings, @background, entries.parse(text))
+}
 
-fn Report.copied_lines(self) -> List<Text> {
-  @lines
+fn Audited.copied_lines(self) -> List<Text> {
+  @lines()
     .filter(line => line.kind is :missing | :unclear | :lap | :silent)
     .map(line => line.printed())
 }
 
-fn check_all_accepted(findings: Report) {
+fn check_all_accepted(findings: Audited) {
   after = findings.with_entries(findings.copied_lines().join(""))
-  expect after.lines.size == findings.lines.size
-  for at, line in findings.lines {
+  expect after.lines.size == findings.lines().size
+  for at, line in findings.lines() {
     is_copied = line.kind is :missing | :unclear | :lap | :silent
     expect after.lines[at].printed()
       == if is_copied { "accepted" + line.printed()[8..] } else { line.printed() }
@@ -107,7 +116,7 @@ test "so is a silence since a file that reuses a number" {
   })
 
   findings = report_of([("LON", stamps)], Range { first: 1, last: 9999 })
-  expect findings.lines.map(line => line.kind) == [:switch, :conflict, :silent]
+  expect findings.lines().map(line => line.kind) == [:switch, :conflict, :silent]
   check_all_accepted(findings)
 }
 
@@ -117,7 +126,7 @@ fn numbers_in(spans: [Span]) -> Set<Int> {
   Set.of(spans.flat_map(span => List.filled_by(span.size(), at => span.low + at)))
 }
 
-fn meets_terms(entry: Loss, line: Loss) -> Bool {
+fn meets_terms_slowly(entry: Loss, line: Loss) -> Bool {
   if entry.form != line.form { return false }
   if entry.form is :silence { return entry.before == line.before }
 
@@ -141,7 +150,7 @@ fn accepted_by_model(entry: Loss, lines: [Line], order: [Stamp]) -> List<Int> {
       .filled_by(lines.size, at => at)
       .sorted_by(at => lines[at].loss?.before.time else start) {
     loss = lines[at].loss else continue
-    if not meets_terms(entry, loss) or excused.has_any(numbers_in(loss.numbers)) { continue }
+    if not meets_terms_slowly(entry, loss) or excused.has_any(numbers_in(loss.numbers)) { continue }
 
     // The entry's first file may itself have been lost, beside another with the same time.
     is_first_lost = not order.has(entry.before) and loss.before.time == entry.before.time
@@ -176,19 +185,20 @@ test "a later audit accepts what the model does, with the first entry's reason" 
   // Some entries are from two audits, so that a line may have several.
   earlier = [delivered(events, range), later_files(events, range, seed +% 1)]
   known = earlier
-    .flat_map(stamps => report_of([("LON", stamps)], range).lines)
+    .flat_map(stamps => report_of([("LON", stamps)], range).lines())
     .filter(line => line.loss is not none)
-  var expected = later.lines.map(line => line.printed()), text = ""
+  var expected = later.lines().map(line => line.printed()), text = ""
   for at, line in known {
     text.add("{line.printed().trim()} # reason {at}\n")
-    places = accepted_by_model(line.loss else continue, later.lines, later.orders["LON"])
+    places =
+      accepted_by_model(line.loss else continue, later.lines(), later.background.orders["LON"])
     if places.is_empty() {
       expected.push("unused   LON: line {at + 1} of --accept matches no problem\n")
     }
 
     for place in places {
       if expected[place].starts_with("accepted") { continue }
-      expected[place] = "accepted LON: {later.lines[place].details} # reason {at}\n"
+      expected[place] = "accepted LON: {later.lines()[place].details} # reason {at}\n"
     }
   }
 
@@ -205,7 +215,7 @@ test "a steady switch's gap is accepted just when none of its files is newly los
   (earlier, later) = (delivered(steady, range), later_files(steady, range, seed))
   findings = report_of([("LON", later)], range)
   after = findings.with_entries(report_of([("LON", earlier)], range).copied_lines().join(""))
-  for at, line in findings.lines {
+  for at, line in findings.lines() {
     if line.loss is some(loss) and loss.form is :gap {
       is_news = earlier.any(stamp => loss.before.time < stamp.time < loss.after.time)
       expect (line, after.lines[at].kind.is_problem) == (line, is_news)
