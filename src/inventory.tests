@@ -1,17 +1,17 @@
-fn entry(stage: survey.Stage, path: Str) -> Entry {
-  Entry { location: Location { stage, path }, kind: :file }
+fn sighting(stage: survey.Stage, path: Str) -> Sighting {
+  Sighting { location: Location { stage, path }, kind: :file }
 }
 
-fn inventory_of(first_look: [Entry], second_look: [Entry]) -> Inventory {
+fn inventory_of(first_look: [Sighting], second_look: [Sighting]) -> Inventory {
   pattern = Pattern.parse(names.default_pattern) else panic("the pattern is valid")
   Inventory.of(Survey { first_look, second_look }, pattern)
 }
 
 test "a file counts once, whichever look saw it and wherever it was" {
-  moved_from = entry(:incoming, "A_1_202701070900")
-  moved_to = entry(:archive, "2027/A_1_202701070900")
-  left = entry(:working, "A_2_202701070915")
-  arrived = entry(:incoming, "A_003_202701070930")
+  moved_from = sighting(:incoming, "A_1_202701070900")
+  moved_to = sighting(:archive, "2027/A_1_202701070900")
+  left = sighting(:working, "A_2_202701070915")
+  arrived = sighting(:incoming, "A_003_202701070930")
   inventory = inventory_of([moved_from, left, moved_to], [arrived, moved_to])
 
   switch = inventory.switches.get("A") else panic("A has files")
@@ -28,17 +28,17 @@ test "a file counts once, whichever look saw it and wherever it was" {
 }
 
 test "the strays are those that the second look saw" {
-  notes = entry(:working, "notes")
-  link = Entry { ..entry(:archive, "A_1_202701070900"), kind: :not_file }
-  inventory = inventory_of([entry(:working, "lock"), notes], [notes, link])
+  notes = sighting(:working, "notes")
+  link = Sighting { ..sighting(:archive, "A_1_202701070900"), kind: :not_file }
+  inventory = inventory_of([sighting(:working, "lock"), notes], [notes, link])
   expect inventory.switches.is_empty()
   expect inventory.strays.keys() == [notes.location, link.location]
   expect inventory.strays.values() == [:bad_name, :not_file]
 }
 
 test "a file that's arriving is present but has no copy yet, and one that's abandoned is a stray" {
-  arriving = Entry { ..entry(:incoming, "A_1_202701070900.part"), kind: :arriving }
-  abandoned = Entry { ..entry(:incoming, "A_2_202701070915.part"), kind: :abandoned }
+  arriving = Sighting { ..sighting(:incoming, "A_1_202701070900.part"), kind: :arriving }
+  abandoned = Sighting { ..sighting(:incoming, "A_2_202701070915.part"), kind: :abandoned }
   inventory = inventory_of([], [arriving, abandoned])
   expect inventory.switches["A"].files.values()
     == [File { temporary: arriving.location, was_in_first_look: false, was_in_second_look: true }]

@@ -27,11 +27,12 @@ pub data Location { stage: Stage, path: Text }
 pub fn Location.file_name(self) -> Str { @path.cut_last('/').1 else @path }
 
 // A file with a temporary name is `arriving` if it has changed within the transit time.
-pub type EntryKind = file | arriving | abandoned | not_file
+pub type SightingKind = file | arriving | abandoned | not_file
 
-pub data Entry { location: Location, kind: EntryKind }
+// Something that a look saw in a folder.
+pub data Sighting { location: Location, kind: SightingKind }
 
-pub data Survey { first_look: List<Entry>, second_look: List<Entry> }
+pub data Survey { first_look: List<Sighting>, second_look: List<Sighting> }
 
 // The second look finds what the first can miss: a file that went back a folder, was renamed during
 // a listing, or was briefly somewhere else.
@@ -49,8 +50,8 @@ pub fn run(folders: Folders, pause: Duration, transit: Duration) -> Survey {
 
   // Whatever a listing found is in one of the two looks.
   claim if succeeds {
-    every list_folder(_, _, _) returned entries {
-      entries.all(entry => result.first_look.has(entry) or result.second_look.has(entry))
+    every list_folder(_, _, _) returned sightings {
+      sightings.all(sighting => result.first_look.has(sighting) or result.second_look.has(sighting))
     }
   }
 
@@ -60,25 +61,25 @@ pub fn run(folders: Folders, pause: Duration, transit: Duration) -> Survey {
   Survey { first_look, second_look }
 }
 
-fn look(folders: Folders, transit: Duration) -> List<Entry> {
-  var entries = List<Entry>()
-  for stage in order_of_travel { entries.append(list_folder(folders, stage, transit)) }
-  entries
+fn look(folders: Folders, transit: Duration) -> List<Sighting> {
+  var sightings = List<Sighting>()
+  for stage in order_of_travel { sightings.append(list_folder(folders, stage, transit)) }
+  sightings
 }
 
 // Fails if any part of the folder can't be read, since the files there would look missing.
-fn list_folder(folders: Folders, stage: Stage, transit: Duration) -> List<Entry> {
-  var entries = List<Entry>()
-  file_trees.walk_in(io.Folder.open_to_read(folders.of(stage)), entry => {
-    location = Location { stage, path: system.decode_file_name(entry.relative_path) }
-    match entry.event {
+fn list_folder(folders: Folders, stage: Stage, transit: Duration) -> List<Sighting> {
+  var sightings = List<Sighting>()
+  file_trees.walk_in(io.Folder.open_to_read(folders.of(stage)), walked => {
+    location = Location { stage, path: system.decode_file_name(walked.relative_path) }
+    match walked.event {
       :found(:folder) => {
         if is_ignored_folder(location.file_name()) or folders.has(location) { return :skip }
       }
       :found(:file) if names.is_temporary(location.file_name()) =>
-        entries.push(Entry { location, kind: temporary_kind(entry, transit) })
-      :found(:file) => entries.push(Entry { location, kind: :file })
-      :found(_) => entries.push(Entry { location, kind: :not_file })
+        sightings.push(Sighting { location, kind: temporary_kind(walked, transit) })
+      :found(:file) => sightings.push(Sighting { location, kind: :file })
+      :found(_) => sightings.push(Sighting { location, kind: :not_file })
       :failed(:missing) | :leaving(..) => {}
       :failed(_) if is_ignored_folder(location.file_name()) => {}
       :failed(reason) => fail io.error(folders.path_of(location), reason)
@@ -87,12 +88,12 @@ fn list_folder(folders: Folders, stage: Stage, transit: Duration) -> List<Entry>
     :enter
   })
 
-  entries
+  sightings
 }
 
-fn temporary_kind(entry: file_trees.WalkEntry, transit: Duration) -> EntryKind {
+fn temporary_kind(walked: file_trees.WalkEntry, transit: Duration) -> SightingKind {
   // If it has gone since the listing, it has most likely just been given its real name.
-  metadata = file_trees.metadata_of(entry) else return :arriving
+  metadata = file_trees.metadata_of(walked) else return :arriving
 
   // Unlike `modified`, this also tells of a collector that has just renamed an old file.
   if (Clock.now() - metadata.changed.moment()).abs() <= transit { :arriving } else { :abandoned }

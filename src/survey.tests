@@ -10,8 +10,8 @@ fn disk_with(paths: [Str]) -> FakeDisk {
   disk
 }
 
-fn described(entries: [Entry]) -> List<Text> {
-  entries.map(entry => "{entry.location.stage} {entry.location.path} {entry.kind}")
+fn described(sightings: [Sighting]) -> List<Text> {
+  sightings.map(sighting => "{sighting.location.stage} {sighting.location.path} {sighting.kind}")
 }
 
 test "a look goes through the folders in their order of travel, and into subfolders"
@@ -55,7 +55,7 @@ test "whatever fails, a survey that ends has seen every file"
       disk_with(["in/a", "work/b", "old/2026/c", "old/2027/d"]) {
   simulate(() => {
     survey = run(folders, 2s, 15m) catch _ { return }
-    expect survey.first_look.map(entry => entry.location.file_name()) == ["a", "b", "c", "d"]
+    expect survey.first_look.map(sighting => sighting.location.file_name()) == ["a", "b", "c", "d"]
     expect survey.second_look == survey.first_look
   })
 }
