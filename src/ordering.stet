@@ -39,6 +39,12 @@ pub fn rebuild(range: Range, take files: List<Stamp>, horizon: Moment) -> Sequen
 
   // 4. Runs that overlap in time are separated, so that one can't fill another's holes.
   overlaps.separate(range, edit dated)
+  prove every wanted: Stamp {
+    dated.count(stamp => stamp == wanted)
+        + repeats.files.count(stamp => stamp == wanted)
+        + undated_files.count(stamp => stamp == wanted)
+      == (old files).count(stamp => stamp == wanted)
+  }
 
   // 5. Within each run, a file whose time is wrong goes back to its hole. That shows the restarts,
   // which the rhythm needs.
@@ -74,7 +80,7 @@ proof fn counted_once(sequence: Sequence, files: [Stamp], wanted: Stamp) {
 }
 
 fn add_undated(edit sequence: Sequence, dating: Dating, files: [Stamp], horizon: Moment) {
-  claim sequence.range == old sequence.range
+  claim sequence.range == old sequence.range and sequence.reused == old sequence.reused
   claim every wanted: Stamp {
     sequence.stamps.count(stamp => stamp == wanted)
         + sequence.unplaced.count(stamp => stamp == wanted)
