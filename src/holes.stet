@@ -86,13 +86,13 @@ fn Order.fits_after(self, reached: Stamp, stamp: Stamp) -> Bool {
 // Returns the place of the number that's this many ticks behind the last file's.
 fn Order.look_back(self, behind: Int) -> Place {
   var left = behind
-  for at in reverse @run_start..@stamps.size {
+  for at in reverse @run_start + 1..@stamps.size {
     if left == 0 { return :taken_by(@stamps[at]) }
-    if at == @run_start { break }
     left -= @range.count_between(@stamps[at - 1].counter, @stamps[at].counter) + 1
     if left < 0 { return :hole_before(at) }
   }
 
+  if left == 0 { return :taken_by(@stamps[@run_start]) }
   if @run_start == 0 { :hole_before(0) } else { :end }
 }
 
