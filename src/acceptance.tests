@@ -1,66 +1,27 @@
 import random
-import ./audit { Timing }
 import ./counter { Range }
-import ./inventory { File, Switch }
-import ./times
-
-const start = times.parse_time("202701010000") else panic("that's a time")
-
-data Audited { findings: Report, background: Background }
-
-fn Audited.lines(self) -> [Line] { @findings.lines }
-
-fn report_of(switches: [(Text, List<Stamp>)], range: Range) -> Audited {
-  now = start + 1000 * 24h
-  var findings = Report.new(), background = Background.new()
-  for (name, stamps) in switches {
-    var switch = Switch { counter_digits: 4 }
-    for stamp in stamps {
-      switch.files[stamp] = File { was_in_first_look: true, was_in_second_look: true }
-    }
-
-    timing = Timing { started: now, ended: now, transit: 15m }
-    audited = SwitchAudit.of(switch, range, timing)
-    findings.add_switch(name, audited)
-    background.add_switch(name, audited)
-  }
-
-  Audited { findings, background }
+import ./made_up {
+  Event, Findings, Written, arrived, findings_of, listed, play, time_of, timing_at,
 }
 
-type Few = Int where 1 <= it <= 12
+const start = time_of("202701010000")
 
-// What a switch does, if it writes a file every 15 minutes.
-type Event = deliver(Few) | lose(Few) | restart | idle(Few) | set_back(Few) | unset_clock
-
-// Returns the files that were written, each with whether it arrived.
-fn play(events: [Event], range: Range) -> List<(Stamp, Bool)> {
-  var written = List<(Stamp, Bool)>(), time = start, counter = range.last - 5, is_unset = false
-  opening: List<Event> = [:deliver(3)]
-  for event in opening + events {
-    match event {
-      :restart => counter = range.last
-      :idle(hours) => time += 1h * hours
-      :set_back(tens) => time -= 10m * tens
-      :unset_clock => is_unset = not is_unset
-      :deliver(count) | :lose(count) => for _ in 0..count {
-        counter = counter % range.last + 1
-        time += 15m
-        shown = if is_unset { time - 27 * 365 * 24h } else { time }
-        written.push((Stamp { time: shown, counter }, event is :deliver(_)))
-      }
-    }
-  }
-
-  written
+fn report_of(switches: [(Text, List<Stamp>)], range: Range) -> Findings {
+  findings_of(switches, range, timing_at(start + 1000 * 24h))
 }
 
-fn delivered(events: [Event], range: Range) -> List<Stamp> {
-  play(events, range).filter(file => file.1).map(file => file.0)
+// The switch writes a file every 15 minutes, and is about to wrap around.
+fn written_in(events: [Event<12>], range: Range) -> List<Written> {
+  opening: List<Event<12>> = [:deliver(3)]
+  play(opening + events, range, Stamp { time: start, counter: range.last - 5 })
+}
+
+fn delivered(events: [Event<12>], range: Range) -> List<Stamp> {
+  arrived(written_in(events, range))
 }
 
 test "a line that can be accepted reads back as its loss, and no other line is an entry" (
-  events: List<Event>,
+  events: List<Event<12>>,
 ) {
   range = Range { first: 1, last: each(9, 9999) }
   for line in report_of([("LON", delivered(events, range))], range).lines() {
@@ -73,17 +34,13 @@ test "a line that can be accepted reads back as its loss, and no other line is a
   }
 }
 
-fn Audited.with_entries(self, text: Str) -> Report {
-  apply(@findings, @background, entries.parse(text))
-}
-
-fn Audited.copied_lines(self) -> List<Text> {
+fn Findings.copied_lines(self) -> List<Text> {
   @lines()
     .filter(line => line.kind is :missing | :unclear | :lap | :silent)
     .map(line => line.printed())
 }
 
-fn check_all_accepted(findings: Audited) {
+fn check_all_accepted(findings: Findings) {
   after = findings.with_entries(findings.copied_lines().join(""))
   expect after.lines.size == findings.lines().size
   for at, line in findings.lines() {
@@ -94,7 +51,7 @@ fn check_all_accepted(findings: Audited) {
 }
 
 test "every line that's copied is accepted, and nothing else changes" (
-  switches: List<(Text, List<Event>)>,
+  switches: List<(Text, List<Event<12>>)>,
 ) {
   range = Range { first: 1, last: each(9, 9999) }
   named =
@@ -103,7 +60,7 @@ test "every line that's copied is accepted, and nothing else changes" (
 }
 
 test "so is a line whose times are before the years that can be printed" {
-  first = times.parse_time("000001010000+0100") else panic("that's a time")
+  first = time_of("000001010000+0100")
   stamps = [1, 3, 4].map(counter => Stamp { time: first + 15m * (counter - 1), counter })
   findings = report_of([("LON", stamps)], Range { first: 1, last: 9999 })
   expect findings.copied_lines().size == 2
@@ -120,11 +77,9 @@ test "so is a silence since a file that reuses a number" {
   check_all_accepted(findings)
 }
 
-// The rest of this file checks what's accepted against a slow model of the rules.
+// These check what's accepted against a slow model of the rules, which shares no code with them.
 
-fn numbers_in(spans: [Span]) -> Set<Int> {
-  Set.of(spans.flat_map(span => List.filled_by(span.size(), at => span.low + at)))
-}
+fn numbers_in(spans: [Span]) -> Set<Int> { Set.of(listed(spans)) }
 
 fn meets_terms_slowly(entry: Loss, line: Loss) -> Bool {
   if entry.form != line.form { return false }
@@ -168,15 +123,15 @@ fn accepted_by_model(entry: Loss, lines: [Line], order: [Stamp]) -> List<Int> {
 }
 
 // Returns the files that are there after some were fetched again, and a few others were lost.
-fn later_files(events: [Event], range: Range, seed: u16) -> List<Stamp> {
+fn later_files(events: [Event<12>], range: Range, seed: u16) -> List<Stamp> {
   var rng = random.new(seed)
-  play(events, range).filter_map(((stamp, has_arrived)) => {
-    if rng.below(10) < (if has_arrived { 9 } else { 4 }) { stamp } else { none }
+  written_in(events, range).filter_map(file => {
+    if rng.below(10) < (if file.has_arrived { 9 } else { 4 }) { file.stamp } else { none }
   })
 }
 
 test "a later audit accepts what the model does, with the first entry's reason" (
-  events: List<Event>,
+  events: List<Event<12>>,
   seed: u16,
 ) {
   range = Range { first: 1, last: each(9, 9999) }
@@ -206,11 +161,11 @@ test "a later audit accepts what the model does, with the first entry's reason" 
 }
 
 test "a steady switch's gap is accepted just when none of its files is newly lost" (
-  events: List<Event>,
+  events: List<Event<12>>,
   seed: u16,
 ) {
   range = Range { first: 1, last: 9999 }
-  opening: List<Event> = [:deliver(12), :deliver(12), :deliver(12)]
+  opening: List<Event<12>> = [:deliver(12), :deliver(12), :deliver(12)]
   steady = opening + events.filter(event => event is :deliver(_) | :lose(_)) + opening
   (earlier, later) = (delivered(steady, range), later_files(steady, range, seed))
   findings = report_of([("LON", later)], range)

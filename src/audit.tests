@@ -1,25 +1,14 @@
-import random
-import ./counter { Span }
-import ./inventory { File }
+import ./made_up {
+  Event, Pace, RightClockEvent, Spread, UpTo, audit_of, draw_waits, four_digits, listed, minute,
+  play, switch_of, timing_at,
+}
 import ./report { Line, Report }
 import ./times { format_time }
 
-fn minute(number: Int) -> Moment { Moment.epoch() + 1m * number }
-
-fn at_minute(number: Int) -> Timing {
-  Timing { started: minute(number), ended: minute(number), transit: 15m }
-}
-
-const settled = File { was_in_first_look: true, was_in_second_look: true }
-
 // A switch that writes file n at minute 15n. `late` has those that only the second look saw.
 fn steady_switch(counters: [Int], late: [Int] = []) -> Switch {
-  var switch = Switch { counter_digits: 4 }
-  for counter in counters {
-    stamp = Stamp { time: minute(15 * counter), counter }
-    switch.files[stamp] = File { ..settled, was_in_first_look: not late.has(counter) }
-  }
-
+  var switch = switch_of(counters.map(counter => Stamp { time: minute(15 * counter), counter }))
+  for stamp, edit file in switch.files { file.was_in_first_look = not late.has(stamp.counter) }
   switch
 }
 
@@ -27,89 +16,59 @@ fn Link.is_gap(self) -> Bool {
   not @is_awaited and (@has_pause_before_restart or @step is not :next | :wraparound | :restart([]))
 }
 
-fn gaps_after(switch: Switch, timing: Timing) -> List<Int> {
-  SwitchAudit.of(switch, none, timing).links
+fn gaps_after(switch: Switch, now: Moment) -> List<Int> {
+  SwitchAudit.of(switch, none, timing_at(now)).links
     .filter(link => link.is_gap())
     .map(link => link.before.counter)
 }
 
 test "a gap is awaited until the transit time has passed" {
   switch = steady_switch([97, 98, 100])
-  expect gaps_after(switch, at_minute(1514)).is_empty()
-  expect gaps_after(switch, at_minute(1515)) == [98]
+  expect gaps_after(switch, minute(1514)).is_empty()
+  expect gaps_after(switch, minute(1515)) == [98]
 }
 
 test "a file that's dated far in the future doesn't excuse a gap" {
-  expect gaps_after(steady_switch([97, 98, 100]), at_minute(0)) == [98]
+  expect gaps_after(steady_switch([97, 98, 100]), minute(0)) == [98]
 }
 
 test "a gap that only the second look revealed is awaited" {
   switch = steady_switch([90, 92, 93, 95, 97, 99], late: [90, 95, 99])
-  expect gaps_after(switch, at_minute(9000)) == [93, 95]
+  expect gaps_after(switch, minute(9000)) == [93, 95]
 }
 
 // The rest of this file plays a switch, and checks the audit against what really happened.
 
-type Few = Int where 1 <= it <= 4
-type Event = deliver(Few) | lose(Few) | restart | idle(Few)
+type Few = UpTo<4>
 
 // What happened between two files that were delivered. `lost` counts from the restart, if any, and
 // `has_lost` covers the files before it too.
 data Truth { before: Stamp, after: Stamp, has_restarted: Bool, lost: List<Int>, has_lost: Bool }
 
-// A steady switch writes a file every 15 minutes, give or take 20 seconds. An uneven one has its
-// own wait before each file. The third writes several at once, every 15 minutes.
-type Pace = steady | uneven(waits: List<Duration>) | batches(size: Int)
-
-fn play(range: Range, start: Int, events: [Event], pace: Pace) -> List<Truth> {
-  var truths = List<Truth>(), lost = List<Int>(), has_restarted = false, files = 0
-  var latest = Stamp { time: minute(0), counter: start }, clock = minute(0), shown = start
-  var in_a_row = 0, has_lost = false
-  opening: List<Event> = [:deliver(3)]
-  for event in opening + events + [:deliver(1)] {
-    match event {
-      :idle(hours) => {
-        clock += 1h * hours
-        in_a_row = 0
-      }
-      :restart => {
-        in_a_row = 0
-        shown = range.last
-        has_restarted = true
-        lost.clear()
-      }
-      :deliver(count) | :lose(count) => for _ in 0..count {
-        shown = if shown == range.last { range.first } else { shown + 1 }
-        clock += match pace {
-          :steady => 15m
-          :uneven(waits) => waits[files]
-          :batches(size) => if in_a_row % size == 0 { 15m } else { 0s }
-        }
-
-        files += 1
-        in_a_row += 1
-        if event is :lose(_) {
-          lost.push(shown)
-          has_lost = true
-          continue
-        }
-
-        off_by = if pace is :steady { 20s * (shown % 3 - 1) } else { 0s }
-        stamp = Stamp { time: clock + off_by, counter: shown }
-        truths.push(Truth { before: latest, after: stamp, has_restarted, lost, has_lost })
-        latest = stamp
-        has_restarted = false
-        has_lost = false
-        lost.clear()
-      }
+fn history_of(range: Range, start: Int, events: [Event<4>], pace: Pace) -> List<Truth> {
+  var truths = List<Truth>(), latest = Stamp { time: minute(0), counter: start }
+  var lost = List<Int>(), has_restarted = false, has_lost = false
+  opening: List<Event<4>> = [:deliver(3)]
+  for file in play(opening + events + [:deliver(1)], range, latest, pace) {
+    if file.follows_restart {
+      has_restarted = true
+      lost.clear()
     }
+
+    if not file.has_arrived {
+      lost.push(file.stamp.counter)
+      has_lost = true
+      continue
+    }
+
+    truths.push(Truth { before: latest, after: file.stamp, has_restarted, lost, has_lost })
+    latest = file.stamp
+    has_restarted = false
+    has_lost = false
+    lost.clear()
   }
 
   truths
-}
-
-fn listed(spans: [Span]) -> List<Int> {
-  spans.flat_map(span => List.filled_by(span.size(), at => span.low + at))
 }
 
 fn SwitchAudit.lines(self) -> List<Line> {
@@ -149,12 +108,10 @@ fn has_front(range: Range, written: [Stamp]) -> Bool {
   false
 }
 
-fn check_history(range: Range, start: Int, events: [Event], pace: Pace = :steady) {
-  truths = play(range, start, events, pace)
+fn check_history(range: Range, start: Int, events: [Event<4>], pace: Pace = :steady) {
+  truths = history_of(range, start, events, pace)
   written = [truths[0].before] + truths.map(truth => truth.after)
-  var switch = Switch { counter_digits: 4 }
-  for stamp in reverse written { switch.files[stamp] = settled }
-  result = SwitchAudit.of(switch, range, at_minute(10_000_000))
+  result = audit_of(written.reversed(), range)
 
   // A later run that has just the numbers which an earlier one lacks may be taken for its front.
   if result.sequence.stamps != written and has_front(range, written) { return }
@@ -188,23 +145,25 @@ fn check_history(range: Range, start: Int, events: [Event], pace: Pace = :steady
   }
 }
 
-fn check_at_each_counter(events: [Event], before_last: Few, pace: Pace) {
+fn check_at_each_counter(events: [Event<4>], before_last: Few, pace: Pace) {
   check_history(Range { first: 0, last: 9 }, 9 - before_last, events, pace)
   check_history(Range { first: 1, last: 9999 }, 9999 - 4 * before_last, events, pace)
   check_history(Range { first: 1, last: 9999 }, 500, events, pace)
 }
 
-test "what really happened is among the readings" (events: List<Event>, before_last: Few) {
+test "what really happened is among the readings" (
+  events: List<RightClockEvent<4>>,
+  before_last: Few,
+) {
   check_at_each_counter(events, before_last, :steady)
 }
 
 test "a punctual switch has a problem wherever it lost files, even before a restart" (
-  events: List<Event>,
+  events: List<RightClockEvent<4>>,
   before_last: Few,
 ) {
   never_down = events.filter(event => event is not :idle(_))
-  punctual = Pace.uneven(List.filled(4 * events.size + 4, 15m))
-  truths = play(four_digits, each(500, 9999 - 4 * before_last), never_down, punctual)
+  truths = history_of(four_digits, each(500, 9999 - 4 * before_last), never_down, :punctual)
   written = [truths[0].before] + truths.map(truth => truth.after)
   result = audit_of(written)
   if result.sequence.stamps != written and has_front(four_digits, written) { return }
@@ -228,53 +187,45 @@ test "a punctual switch has a problem wherever it lost files, even before a rest
   }
 }
 
-// A jittery switch misses its quarter of an hour by minutes, and an irregular one has no beat.
-table Spread | quickest: Duration | slowest: Duration {
-  jittery    | 12m                | 18m
-  irregular  | 1m                 | 90m
-}
-
-// Returns enough waits for these events.
-fn Spread.draw(self, events: [Event], seed: u16) -> List<Duration> {
-  var rng = random.new(seed)
-  seconds = (@slowest - @quickest) / 1s
-  List.filled_by(4 * events.size + 4, _ => @quickest + 1s * rng.below(seconds + 1))
+// Returns enough waits for these events, and for the four files that are played around them.
+fn waits_for(events: [Event<4>], spread: Spread, seed: u16) -> List<Duration> {
+  draw_waits(spread, 4 * events.size + 4, seed)
 }
 
 test "an uneven switch that has shown its quick pace is read rightly" (
-  events: List<Event>,
+  events: List<RightClockEvent<4>>,
   before_last: Few,
   spread: Spread,
   seed: u16,
 ) {
   // A tenth of the intervals set the quick pace, and a reading only fits if there was time at that.
-  opening = List.filled(events.size / 2 + 1, Event.deliver(1))
-  waits = List.filled(opening.size, spread.quickest) + spread.draw(events, seed)
+  opening: List<Event<4>> = List.filled(events.size / 2 + 1, :deliver(1))
+  waits = List.filled(opening.size, spread.quickest) + waits_for(events, spread, seed)
   check_at_each_counter(opening + events, before_last, :uneven(waits))
 }
 
 test "so is any uneven switch that loses nothing, or doesn't start over" (
-  events: List<Event>,
+  events: List<RightClockEvent<4>>,
   before_last: Few,
   spread: Spread,
   seed: u16,
 ) {
-  pace = Pace.uneven(spread.draw(events, seed))
+  pace = Pace.uneven(waits_for(events, spread, seed))
   check_at_each_counter(events.filter(event => event is not :lose(_)), before_last, pace)
   check_history(four_digits, 500, events.filter(event => event is not :restart), pace)
 }
 
 test "a switch that writes in batches is read rightly" (
-  events: List<Event>,
+  events: List<RightClockEvent<4>>,
   before_last: Few,
   others_in_batch: Few,
 ) {
-  whole_batch: List<Event> = [:deliver(4)]
+  whole_batch: List<Event<4>> = [:deliver(4)]
   check_at_each_counter(whole_batch + events, before_last, :batches(1 + others_in_batch))
 }
 
 test "many restarts don't make a batch-writing switch look as if its clock was set back" {
-  runs: List<List<Event>> = [
+  runs: List<List<Event<4>>> = [
     [:deliver(4), :idle(1), :deliver(3), :lose(3), :deliver(2)],
     [:restart, :deliver(3)],
     [:restart, :lose(1), :idle(1), :deliver(2)],
@@ -289,13 +240,13 @@ test "many restarts don't make a batch-writing switch look as if its clock was s
 }
 
 test "restarts that lose files under a right clock aren't reuses" {
-  twice: List<Event> = [:deliver(4), :lose(3), :restart, :deliver(2), :restart, :lose(1)]
-  check_history(four_digits, 9987, twice, :uneven(List.filled(28, 15m)))
+  twice: List<Event<4>> = [:deliver(4), :lose(3), :restart, :deliver(2), :restart, :lose(1)]
+  check_history(four_digits, 9987, twice, :punctual)
   check_history(Range { first: 0, last: 9 }, 8, [:lose(4), :lose(3), :deliver(2), :lose(1)])
 }
 
 test "a second restart doesn't make up for the file that the first one lost" {
-  slow_switch: List<Event> = [:idle(4), :deliver(1), :idle(4), :deliver(1)]
+  slow_switch: List<Event<4>> = [:idle(4), :deliver(1), :idle(4), :deliver(1)]
   check_history(
     Range { first: 1, last: 9999 },
     500,
@@ -375,8 +326,6 @@ test "a backlog that's written all at once doesn't make each later pause a lap" 
 // After a restart, the first `wrong` of the `files` are dated this many minutes early.
 data Restart { files: Int, wrong: Int, early_by: Int }
 
-const four_digits = Range { first: 1, last: 9999 }
-
 // Returns what a switch writes, a file every 15 minutes. Before its first restart it has written
 // `reached` files, of which the last `kept` are still there.
 fn written_by(
@@ -398,12 +347,6 @@ fn written_by(
   }
 
   written
-}
-
-fn audit_of(stamps: [Stamp], range: Range = four_digits) -> SwitchAudit {
-  var switch = Switch { counter_digits: 4 }
-  for stamp in stamps { switch.files[stamp] = settled }
-  SwitchAudit.of(switch, range, at_minute(10_000_000))
 }
 
 fn are_all_named_apart(stamps: [Stamp]) -> Bool { Set.of(stamps).size == stamps.size }
@@ -474,7 +417,7 @@ test "a file that's lost around a restart that set the clock back is reported" {
   }
 }
 
-type Files = Int where 1 <= it <= 12
+type Files = UpTo<12>
 type Minutes = Int where 0 <= it <= 280
 type SetBacks = List<(Files, Minutes)> where it.size <= 4
 
@@ -569,15 +512,16 @@ type Style = steady | uneven(Spread) | batches(others: Few)
 data SetBack { after: Files, minutes: Minutes, style: Style, seed: u16 }
 
 fn SetBack.written(self, first: Int, before: Int) -> List<Stamp> {
-  events = List.filled(before + @after - 5, Event.deliver(1))
+  files = before + @after - 1
   pace: Pace = match @style {
     :steady => :steady
-    :uneven(spread) => :uneven(spread.draw(events, @seed))
+    :uneven(spread) => :uneven(draw_waits(spread, files, @seed))
     :batches(others) => :batches(1 + others)
   }
 
-  truths = play(four_digits, first, events, pace)
-  var written = [truths[0].before] + truths.map(truth => truth.after)
+  oldest = Stamp { time: minute(0), counter: first }
+  events: List<Event<1>> = List.filled(files, :deliver(1))
+  var written = [oldest] + made_up.arrived(play(events, four_digits, oldest, pace))
   set_at = copy written[before - 1].time
   for edit stamp in written {
     if stamp.time > set_at { stamp.time -= 1m * @minutes }
@@ -705,18 +649,15 @@ fn by_day(days: Int, interval: Duration, open_for: Duration) -> List<Stamp> {
 }
 
 fn is_silent_after(written: [Stamp], quiet_for: Duration) -> Bool {
-  var switch = Switch { counter_digits: 4 }
-  for stamp in written { switch.files[stamp] = settled }
   now = written[written.size - 1].time + quiet_for
-  SwitchAudit.of(switch, none, Timing { started: now, ended: now, transit: 15m }).silence
-    is not none
+  SwitchAudit.of(switch_of(written), none, timing_at(now)).silence is not none
 }
 
 test "a switch that writes every five minutes by day isn't silent at night" {
   expect not is_silent_after(by_day(20, interval: 5m, open_for: 10h), 6h)
 }
 
-type Hours = Int where 1 <= it <= 22
+type Hours = UpTo<22>
 
 test "a switch is silent just when it outstays its night, however busy its day is" (
   minutes: Files,
@@ -962,9 +903,7 @@ test "a switch that writes just 0001 each morning has a rhythm after five nights
 
 // Returns the file before each pause that could hide a lap of a counter with two digits.
 fn laps_in(written: [Stamp], now: Moment) -> List<Stamp> {
-  var switch = Switch { counter_digits: 2 }
-  for stamp in written { switch.files[stamp] = settled }
-  SwitchAudit.of(switch, none, Timing { started: now, ended: now, transit: 15m }).links
+  SwitchAudit.of(switch_of(written, counter_digits: 2), none, timing_at(now)).links
     .filter(link => link.may_hide_lap)
     .map(link => link.before)
 }
