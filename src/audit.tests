@@ -1,6 +1,6 @@
 import ./made_up {
-  Event, Pace, RightClockEvent, Spread, UpTo, audit_of, draw_waits, four_digits, listed, minute,
-  play, switch_of, timing_at,
+  Event, Few, Files, Minutes, Pace, Restart, RightClockEvent, Spread, audit_of, draw_waits,
+  four_digits, is_clean, is_gap, listed, minute, pauses_in, play, switch_of, timing_at, written_by,
 }
 import ./report { Line, Report }
 import ./times { format_time }
@@ -12,13 +12,9 @@ fn steady_switch(counters: [Int], late: [Int] = []) -> Switch {
   switch
 }
 
-fn Link.is_gap(self) -> Bool {
-  not @is_awaited and (@has_pause_before_restart or @step is not :next | :wraparound | :restart([]))
-}
-
 fn gaps_after(switch: Switch, now: Moment) -> List<Int> {
   SwitchAudit.of(switch, none, timing_at(now)).links
-    .filter(link => link.is_gap())
+    .filter(link => is_gap(link))
     .map(link => link.before.counter)
 }
 
@@ -37,9 +33,7 @@ test "a gap that only the second look revealed is awaited" {
   expect gaps_after(switch, minute(9000)) == [93, 95]
 }
 
-// The rest of this file plays a switch, and checks the audit against what really happened.
-
-type Few = UpTo<4>
+// These switches have right clocks, and the audit is checked against what really happened.
 
 // What happened between two files that were delivered. `lost` counts from the restart, if any, and
 // `has_lost` covers the files before it too.
@@ -133,7 +127,7 @@ fn check_history(range: Range, start: Int, events: [Event<4>], pace: Pace = :ste
       expect truth.hides_restart(range) or if_restart == truth.lost
     } else {
       expect if_loss == truth.lost
-      expect (link?.is_gap() else false) == (truth.lost.size > 0)
+      expect (link is some(found) and is_gap(found)) == (truth.lost.size > 0)
     }
 
     // Where a restart is the only reading, a long pause before it gets the other.
@@ -204,7 +198,7 @@ test "an uneven switch that has shown its quick pace is read rightly" (
   check_at_each_counter(opening + events, before_last, :uneven(waits))
 }
 
-test "so is any uneven switch that loses nothing, or doesn't start over" (
+test "any uneven switch that loses nothing, or doesn't start over, is read rightly" (
   events: List<RightClockEvent<4>>,
   before_last: Few,
   spread: Spread,
@@ -283,8 +277,7 @@ fn bursts(range: Range, first: Int, count: Int, period: Duration, seconds: [Int]
 }
 
 test "the hour between two bursts hides no lap" {
-  expect audit_of(bursts(four_digits, 9990, count: 24, period: 1h, seconds: [0, 0, 0, 1]))
-    .is_clean()
+  expect is_clean(audit_of(bursts(four_digits, 9990, count: 24, period: 1h, seconds: [0, 0, 0, 1])))
 }
 
 type Second = Int where 0 <= it <= 3
@@ -299,7 +292,7 @@ test "a switch that writes in bursts has a lap just when it lost one" (
   range = Range { first: 1, last: each(999, 9999) }
   (start, period) = (1 + first % range.last, 5m * (1 + minutes))
   kept = bursts(range, start, 3 + more_bursts, period, burst)
-  expect audit_of(kept, range).is_clean()
+  expect is_clean(audit_of(kept, range))
 
   all = bursts(range, start, 4 + more_bursts + range.last / burst.size, period, burst)
   at = kept.size / 2
@@ -323,37 +316,7 @@ test "a backlog that's written all at once doesn't make each later pause a lap" 
 
 // These switches come back from their restarts with the wrong time.
 
-// After a restart, the first `wrong` of the `files` are dated this many minutes early.
-data Restart { files: Int, wrong: Int, early_by: Int }
-
-// Returns what a switch writes, a file every 15 minutes. Before its first restart it has written
-// `reached` files, of which the last `kept` are still there.
-fn written_by(
-  reached: Int,
-  kept: Int,
-  restarts: [Restart],
-  range: Range = four_digits,
-) -> List<Stamp> {
-  var written = List<Stamp>()
-  for count in max(reached - kept, 0)..reached {
-    written.push(Stamp { time: minute(15 * written.size), counter: count % range.last + 1 })
-  }
-
-  for restart in restarts {
-    for count in 0..restart.files {
-      early_by = if count < restart.wrong { restart.early_by } else { 0 }
-      written.push(Stamp { time: minute(15 * written.size - early_by), counter: count + 1 })
-    }
-  }
-
-  written
-}
-
 fn are_all_named_apart(stamps: [Stamp]) -> Bool { Set.of(stamps).size == stamps.size }
-
-fn SwitchAudit.is_clean(self) -> Bool {
-  @sequence.reused.is_empty() and not @links.any(link => link.is_gap() or link.may_hide_lap)
-}
 
 // Returns the numbers that each gap leaves missing, by its smaller reading.
 fn SwitchAudit.missing(self) -> List<Int> {
@@ -378,7 +341,7 @@ test "a clock that's set back at a restart leaves the order alone, whatever the 
       result = audit_of(written)
 
       // With a right clock, or nearly, there was time to lose 9999.
-      expect result.is_clean() == not (reached == 9998 and early_by == 1)
+      expect is_clean(result) == not (reached == 9998 and early_by == 1)
 
       // The counter has just wrapped, and these names skip no number in order of time. A right
       // clock could have given them.
@@ -417,8 +380,6 @@ test "a file that's lost around a restart that set the clock back is reported" {
   }
 }
 
-type Files = UpTo<12>
-type Minutes = Int where 0 <= it <= 280
 type SetBacks = List<(Files, Minutes)> where it.size <= 4
 
 test "restarts that set the clock back are no problem" (reached: u16, set_backs: SetBacks) {
@@ -439,14 +400,14 @@ test "restarts that set the clock back are no problem" (reached: u16, set_backs:
     for edit link in result.links { link.has_pause_before_restart = false }
   }
 
-  expect result.is_clean()
+  expect is_clean(result)
 }
 
 test "putting right a clock that a restart set back is no pause, but a later one is" {
   two_digits = Range { first: 1, last: 99 }
   restart = Restart { files: 60, wrong: each(1, 2, 50), early_by: each(1400, 1505, 2000) }
   var written = written_by(150, 150, [restart], two_digits)
-  expect audit_of(written, two_digits).is_clean()
+  expect is_clean(audit_of(written, two_digits))
 
   written.push(Stamp { time: written[209].time + 15m * 100, counter: 61 })
   expect audit_of(written, two_digits).links.count(link => link.may_hide_lap) == 1
@@ -478,7 +439,7 @@ test "restarts with an unset clock are no problem" (reached: u16, unsets: Unsets
   written = written_with_unset_clocks(20 + reached % 9900, unsets) else return
   result = audit_of(written)
   expect result.sequence.stamps.map(stamp => stamp.counter) == written.map(stamp => stamp.counter)
-  expect result.is_clean()
+  expect is_clean(result)
   expect result.links.count(link => link.step is :restart(_)) == unsets.size
 }
 
@@ -539,7 +500,7 @@ test "a clock that's set back without a restart makes no gap, and hides none" (
   written = set_back.written(1000 + first % 8000, before)
   result = audit_of(written)
   expect result.sequence.stamps == written
-  expect result.is_clean()
+  expect is_clean(result)
 
   for lost in written[before - 10..written.size - 1] {
     expect (lost, audit_of(written.filter(stamp => stamp != lost)).missing())
@@ -557,7 +518,7 @@ test "a clock that's set back near a wraparound doesn't hide a loss" (
     // If the clock leaves no time for the last number, its loss is a restart for all that names
     // show.
     if lost.counter == 9999 { continue }
-    expect (lost, audit_of(written.filter(stamp => stamp != lost)).is_clean()) == (lost, false)
+    expect (lost, is_clean(audit_of(written.filter(stamp => stamp != lost)))) == (lost, false)
   }
 }
 
@@ -567,11 +528,6 @@ test "a clock that's set back near a wraparound doesn't hide a loss" (
 fn restarted(written: [Stamp], late: Duration) -> List<Stamp> {
   start = written[written.size - 1].time + 15m + late
   written + List.filled_by(3, at => Stamp { time: start + 15m * at, counter: at + 1 })
-}
-
-// Returns the file before each pause that has both readings.
-fn pauses_in(written: [Stamp]) -> List<Stamp> {
-  audit_of(written).links.filter(link => link.has_pause_before_restart).map(link => link.before)
 }
 
 // The leap that puts the clock right at a restart is no pause, but one more interval is, and so is
@@ -631,272 +587,6 @@ test "the jump from an undated file to a restart is no pause" {
   undated = Stamp { time: minute(-1_000_000), counter: 9991 }
   link = audit_of(dated + [undated]).links[1]
   expect link.before == undated and link.step == :restart([]) and not link.has_pause_before_restart
-}
-
-// These switches only write during the day.
-
-// Returns the files of a switch that writes from the start of each day, for `open_for`.
-fn by_day(days: Int, interval: Duration, open_for: Duration) -> List<Stamp> {
-  var written = List<Stamp>()
-  for day in 0..days {
-    for at in 0..open_for / interval {
-      time = minute(0) + 24h * day + interval * at
-      written.push(Stamp { time, counter: written.size % 9999 + 1 })
-    }
-  }
-
-  written
-}
-
-fn is_silent_after(written: [Stamp], quiet_for: Duration) -> Bool {
-  now = written[written.size - 1].time + quiet_for
-  SwitchAudit.of(switch_of(written), none, timing_at(now)).silence is not none
-}
-
-test "a switch that writes every five minutes by day isn't silent at night" {
-  expect not is_silent_after(by_day(20, interval: 5m, open_for: 10h), 6h)
-}
-
-type Hours = UpTo<22>
-
-test "a switch is silent just when it outstays its night, however busy its day is" (
-  minutes: Files,
-  hours: Hours,
-  more_days: Few,
-) {
-  interval = 1m * minutes
-  written = by_day(5 + more_days, interval, open_for: 1h * hours)
-  night = minute(0) + 24h * (5 + more_days) - written[written.size - 1].time
-  expect not is_silent_after(written, night + interval + 15m)
-  expect is_silent_after(written, night + interval + 16m)
-}
-
-test "a few outages, or many old ones, don't excuse a silence" (minutes: Files, hours: Hours) {
-  (interval, outage) = (1m * minutes, 1h * hours)
-  steady = List.filled(11 * 24h / interval, interval)
-  waits = each(steady + List.filled(4, outage), List.filled(20, outage) + steady)
-  var written: List<Stamp> = [Stamp { time: minute(0), counter: 1 }]
-  for at, wait in waits {
-    written.push(Stamp { time: written[at].time + wait, counter: (at + 1) % 9999 + 1 })
-  }
-
-  expect is_silent_after(written, interval * 2 + 16m)
-}
-
-// These switches send files again, under other times.
-
-// A run whose first file has the count `from`, unless it follows another. It loses the files that
-// `lost` picks, and another run may follow it.
-data Regular { from: u16, more_files: Files, lost: FewPicks, follows: Bool, is_followed: Bool }
-
-type FewPicks = List<u16> where it.size <= 3
-
-// Returns the files before the run, those of it that arrive, and those after it.
-fn Regular.written(self) -> (List<Stamp>, List<Stamp>, List<Stamp>) {
-  files = 20 + 4 * @more_files
-  restarts = List.filled(2, Restart { files, wrong: 0, early_by: 0 })
-  all = if @follows {
-    written_by(8 + @from % 9000, 8, restarts)
-  } else {
-    written_by(@from + files, files, restarts[..1])
-  }
-
-  (start, end) = (all.size - 2 * files, all.size - files)
-  lost = @lost.map(pick => all[start + 1 + pick % (files - 2)])
-  run = all[start..end].filter(stamp => not lost.has(stamp))
-  (all[..start], run, all[end..].first_items(if @is_followed { files } else { 0 }))
-}
-
-table Spacing | apart: Duration {
-  together    | 0s
-  burst       | 1s
-  one_by_one  | 1m
-  in_step     | 15m
-}
-
-// Some files in a row, which are sent again from the minute that `when` picks.
-data Resend { first: u16, files: Files, when: u16, spacing: Spacing }
-
-// Returns the files that come while the run goes on. It leaves out the exceptions: the first
-// number, and one that's so low that there was time for a restart to lose those before it.
-fn Resend.sent(self, run: [Stamp]) -> List<Stamp> {
-  (start, end) = (run[0].time, run[run.size - 1].time)
-  from = start + 1m * (1 + @when % ((end - start) / 1m))
-  originals = run[@first % run.size..].first_items(@files)
-  all = List.filled_by(originals.size, at => {
-    Stamp { ..originals[at], time: from + @spacing.apart * at }
-  })
-
-  all.filter(again => {
-    previous = run.last_where(stamp => stamp.time < again.time) else panic("the run began earlier")
-    again.time < end
-      and not run.has(again)
-      and again.time - previous.time < 13m * (again.counter - 1)
-  })
-}
-
-// Returns each restart and loss, by the numbers on both sides.
-fn SwitchAudit.breaks(self) -> List<(Int, Int, Bool)> {
-  @links
-    .filter(link => link.has_loss() or link.step is :restart(_))
-    .map(link => (Int(link.before.counter), Int(link.after.counter), link.has_loss()))
-}
-
-fn check_reuses(regular: Regular, sent: [Stamp]) {
-  (before, run, after) = regular.written()
-
-  // A number that the earlier run hadn't reached may be its own, if the restart set the clock back.
-  extras = sent.filter(again => before.is_empty() or again.counter <= before[7].counter)
-  result = audit_of(before + run + after + extras)
-  expect result.breaks() == audit_of(before + run + after).breaks()
-  expect result.sequence.reused.map(reuse => reuse.extra.counter).sorted()
-    == Set.of(extras).map(stamp => stamp.counter).sorted()
-  expect result.sequence.rhythm?.usual == 15m
-}
-
-type Resends = List<Resend> where it.size <= 6
-
-test "files that are sent again are conflicts, and neither make a gap nor hide one" (
-  regular: Regular,
-  resends: Resends,
-) {
-  (_, run, _) = regular.written()
-  later = resends
-    .flat_map(resend => resend.sent(run))
-    .filter(again => run.any(own => own.counter == again.counter and own.time < again.time))
-  check_reuses(regular, later)
-}
-
-test "so are files that are dated before the regular ones" (regular: Regular, resends: Resends) {
-  (_, run, _) = regular.written()
-
-  // A wraparound may be a restart, and a file that's dated before it is then another run's.
-  wrapped = run.min_by(stamp => stamp.counter) else panic("a run has files")
-  extras = resends
-    .flat_map(resend => resend.sent(run))
-    .filter(again => again.time > wrapped.time or again.counter >= run[0].counter)
-
-  // If they're most of the run, theirs passes for the switch's pace, and leaves time for restarts.
-  check_reuses(regular, extras.first_items(run.size / 3))
-}
-
-// These switches date a run's first files ahead.
-
-// What comes before the run: nothing, a restart, or a wraparound that lost its last number.
-type Opening = oldest(first: u8) | restart | wraparound
-
-// The run's first `files` are dated this much more than a usual interval ahead of the rest. So is
-// all that comes before, if the hour repeats.
-data Ahead { opening: Opening, files: Few, minutes: Minutes, is_repeated_hour: Bool }
-
-fn Ahead.written(self) -> List<Stamp> {
-  restarts = List.filled(2, Restart { files: 40, wrong: 0, early_by: 0 })
-  var written = match @opening {
-    :oldest(first) => written_by(40 + first, 40, restarts[..1])
-    :restart => written_by(5007, 30, restarts)
-    :wraparound => written_by(10_039, 71, restarts[..1]).filter(stamp => stamp.counter != 9999)
-  }
-
-  start = written.size - 80
-  for edit stamp in written[(if @is_repeated_hour { 0 } else { start })..start + @files] {
-    stamp.time += 1m * (15 * @files + 1 + @minutes)
-  }
-
-  written
-}
-
-test "a run's first files stay in front of it, and a lost one is still missing" (ahead: Ahead) {
-  written = ahead.written()
-  expect audit_of(written).sequence.stamps == written
-
-  // The next run loses as many files as were ahead, or this one loses one of its own.
-  next_run = written.size - 40
-  without_first = written[..next_run] + written[next_run + ahead.files..]
-  expect audit_of(without_first).sequence.stamps == without_first
-  for lost in written[next_run - 39 + ahead.files..next_run - 1] {
-    rest = written.filter(stamp => stamp != lost)
-    expect (lost, audit_of(rest).sequence.stamps) == (lost, rest)
-  }
-}
-
-test "so does one that's dated in the switch's usual night" {
-  var written = by_day(4, interval: 15m, open_for: 2h)
-  written[0].time += 5h
-  expect audit_of(written).sequence.stamps == written
-}
-
-// These switches only write during the day, and start over on some mornings.
-
-// Numbers the files from 0001 again on each day that `starts_over` picks.
-fn starting_over(written: [Stamp], starts_over: fn(Int) -> Bool) -> List<Stamp> {
-  var numbered = copy written
-  for at in 1..numbered.size {
-    (yesterday, day) =
-      ((written[at - 1].time - minute(0)) / 24h, (written[at].time - minute(0)) / 24h)
-    numbered[at].counter = if day > yesterday and starts_over(day) {
-      1
-    } else {
-      numbered[at - 1].counter + 1
-    }
-  }
-
-  numbered
-}
-
-test "a usual night is no silence and no pause, whether the counter runs on or starts over" (
-  minutes: Files,
-  hours: Hours,
-  more_days: Few,
-  runs_on: u16,
-) {
-  (interval, days) = (5m + 1m * minutes, 5 + more_days)
-  written = starting_over(by_day(days, interval, 1h * hours), day => (runs_on >> day) % 2 == 0)
-  night = minute(0) + 24h * days - written[written.size - 1].time
-  expect not is_silent_after(written, night + interval + 15m)
-  expect is_silent_after(written, night + interval + 16m)
-  expect audit_of(written).is_clean()
-
-  // One more morning is late by a usual interval, or by a little less.
-  last = written[written.size - 1]
-  for late in [interval - 1s, interval] {
-    pauses = pauses_in(written + [Stamp { time: last.time + night + late, counter: 1 }])
-    expect pauses == if late == interval { [last] } else { [] }
-  }
-}
-
-test "a wait before a restart is usual once it has come five times in ten days" (hours: Hours) {
-  // Only the latest `nights` waits are long, and they end `apart` from one another.
-  (nights, apart) = (each(4, 5), each(24h, 59h, 60h))
-  wait = 1h * hours
-  var written = written_by(500, 40, [])
-  for night in 0..nights {
-    start = written[written.size - 1].time + wait
-    files = if night == nights - 1 { 1 } else { (apart - wait) / 15m + 1 }
-    written += List.filled_by(files, at => Stamp { time: start + 15m * at, counter: at + 1 })
-  }
-
-  is_usual = nights == 5 and apart < 60h
-  expect pauses_in(written).size == if is_usual { 0 } else { nights }
-  expect is_silent_after(written, wait + 30m) == not is_usual
-}
-
-test "a night stays usual though a file is lost after it, undated or dated in the future" {
-  var written = starting_over(by_day(6, interval: 15m, open_for: 10h), _ => true)
-  quiet_for = 14h
-  match each(0, 1, 2) {
-    0 => _ = written.remove(80)
-    1 => written[80].time -= 27 * 365 * 24h
-    else => written.insert(0, Stamp { time: minute(2_000_000), counter: 41 })
-  }
-
-  expect not is_silent_after(written, quiet_for)
-}
-
-test "a switch that writes just 0001 each morning has a rhythm after five nights" {
-  written = starting_over(by_day(6, interval: 1h, open_for: 1h), _ => true)
-  expect audit_of(written[1..]).sequence.rhythm is none
-  expect audit_of(written).is_clean()
-  expect not is_silent_after(written, 48h) and is_silent_after(written, 49h)
 }
 
 // These switches have files that are dated in the future.

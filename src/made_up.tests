@@ -1,7 +1,7 @@
 // Makes up switches for the tests to audit, and tells them what really happened.
 import random
 import ./acceptance { Background }
-import ./audit { SwitchAudit, Timing }
+import ./audit { Link, SwitchAudit, Timing }
 import ./counter { Range, Span }
 import ./entries
 import ./inventory { File, Switch }
@@ -10,6 +10,10 @@ import ./report { Line, Report }
 import ./times
 
 pub type UpTo<most> = Int where 1 <= it <= most
+
+pub type Few = UpTo<4>
+pub type Files = UpTo<12>
+pub type Minutes = Int where 0 <= it <= 280
 
 pub const four_digits = Range { first: 1, last: 9999 }
 
@@ -105,6 +109,45 @@ pub fn arrived(written: [Written]) -> List<Stamp> {
   written.filter(file => file.has_arrived).map(file => file.stamp)
 }
 
+// After a restart, the first `wrong` of the `files` are dated this many minutes early.
+pub data Restart { files: Int, wrong: Int, early_by: Int }
+
+// Returns what a switch writes, a file every 15 minutes. Before its first restart it has written
+// `reached` files, of which the last `kept` are still there.
+pub fn written_by(
+  reached: Int,
+  kept: Int,
+  restarts: [Restart],
+  range: Range = four_digits,
+) -> List<Stamp> {
+  var written = List<Stamp>()
+  for count in max(reached - kept, 0)..reached {
+    written.push(Stamp { time: minute(15 * written.size), counter: count % range.last + 1 })
+  }
+
+  for restart in restarts {
+    for count in 0..restart.files {
+      early_by = if count < restart.wrong { restart.early_by } else { 0 }
+      written.push(Stamp { time: minute(15 * written.size - early_by), counter: count + 1 })
+    }
+  }
+
+  written
+}
+
+// Returns the files of a switch that writes from the start of each day, for `open_for`.
+pub fn by_day(days: Int, interval: Duration, open_for: Duration) -> List<Stamp> {
+  var written = List<Stamp>()
+  for day in 0..days {
+    for at in 0..open_for / interval {
+      time = minute(0) + 24h * day + interval * at
+      written.push(Stamp { time, counter: written.size % 9999 + 1 })
+    }
+  }
+
+  written
+}
+
 // Both looks saw these files.
 pub fn switch_of(stamps: [Stamp], counter_digits: Int = 4) -> Switch {
   settled = File { was_in_first_look: true, was_in_second_look: true }
@@ -118,6 +161,21 @@ pub fn timing_at(now: Moment, since: Moment? = none) -> Timing {
 // Audits long after the last file, so that nothing is awaited.
 pub fn audit_of(stamps: [Stamp], range: Range = four_digits) -> SwitchAudit {
   SwitchAudit.of(switch_of(stamps), range, timing_at(minute(10_000_000)))
+}
+
+pub fn is_gap(link: Link) -> Bool {
+  not link.is_awaited
+    and (link.has_pause_before_restart or link.step is not :next | :wraparound | :restart([]))
+}
+
+pub fn is_clean(audited: SwitchAudit) -> Bool {
+  audited.sequence.reused.is_empty()
+    and not audited.links.any(link => is_gap(link) or link.may_hide_lap)
+}
+
+// Returns the file before each pause that has both readings.
+pub fn pauses_in(written: [Stamp]) -> List<Stamp> {
+  audit_of(written).links.filter(link => link.has_pause_before_restart).map(link => link.before)
 }
 
 // A report, with what it takes to accept its lines.
