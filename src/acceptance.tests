@@ -59,7 +59,7 @@ test "every line that's copied is accepted, and nothing else changes" (
   check_all_accepted(report_of(named.map((name, stamps) => (name, stamps)), range))
 }
 
-test "so is a line whose times are before the years that can be printed" {
+test "a copied line is accepted though its times are before the years that can be printed" {
   first = time_of("000001010000+0100")
   stamps = [1, 3, 4].map(counter => Stamp { time: first + 15m * (counter - 1), counter })
   findings = report_of([("LON", stamps)], Range { first: 1, last: 9999 })
@@ -67,7 +67,7 @@ test "so is a line whose times are before the years that can be printed" {
   check_all_accepted(findings)
 }
 
-test "so is a silence since a file that reuses a number" {
+test "a copied silence is accepted though it's since a file that reuses a number" {
   stamps = [(1, 0), (2, 15), (3, 30), (4, 45), (4, 50)].map(((counter, minute)) => {
     Stamp { time: start + 1m * minute, counter }
   })

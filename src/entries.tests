@@ -1,9 +1,9 @@
+import ./made_up { time_of }
+
 const between = "between 0041 (2027-01-07T09:00:00Z) and 0043 (2027-01-07T09:30:00Z)"
 const one_missing = "missing  LON: {between}: 0042 is missing"
 
-fn stamp(counter: Int, time: Str) -> Stamp {
-  Stamp { time: times.parse_time("20270107{time}") else panic("that's a time"), counter }
-}
+fn stamp(counter: Int, time: Str) -> Stamp { Stamp { time: time_of("20270107{time}"), counter } }
 
 fn only_entry(text: Str) -> Entry {
   entries = parse(text)

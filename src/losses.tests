@@ -1,3 +1,5 @@
+import ./made_up
+
 fn stamp(counter: Int, minute: Int) -> Stamp {
   Stamp { time: Moment.epoch() + 1m * minute, counter }
 }
@@ -46,10 +48,7 @@ fn gap(readings: (Reading, Reading)) -> Loss {
   }
 }
 
-fn Loss.listed(self) -> Set<Int> {
-  spans = @numbers + @if_restart
-  Set.of(spans.flat_map(span => List.filled_by(span.size(), at => span.low + at)))
-}
+fn Loss.listed(self) -> Set<Int> { Set.of(made_up.listed(@numbers + @if_restart)) }
 
 test "a gap covers another if it lists all of its numbers, in either reading" (
   entry: (Reading, Reading),

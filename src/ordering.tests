@@ -220,7 +220,7 @@ test "a file isn't a front if it's dated in a pause that left time for a restart
   expect placed(files) == files
 }
 
-test "nor is one that's dated after the run, or ends on another number" {
+test "a file isn't a front if it's dated after the run, or ends on another number" {
   run = in_a_row(5000, 8, 0) + in_a_row(3, 8, 150)
   other = each(in_a_row(1, 2, 250), in_a_row(1, 1, 200))
   expect placed(run + other) == run + other

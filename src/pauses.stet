@@ -89,7 +89,7 @@ pub fn may_hide_lap(sequence: Sequence, at: Int, now: Moment, catch_up: Duration
   (before, after) = (sequence.stamps[at - 1], sequence.stamps[at])
   if before.time > now or sequence.dating.elapsed(before, after) is none { return false }
 
-  pause = written_by(sequence, at, now) - before.time - catch_up
+  pause = latest_write_time(sequence, at, now) - before.time - catch_up
   lost_with_lap = sequence.range.fewest_lost(before.counter, after.counter) + sequence.range.size()
   rhythm.room(pause) >= lost_with_lap and pause >= time_around(sequence, at, now)
 }
@@ -100,7 +100,7 @@ pub spec fn has_had_a_lap(sequence: Sequence, since: Stamp, now: Moment) -> Bool
 
 // Returns the latest that the file at `at` was written. If it's dated in the future, it was still
 // written by now, and before the next one that isn't.
-fn written_by(sequence: Sequence, at: Int, now: Moment) -> Moment {
+fn latest_write_time(sequence: Sequence, at: Int, now: Moment) -> Moment {
   claim result <= now
 
   if sequence.stamps[at].time <= now { return sequence.stamps[at].time }
