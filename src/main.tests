@@ -1,37 +1,11 @@
 // These tests run the real main on a simulated machine.
 import sim
 import server/scenarios { CommandResult, main_host, run_command, start_command, wait, write_file }
-
-// Starts with these files, whose contents are all the same.
-fn with_files(paths: [Str], scene: fn()) {
-  scenarios.run(main, autostart: false, () => {
-    main_host().edit_disk(disk => {
-      for folder in ["in", "work", "old"] { disk.folders[folder] = true }
-    })
-
-    for path in paths { write_file(path, "statistics") }
-    scene()
-  })
+import ./made_up { time_of }
+import ./scenes/helpers {
+  accepting, audit_at, before_restart, between, down_or_lost, in_a_row, in_laps, printed, refused,
+  summary_of, with_files, with_gap, wrapping,
 }
-
-fn audit_at(time: Str, options: Str = "") -> CommandResult {
-  run_command("in work old --now 2027-01-07T{time}:00Z {options}".trim())
-}
-
-fn printed(exit_code: Int, lines: [Str]) -> CommandResult {
-  CommandResult { exit_code, stdout: lines.join("\n") + "\n" }
-}
-
-fn refused(reason: Str) -> CommandResult {
-  CommandResult { exit_code: 2, stderr: "switch-audit: {reason}\n" }
-}
-
-const wrapping: List<Text> = [
-  "old/A_9998_202701070900.dat",
-  "old/A_9999_202701070915.dat",
-  "work/A_0001_202701070930.dat",
-  "in/A_0002_202701070945.dat",
-]
 
 test "a wraparound across the folders is no problem, and nor is a stray" with scenarios {
   with_files(wrapping + ["in/read\nme"], () => {
@@ -42,12 +16,6 @@ test "a wraparound across the folders is no problem, and nor is a stray" with sc
     ])
   })
 }
-
-const with_gap: List<Text> = [
-  "old/A_0040_202701070900.dat",
-  "old/A_0041_202701070915.dat",
-  "in/A_0044_202701071000.dat",
-]
 
 test "a gap is awaited, and then missing" with scenarios {
   with_files(with_gap, () => {
@@ -312,19 +280,6 @@ test "a clock that's set back at a restart is no problem" with scenarios {
   })
 }
 
-// Returns a switch's files in a row, 15 minutes apart, the first at a time such as 202701070900.
-fn in_a_row(first: Int, count: Int, from: Str, switch: Str = "LON") -> List<Text> {
-  start = times.parse_time(from) else panic("that's a time")
-  List.filled_by(count, at => {
-    digits = times.format_time(start + 15m * at).replace("-", "").replace(":", "")
-    "old/{switch}_{(first + at).zero_pad(4)}_{digits}.dat"
-  })
-}
-
-fn down_or_lost(between: Str, from: Str) -> Text {
-  "unclear  {between}: either the switch was down, or files from {from} on are missing"
-}
-
 test "a day without files before a restart has both readings" with scenarios {
   with_files(in_a_row(497, 4, "202701060900") + in_a_row(1, 3, "202701071000"), () => {
     between = "LON: between 0500 (2027-01-06T09:45:00Z) and 0001 (2027-01-07T10:00:00Z)"
@@ -462,16 +417,10 @@ test "a file that's lost after the clock was set back at a restart is missing" w
   })
 }
 
-const before_restart: List<Text> = in_a_row(517, 4, "202701070900")
-
 // Returns the lines for LON's restart after a file, with 0001 dated this many minutes into 2000.
 fn restart_in_2000(number: Str, time: Str, minute: Str = "00") -> List<Text> {
   between = "LON: between {number} (2027-01-07T{time}:00Z) and 0001 (2000-01-01T00:{minute}:00Z)"
   ["restart  {between}: the switch restarted", "clock    {between}: the time goes back"]
-}
-
-fn summary_of(files: Int, switch: Str = "LON") -> List<Text> {
-  ["switch   {switch}: {files} files, every 15m, counter 0001-9999, 0 wraparounds"]
 }
 
 test "a clock that starts in 2000 after a restart is no problem" with scenarios {
@@ -630,12 +579,8 @@ test "a purge that overtakes the first look leaves no gap" with scenarios {
 test "a purge at any moment leaves the findings that an audit after it has" with scenarios {
   // With a counter of one digit, nine files are a whole lap. The last day has really lost one.
   (per_day, days) = (each(3, 4, 9), each(1..=4))
-  start = times.parse_time("202701070945") else panic("that's a time")
-  var files = List.filled_by(5 * per_day, at => {
-    time = times.format_time(start - 15m * (5 * per_day - at)).replace("-", "").replace(":", "")
-    "old/{at / per_day + 1}/LON_{at % 9 + 1}_{time}"
-  })
-
+  all = in_laps(5 * per_day, time_of("202701070945") - 15m * (5 * per_day), "LON")
+  var files = List.filled_by(all.size, at => "old/{at / per_day + 1}/{all[at]}")
   _ = files.remove(files.size - 2)
   with_files(files, () => {
     during = audit_interrupted(each(1..=max_operations), () => purge(days)) else return
@@ -668,16 +613,6 @@ test "a pause that could hide a whole lap is a problem" with scenarios {
 }
 
 // The rest of this file accepts known losses.
-
-fn accepting(entries: [Str], time: Str, options: Str = "") -> CommandResult {
-  write_file("accepted.txt", entries.join("\n") + "\n")
-  audit_at(time, "--accept accepted.txt {options}")
-}
-
-// Takes each file as its number and its day and time, as in "0041", "07T09:00".
-fn between(switch: Str, first: Str, from: Str, second: Str, to: Str) -> Text {
-  "{switch}: between {first} (2027-01-{from}:00Z) and {second} (2027-01-{to}:00Z)"
-}
 
 const without_0042: List<Text> = in_a_row(40, 2, "202701070845") + in_a_row(43, 3, "202701070930")
 const lost_0042: Text = "{between("LON", "0041", "07T09:00", "0043", "07T09:30")}: 0042 is missing"
@@ -922,12 +857,7 @@ test "an entry doesn't accept a gap in the batch that it begins at" with scenari
 }
 
 test "an entry doesn't accept its number twice, when a lap turns up in its period" with scenarios {
-  start = times.parse_time("202701070500") else panic("that's a time")
-  all = List.filled_by(16, at => {
-    time = times.format_time(start + 15m * at).replace("-", "").replace(":", "")
-    "old/RIO_{at % 9 + 1}_{time}"
-  })
-
+  all = in_laps(16, time_of("202701070500"), "RIO").map(name => "old/{name}")
   with_files(all[..3] + all[13..], () => {
     known = "unclear  {between("RIO", "3", "07T05:30", "5", "07T08:15")}: either 4 is missing, or the switch restarted and 1-4 (4 files) are missing"
     expect accepting([known], "09:00").stdout.ends_with("1 switch, 1 problem, 1 accepted\n")
@@ -1192,12 +1122,7 @@ test "--accept works on the period's lines, and lists no unused entry" with scen
 }
 
 test "an entry that has excused a number in history doesn't on the period's lap" with scenarios {
-  start = times.parse_time("202701070700") else panic("that's a time")
-  all = List.filled_by(16, at => {
-    time = times.format_time(start + 15m * at).replace("-", "").replace(":", "")
-    "old/RIO_{at % 9 + 1}_{time}"
-  })
-
+  all = in_laps(16, time_of("202701070700"), "RIO").map(name => "old/{name}")
   with_files(all[..3] + all[13..], () => {
     known = copy audit_at("11:00").stdout.lines()[1]
     for path in all[4..12] { write_file(path, "fetched again") }
@@ -1230,7 +1155,8 @@ test "a gap that ends at the period's very start is history" with scenarios {
   })
 }
 
-test "so is a pause before a restart, but a restart alone is shown" with scenarios {
+test "a pause that ends at the period's very start is history, but a restart alone is shown"
+    with scenarios {
   paris = in_a_row(500, 4, "202701070800", "PAR") + in_a_row(1, 5, "202701070900", "PAR")
   with_files(in_a_row(500, 4, "202701070700") + in_a_row(1, 5, "202701070900") + paris, () => {
     expect audit_period() == printed(
@@ -1272,7 +1198,7 @@ test "a loss after a restart in the period is reported, though its clock is behi
   })
 }
 
-test "so is one on the way from history to the period, but not one that's surely older"
+test "a loss among undated files that lead up to the period is reported, unless it's surely older"
     with scenarios {
   undated = in_a_row(1, 1, "200001010000") + in_a_row(3, 2, "200001010030")
   with_files(in_a_row(500, 8, "202701070600") + undated + in_a_row(5, 4, "202701071030"), () => {
@@ -1345,7 +1271,8 @@ test "an extra file that's far too early shows that the time goes back" with sce
   })
 }
 
-test "next to a gap it doesn't, since its time would leave room for a restart" with scenarios {
+test "an early extra file next to a gap gets no clock line, which would leave room for a restart"
+    with scenarios {
   with_files(usual_run[..6] + usual_run[7..] + in_a_row(6, 1, "202701070001"), () => {
     expect audit_at("06:00") == printed(
       1,
@@ -1376,7 +1303,8 @@ test "a restart's first file isn't missing when it's dated ahead" with scenarios
   })
 }
 
-test "nor does it stand in for one that a later restart lost" with scenarios {
+test "a first file that's dated ahead doesn't stand in for one that a later restart lost"
+    with scenarios {
   first = in_a_row(1, 1, "202701061900") + in_a_row(2, 23, "202701061815")
   with_files(in_a_row(5000, 8, "202701061600") + first + in_a_row(2, 23, "202701070015"), () => {
     restart = between("LON", "0024", "06T23:45", "0002", "07T00:15")
@@ -1390,7 +1318,8 @@ test "nor does it stand in for one that a later restart lost" with scenarios {
   })
 }
 
-test "nor does it bring an old restart's loss into the period" with scenarios {
+test "first files that are dated ahead don't bring an old restart's loss into the period"
+    with scenarios {
   after = in_a_row(2, 2, "202701060115") + in_a_row(4, 117, "202701060045")
   with_files(in_a_row(5000, 8, "202701052200") + after, () => {
     expect audit_at("06:00", "--since 12h")
