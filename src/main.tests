@@ -28,6 +28,24 @@ test "a gap is awaited, and then missing" with scenarios {
   })
 }
 
+test "a gap in a batch is found, after a wraparound in another" with scenarios {
+  files: List<Text> = [
+    "old/LON_9995_202701070900.dat", "old/LON_9996_202701070900.dat",
+    "old/LON_9997_202701070900.dat", "old/LON_9998_202701070915.dat",
+    "old/LON_9999_202701070915.dat", "old/LON_0001_202701070915.dat",
+    "work/LON_0002_202701070930.dat", "work/LON_0004_202701070930.dat",
+    "in/LON_0005_202701070945.dat", "in/LON_0006_202701070945.dat", "in/LON_0007_202701070945.dat",
+  ]
+
+  with_files(files, () => {
+    expect audit_at("10:15") == printed(1, [
+      "switch   LON: 11 files, every 15m, counter 0001-9999, 1 wraparound",
+      "missing  {between("LON", "0002", "07T09:30", "0004", "07T09:30")}: 0003 is missing",
+      "1 switch, 1 problem",
+    ])
+  })
+}
+
 // Silence
 
 test "a switch is silent by its own rhythm" with scenarios {
@@ -47,6 +65,26 @@ test "a switch is silent by its own rhythm" with scenarios {
       "3 switches, 1 problem",
     ])
     expect audit_at("10:31", "--transit 20m").exit_code == 0
+  })
+}
+
+test "a longer transit time puts off both a gap and a silence" with scenarios {
+  lon_files: List<Text> = [
+    "old/LON_0040_202701070900.dat", "work/LON_0041_202701070915.dat",
+    "in/LON_0043_202701070945.dat",
+  ]
+  others = in_a_row(70, 3, "202701070829", "PAR") + in_a_row(70, 3, "202701070830", "ROM")
+  with_files(lon_files + others, () => {
+    gap = between("LON", "0041", "07T09:15", "0043", "07T09:45")
+    expect audit_at("10:30", "--transit 1h") == printed(
+      1,
+      summary_of(3)
+        + ["awaited  {gap}: 0042 is not here yet"]
+        + summary_of(3, "PAR")
+        + ["silent   PAR: nothing for 1h31m, since 0072 (2027-01-07T08:59:00Z)"]
+        + summary_of(3, "ROM")
+        + ["3 switches, 1 problem"],
+    )
   })
 }
 
@@ -90,6 +128,40 @@ test "names with an end time are read rightly by the pattern that README.md give
   })
 }
 
+test "there's no verdict if the pattern has the wrong separators" with scenarios {
+  files: List<Text> = [
+    "old/LON_0040_202701070900.dat", "work/LON_0041_202701070915.dat",
+    "in/LON_0042_202701070930.dat",
+  ]
+  with_files(files, () => {
+    expect audit_at("10:15", `--names {switch}-{counter}-{time}*`)
+      == refused(`no file is named like {switch}-{counter}-{time}*`)
+  })
+}
+
+test "neither a snapshot nor a checksum file fills a gap, if the pattern has the extension"
+    with scenarios {
+  files: List<Text> = [
+    "old/07/20270107T0900+0100_LON_0040.dat",
+    "old/07/20270107T0915+0100_LON_0041.dat",
+    "old/07/20270107T0930+0100_LON_0042.dat.md5",
+    "old/.snapshot/20270107T0930+0100_LON_0042.dat",
+    "work/20270107T0845Z_LON_0043.dat",
+    "in/20270107090000_LON_0044.dat",
+  ]
+
+  with_files(files, () => {
+    expect audit_at("09:20", `--names {time}_{switch}_{counter}.dat`) == printed(
+      1,
+      summary_of(4) + [
+        "missing  {between("LON", "0041", "07T08:15", "0043", "07T08:45")}: 0042 is missing",
+        "ignored  {files[2]}: the name doesn't match the pattern",
+        "1 switch, 1 problem",
+      ],
+    )
+  })
+}
+
 // Ranges
 
 test "the operator can give a counter's range" with scenarios {
@@ -107,6 +179,26 @@ test "the operator can give a counter's range" with scenarios {
     ])
     expect audit_at("10:00", "--counter 255")
       == refused("--counter needs a range such as 1-9999 or SWITCH=0-65535")
+  })
+}
+
+test "a switch's own range wins over one for all, and a file outside it makes no gap"
+    with scenarios {
+  files: List<Text> = [
+    "old/OSL_254_202701070900.dat",
+    "old/OSL_255_202701070915.dat",
+    "old/OSL_300_202701070920.dat",
+    "work/OSL_0_202701070930.dat",
+    "in/OSL_1_202701070945.dat",
+  ]
+
+  with_files(files + in_a_row(4999, 2, "202701070915") + in_a_row(1, 1, "202701070945"), () => {
+    expect audit_at("10:15", "--counter OSL=0-255 --counter 1-5000") == printed(1, [
+      "switch   LON: 3 files, every 15m, counter 0001-5000, 1 wraparound",
+      "switch   OSL: 4 files, every 15m, counter 000-255, 1 wraparound",
+      "range    OSL: 1 file is outside --counter, starting with 300 (2027-01-07T09:20:00Z)",
+      "2 switches, 1 problem",
+    ])
   })
 }
 
@@ -210,6 +302,26 @@ test "a transfer that's under way fills its gap, and is awaited" with scenarios 
       summary_of(6) + [
         "awaited  LON: in/LON_0521_202701071000.part is still being written",
         "1 switch, 0 problems",
+      ],
+    )
+  })
+}
+
+test "an equal copy, a compressed one and a transfer are no problem" with scenarios {
+  files = in_a_row(40, 4, "202701070900")
+    + in_a_row(40, 4, "202701070900", "PAR")
+    + in_a_row(40, 2, "202701070900", "ROM")
+    + in_a_row(43, 1, "202701070945", "ROM")
+  with_files(files + ["work/LON_0042_20270107T093000Z.dat"], () => {
+    name = "PAR_0042_20270107T093000Z.dat"
+    write_file("work/{name}.gz", "packed")
+    write_file("in/ROM_0042_202701070930.dat.part", "RO")
+    copies = "work/{name}.gz and old/{name} are compressed differently, and weren't compared"
+    expect audit_at("10:15") == printed(
+      0,
+      summary_of(4) + summary_of(4, "PAR") + ["copies   PAR: {copies}"] + summary_of(4, "ROM") + [
+        "awaited  ROM: in/ROM_0042_202701070930.dat.part is still being written",
+        "3 switches, 0 problems",
       ],
     )
   })

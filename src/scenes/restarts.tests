@@ -131,7 +131,7 @@ test "a pause before a restart is measured by the switch's slow interval" with s
   })
 }
 
-// This switch writes four files each morning, from 0001 on, and has for a week.
+// These switches write a few files on each of these mornings, from 0001 on.
 
 const mornings: List<Text> = [
   "20261231", "20270101", "20270102", "20270103", "20270104", "20270105", "20270106",
@@ -156,6 +156,31 @@ test "a counter that starts over each morning keeps its night, but not a longer 
         + restarts[2..]
         + ["1 switch, 1 problem"],
     )
+  })
+}
+
+fn night_after(switch: Str, day: Int) -> Text {
+  between(switch, "0003", "0{day}T08:30", "0001", "0{day + 1}T08:00")
+}
+
+test "a night before a restart is a pause four times, and part of the rhythm the fifth"
+    with scenarios {
+  lon_files = mornings[2..].flat_map(day => in_a_row(1, 3, "{day}0800"))
+  par_files = mornings[1..].flat_map(day => in_a_row(1, 3, "{day}0800", "PAR"))
+  with_files(lon_files + par_files, () => {
+    var lines = summary_of(15)
+    for day in 2..=5 {
+      lines.push("restart  {night_after("LON", day)}: the switch restarted")
+      lines.push(down_or_lost(night_after("LON", day), "0004"))
+    }
+
+    lines.push("silent   LON: nothing for 21h30m, since 0003 (2027-01-06T08:30:00Z)")
+    lines += summary_of(18, "PAR")
+    for day in 1..=5 {
+      lines.push("restart  {night_after("PAR", day)}: the switch restarted")
+    }
+
+    expect audit_at("06:00") == printed(1, lines + ["2 switches, 5 problems"])
   })
 }
 

@@ -80,3 +80,26 @@ test "an early extra file next to a gap gets no clock line, which would leave ro
     )
   })
 }
+
+test "0001 is a restart if it comes again, or is dated in an unusual pause of its run"
+    with scenarios {
+  par_files = in_a_row(9995, 5, "202701070245", "PAR")
+    + in_a_row(2, 1, "202701070445", "PAR")
+    + in_a_row(1, 1, "202701070500", "PAR")
+    + in_a_row(3, 1, "202701070545", "PAR")
+  with_files(usual_run + in_a_row(1, 1, "202701070401") + par_files, () => {
+    again = between("LON", "0024", "07T05:45", "0001", "07T04:01")
+    expect audit_at("06:00") == printed(
+      1,
+      summary_of(25)
+        + ["restart  {again}: the switch restarted", "clock    {again}: the time goes back"]
+        + summary_of(8, "PAR")
+        + [
+          "missing  {between("PAR", "9999", "07T03:45", "0002", "07T04:45")}: 0001 is missing",
+          "restart  {between("PAR", "0002", "07T04:45", "0001", "07T05:00")}: the switch restarted",
+          "unclear  {between("PAR", "0001", "07T05:00", "0003", "07T05:45")}: either 0002 is missing, or the switch restarted and 0001-0002 (2 files) are missing",
+          "2 switches, 2 problems",
+        ],
+    )
+  })
+}
