@@ -6,31 +6,30 @@ Every audit has to report exactly the files that were left out on purpose.
 import os
 import re
 import shutil
-import subprocess
 import threading
 import time
+
+from common import NEW_YEAR, audit, make_folders, name
 
 SWITCHES = 4
 FILES = 4000
 FIRST = 8000  # So each counter wraps around.
 LOST = {500, 2500}
-START = 1_798_761_600
 
 
 def counter(number):
     return (FIRST + number - 1) % 9999 + 1
 
 
-def name(switch, number):
-    stamp = time.strftime("%Y%m%d%H%M", time.gmtime(START + 60 * number))
-    return f"S{switch}_{counter(number):04}_{stamp}.dat"
+def file_name(switch, number):
+    return name(f"S{switch}", counter(number), NEW_YEAR + 60 * number)
 
 
 def collect(switch):
     for number in range(FILES):
         if number in LOST:
             continue
-        file = name(switch, number)
+        file = file_name(switch, number)
         day = f"old/{number // 100}"
         os.rename(f"in/{file}", f"work/{file}")
         os.makedirs(day, exist_ok=True)
@@ -42,29 +41,24 @@ def collect(switch):
         time.sleep(0.001)
 
 
-def audit():
-    now = time.strftime("%Y-%m-%dT%H:%M:%SZ", time.gmtime(START + 60 * FILES))
-    command = [os.environ["PROGRAM"], "in", "work", "old", "--wait", "0s", "--now", now]
-    result = subprocess.run(command, capture_output=True, text=True)
-    shown = result.stdout + result.stderr
-    assert result.returncode == 1, shown
-    missing = re.findall(r"^missing +(\w+): .*: (\d+) is missing$", result.stdout, re.MULTILINE)
+def check():
+    report = "\n".join(audit(NEW_YEAR + 60 * FILES, 1))
+    missing = re.findall(r"^missing +(\w+): .*: (\d+) is missing$", report, re.MULTILINE)
     expected = [(f"S{s}", f"{counter(n):04}") for s in range(SWITCHES) for n in sorted(LOST)]
-    assert missing == expected, shown
-    assert result.stdout.endswith(f" {len(expected)} problems\n"), shown
+    assert missing == expected, report
+    assert report.endswith(f" {len(expected)} problems"), report
 
 
-for folder in ["in", "work", "old"]:
-    os.mkdir(folder)
+make_folders()
 for switch in range(SWITCHES):
     for number in set(range(FILES)) - LOST:
-        with open(f"in/{name(switch, number)}", "w") as file:
+        with open(f"in/{file_name(switch, number)}", "w") as file:
             file.write(f"statistics {number}\n")
 
 collectors = [threading.Thread(target=collect, args=[s], daemon=True) for s in range(SWITCHES)]
 for collector in collectors:
     collector.start()
 while any(collector.is_alive() for collector in collectors):
-    audit()
+    check()
 assert os.listdir("in") == [] and os.listdir("work") == []
-audit()
+check()

@@ -1,23 +1,18 @@
 #!/usr/bin/env python3
 """Audits long runs whose files are sent again or dated ahead. An argument sets a run's files."""
 import collections
-import os
-import subprocess
-import sys
-import time
 
-FILES = int(sys.argv[1]) if len(sys.argv) > 1 else 20_000
-NOW = 1_798_761_600
-START = NOW - 60 * FILES
+from common import NEW_YEAR, archive, audit, long_name, make_folders, size_argument
+
+FILES = size_argument(20_000)
+START = NEW_YEAR - 60 * FILES
 
 
 def write(switch, number, seconds):
-    stamp = time.strftime("%Y%m%d%H%M%S", time.gmtime(START + seconds))
-    open(f"old/{switch}_{number:07}_{stamp}", "w").close()
+    archive(long_name(switch, number, START + seconds))
 
 
-for folder in ["in", "work", "old"]:
-    os.mkdir(folder)
+make_folders()
 
 for at in range(FILES):
     write("BURST", at + 1, 60 * at)
@@ -32,11 +27,7 @@ for number in range(2, FILES // 2 + 2):
 for at in range(10, FILES, 10):
     write("SCATTERED", at // 2, 60 * at + 1)
 
-now = time.strftime("%Y-%m-%dT%H:%M:%SZ", time.gmtime(NOW))
-command = [os.environ["PROGRAM"], "in", "work", "old", "--wait", "0s", "--now", now]
-result = subprocess.run(command, capture_output=True, text=True)
-assert result.returncode == 1, result.stderr
-lines = collections.Counter(tuple(line.split()[:2]) for line in result.stdout.splitlines()[:-1])
+lines = collections.Counter(tuple(line.split()[:2]) for line in audit(NEW_YEAR, 1)[:-1])
 assert lines == {
     ("switch", "AHEAD:"): 1,
     ("restart", "AHEAD:"): FILES // 20 - 1,
