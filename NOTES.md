@@ -15,11 +15,10 @@
    night is part of that rhythm, whether its counter runs on or starts over. A wait that ends in a
    restart joins the rhythm once it has come five times in ten days, and no sooner.
 7. The audit changes nothing in the folders, and gives no verdict if it couldn't read them all.
-8. A clock that's set back or unset makes no problem by itself. It makes no pause before a restart.
-   A restart with such a clock gives no `missing`, `unclear`, `lap` or `conflict` line when every
-   file is there under its own name, and would have given none with a right clock. Where the names
-   can't tell that from a loss, rules 3 and 4 come first, and where they can't tell it from a reuse,
-   rule 13 does.
+8. A clock that's set back or unset doesn't by itself make a pause before a restart. A restart with
+   such a clock gives no `missing`, `unclear`, `lap` or `conflict` line when every file is there
+   under its own name, and would have given none with a right clock. Where the names can't tell that
+   from a loss, rules 3 and 4 come first, and where they can't tell it from a reuse, rule 13 does.
 9. An entry of `--accept` never excuses a different loss: not another switch's, not a number that it
    doesn't list, and not the same number on another lap or after another restart. That holds even
    for a loss that's within the entry's terms.
@@ -140,8 +139,7 @@ README.md explains the terms. A *hole* is a place in a switch's order where numb
   other line is a bad line, and the error gives its number. So is one whose kind doesn't go with its
   words, or whose count of files is wrong.
 - An entry's terms are those in README.md's table. Its times include both ends, and the numbers of
-  both readings count, in the entry and in the line. If its second time is before its first, or over
-  365 days after it, the line must have the very same two neighbors.
+  both readings count, in the entry and in the line. A year there is 365 days.
 - One entry must cover a whole line. If several do, the first gives the reason, and they all count
   as used.
 - An entry accepts no line that comes before its first file or after its second, in the switch's

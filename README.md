@@ -42,13 +42,15 @@ A file that's gone for good would fail every audit. So copy its line into a file
 with a reason after ` # ` if you like:
 
 ```sh
-switch-audit in work old --now 2027-01-07T10:30:00Z | grep '^unclear' | sed 's/$/ # disk failed/' >> accepted.txt
+switch-audit in work old --now 2027-01-07T10:30:00Z > report.txt
+grep '^unclear' report.txt | sed 's/$/ # disk failed/' >> accepted.txt
 switch-audit in work old --now 2027-01-07T10:30:00Z --accept accepted.txt
 ```
 
 That line now begins with `accepted`, and the report ends with `2 switches, 1 problem, 1 accepted`.
-Such an *entry* can be any `missing`, `unclear`, `lap` or `silent` line, and accepts lines of its own
-switch and form:
+Such an *entry* can be any `missing`, `unclear`, `lap` or `silent` line, and accepts lines of its
+own switch and form. If its times go back, or are over a year apart, the line must be between the
+very same two files.
 
 | Form | The line is accepted if |
 |-|-|
@@ -74,13 +76,14 @@ switch   PAR: 1 file, every 15m, counter 0001-9999, 0 wraparounds
 2 switches, 1 problem, since 2027-01-07T09:50:00Z
 ```
 
-Such a report has no `unused` lines, so look for those without `--since`.
+`--accept` works on the lines that are left. There are no `unused` lines, so look for those without
+`--since`.
 
 ## Reading the report
 A switch's *counter* numbers its files. After its last number it *wraps around* to its first, and
 once all the way around is a *lap*. It also goes back to its first number when the switch
-*restarts*. A *run* is the files from one restart to the next, and a *gap* is numbers that a switch
-skipped.
+*restarts*. A *run* is the files from one restart to the next, a *gap* is numbers that a switch
+skipped, and a *batch* is several files with the same time.
 
 The audit learns each switch's *rhythm* from the waits between its files. The *usual interval* is
 the typical wait. The *slow interval* is the longest that keeps coming back, such as a quiet night.
@@ -107,9 +110,9 @@ The *quick pace* is about the shortest, and shows how many files there was time 
 | `ignored` | no | Something in the folders isn't a statistics file. |
 
 A *pause before a restart* is `unclear` once it lasts the slow and the usual interval together,
-since the switch may have been down, or have written files that were lost. A clock that's set back,
-or that's unset and starts in 1970 or 2000, is no problem in itself. [NOTES.md](NOTES.md) has the
-finer rules.
+since the switch may have been down, or have written files that were lost. A restart may set the
+clock back, or unset it to 1970 or 2000. That gets a `clock` line, and is no problem.
+[NOTES.md](NOTES.md) has the finer rules.
 
 ## Options
 | Option | Default | Meaning |
@@ -210,7 +213,7 @@ Names and folders:
   One old file that's left behind makes a gap that grows with each purge, so no entry accepts it for
   long.
 - Copies aren't unpacked, so the same data, compressed twice by gzip, can be a `conflict`.
-- A short copy that was awaited at `--now` is a `conflict` if the audit is run hours later.
+- A copy that was still being written at `--now` is a `conflict` if the audit is run hours later.
 - ProFTPD's `.in.NAME.` and macOS's `._NAME` make up a switch until they've been unchanged for the
   transit time, and the first doesn't count for its file.
 - The default pattern can take a counter of 12 digits for a time, if the switch's name ends in a
@@ -241,12 +244,12 @@ Each proof is about an audit that doesn't crash. The numbers are rules in [NOTES
 | Pauses (4, 8) | A restart that's the sole reading gets a second just when its pause is long enough, and never for the jump from an undated file. The whole pause counts if the switch's time never goes back. | The right amount comes off for a clock that's put right. |
 | Laps | A `lap` line needs time for a whole lap at the quick pace before the audit. | Every such pause gets one. |
 | Awaited gaps (1) | A gap is awaited just when the first look hadn't seen files on both sides, or the file after it is dated within the transit time. | |
-| Copies (5) | If a file that isn't history was seen in several places, each copy is looked for in all three folders, until there's a conflict or a read fails. Copies that hold still pass just when those that are compressed alike are equal. Two that differ conflict, unless one is the start of the other. | Such a short copy is awaited at first, and conflicts later. |
+| Copies (5) | If a file that isn't history was seen in several places, each copy is looked for in all three folders, until there's a conflict or a read fails. If the opened copies hold still, they pass just when those that are compressed alike are equal. Two that differ conflict, unless one is the start of the other. | Such a short copy is awaited at first, and conflicts later. |
 | Silence (6) | A switch with a known rhythm is silent just when its latest file is older than that rhythm and the transit time allow. Files from the future don't count. | A night that ends in a restart joins the rhythm. |
 | `--counter` | Naming a switch that has no files is a problem. | Each such name gets one line, in order. |
-| `--accept` (9, 10, 11) | Lines keep their order and words, and only `unused` ones are added. A line is only accepted on the terms in NOTES.md, by an entry with its switch's printed name, and gets such an entry's reason. An exact copy accepts it, unless the copy can be read another way. | Entries are read, and compared by what a line shows. Another loss is refused, and what's left of one stays accepted. The reasons, unused entries and count are right. |
-| `--since` (12) | Without it no finding is left out, and with it none is made up. It keeps silences, and all findings on the period's files except a loss that ends at its very start. Those files' copies are checked. A gap within history is left out if the switch's time never goes back. | The right lines are kept if the time does go back, so it isn't proved that an old loss never fails. WHEN is read, old copies and `unused` lines are left out, no number is excused twice, and the counts are right. |
-| The report | Each finding that's kept gets one line of its kind, and every line is printed. A finished audit exits with 1 just when a problem is left unaccepted, and otherwise with 0. | The options are read rightly, and each line has the right words, switch and numbers. |
+| `--accept` (9, 10, 11) | Lines keep their order and words, and only `unused` ones are added. A line is only accepted by an entry that has its switch's printed name and meets the terms in the first table, and it gets such an entry's reason. An exact copy accepts it, unless the copy can be read another way. | Entries are read, and compared by what a line shows. Another loss is refused, and what's left of one stays accepted. The reasons, unused entries and count are right. |
+| `--since` (12) | Without it no finding is left out, and with it none is made up. It keeps silences, and all findings on the period's files except a loss that ends at its very start. The period's files have their copies checked. A gap within history is left out if the switch's time never goes back. | The right lines are kept if the time does go back, so it isn't proved that an old loss never fails. WHEN is read, old copies and `unused` lines are left out, no number is excused twice, and the counts are right. |
+| The report | Each finding on a switch or its copies that's kept gets one line of its kind, and every line is printed. A finished audit exits with 1 just when a problem is left unaccepted, and otherwise with 0. | The options are read rightly, and each line has the right words, switch and numbers. |
 
 The tests make up steady, uneven, batched and daytime switches, with losses, restarts, wrong clocks
 and files sent again, and check the audit against what really happened. An uneven one that both

@@ -57,7 +57,7 @@ pub fn Loss.covers(self, other: Loss) -> Bool {
     and other.if_restart.all(span => @lists_all(span))
 }
 
-// The terms on which an entry accepts a line of its own switch, as NOTES.md gives them.
+// The terms on which an entry accepts a line of its own switch, as README.md gives them.
 pub spec fn meets_terms(entry: Loss, line: Loss) -> Bool {
   (from, to) = (entry.before.time, entry.after.time)
   is_in_time = if entry.form is :silence or to < from or to - from > 365 * 24h {
