@@ -76,7 +76,6 @@ fn apply_each(edit findings: Report, problems: Problems, chosen: [Entry]) -> Lis
 
   var unused = List<Entry>()
   for done, entry in chosen {
-    invariant findings.since == old findings.since and findings.lines.size == was.size
     invariant every at, line in was {
       now = findings.lines[at]
       (now == line or any other in chosen { is_accepted(line, other, now) })
